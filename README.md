@@ -1,0 +1,2 @@
+# Varint payment batch encoder
+An HTTP service on Postgres that encodes batches of outgoing payments for settlement partners.

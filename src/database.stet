@@ -1,0 +1,23 @@
+// The tables. The tests check every statement in the program against them.
+import server/db
+import server/idempotency_sql
+import server/members_sql
+import server/session_sql
+
+pub type Migrations {}
+
+// At startup the server runs any of these that it hasn't run before. To change a table, add a step
+// at the end, and never edit one that has run.
+pub Migrations is db.Schema {
+  steps = [
+    // Another app has another id, so neither starts on the other's database.
+    db.app_id("69f1a5ab7e7dafd2"),
+    idempotency_sql.create_table,
+    members_sql.create_table,
+    session_sql.create_table,
+    db.step(
+      "create_partner",
+      "create table partner (id bigserial primary key, name text not null unique)",
+    ),
+  ]
+}
