@@ -1,0 +1,90 @@
+// Encodes a batch, decodes the file again, and compares that with what's stored. Only this module
+// can make an Export, and it keeps the file only if the check has passed.
+
+import codec
+import json { Json }
+import sha256
+import ./batch_file { Contents, Payment }
+
+// The count and the total are the batch's own, which are kept as its payments are edited. They
+// aren't worked out from the rows, so they show if a row has been lost or changed in another way.
+pub data Stored { contents: Contents, payment_count: Int }
+
+pub type Problem = unreadable | header_differs | records_differ | count_differs | total_differs
+
+pub data Report {
+  passed: Bool,
+  problems: List<Problem>,
+  stored_count: Int,
+  decoded_count: Int?,
+  stored_total_cents: Int,
+  decoded_total_cents: Int?,  // This is also none if the sum needs over 64 bits.
+  size_bytes: Int,
+  sha256: Text,
+}
+
+pub Report is Json { writes_null = true }
+
+pub type Export { pub readonly report: Report, pub readonly file: List<u8>? }
+  claim (@file is not none) == @report.passed
+
+pub Export is Json
+
+pub fn export(stored: Stored) -> Export {
+  spec payments = stored.contents.payments
+
+  // A batch passes just when its payments agree with its count and its total.
+  claim result.report.passed
+    == (payments.size == stored.payment_count
+      and payments.sum(payment => payment.amount_cents) == stored.contents.total_cents)
+
+  // Whoever decodes a file that's offered gets the stored payments, and they add up to the total.
+  claim if result.file is some(file) {
+    batch_file.decode(file) is some(decoded)
+      and decoded == stored.contents
+      and decoded.payments.sum(payment => payment.amount_cents) == stored.contents.total_cents
+  }
+
+  file = batch_file.encode(stored.contents)
+  report = verify(file, stored)
+  Export { file: if report.passed { file } else { none }, report }
+}
+
+fn verify(file: [u8], stored: Stored) -> Report {
+  var problems = List<Problem>(), decoded_count: Int? = none, decoded_total_cents: Int? = none
+  expected = stored.contents
+
+  if batch_file.decode(file) is some(decoded) {
+    decoded_count = decoded.payments.size
+    decoded_total_cents = Int.of(exact_total(decoded.payments))
+    if decoded.batch_id != expected.batch_id or decoded.total_cents != expected.total_cents {
+      problems.push(:header_differs)
+    }
+
+    if decoded.payments != expected.payments { problems.push(:records_differ) }
+    if decoded_count != some(stored.payment_count) { problems.push(:count_differs) }
+    if decoded_total_cents != some(expected.total_cents) { problems.push(:total_differs) }
+  } else {
+    problems.push(:unreadable)
+  }
+
+  Report {
+    passed: problems.is_empty(),
+    problems,
+    stored_count: stored.payment_count,
+    decoded_count,
+    stored_total_cents: expected.total_cents,
+    decoded_total_cents,
+    size_bytes: file.size,
+    sha256: codec.hex(sha256.sha256(file)),
+  }
+}
+
+// Part of a sum may need over 64 bits even if the whole doesn't.
+fn exact_total(payments: [Payment]) -> i128 {
+  claim result == payments.sum(payment => payment.amount_cents)
+
+  var total: i128 = 0
+  for payment in payments { total += payment.amount_cents }
+  total
+}
