@@ -3,7 +3,7 @@
 
 import sql
 import server/auth
-import server/http { Staff }
+import server/http { SignedIn, Staff }
 import server/members
 import server/members_sql
 import server/row_ids
@@ -40,4 +40,9 @@ pub Partners is row_ids.Table {
 
 pub fn partners_for_admin(admin: Staff<Text>) -> sql.Writable<Partners, sql.Everyone> {
   Partners.whole().for_staff(admin)
+}
+
+// Every operator works for every partner.
+pub fn partners_for_operator(_operator: SignedIn<Text>) -> sql.Rows<Partners> {
+  Partners.whole().shared().read_only()
 }

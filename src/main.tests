@@ -39,3 +39,42 @@ test "the admin logs in and adds a partner, whose name is unique" {
     expect admin.post("/partners", `{"name":""}`).status() == 400
   })
 }
+
+fn add_operator(admin: TestClient, name: Str) -> TestClient {
+  expect admin.post("/operators", login_body(name, password_of(name))).status() == 201
+  log_in(name)
+}
+
+test "only the admin adds and removes operators and adds partners" {
+  with_server(() => {
+    admin = log_in("root")
+    ann = add_operator(admin, "ann")
+    _ = admin.post("/partners", `{"name":"Bank"}`)
+    expect ann.get("/partners").text_at("items.0.name") == "Bank"
+    expect ann.post("/partners", `{"name":"Other"}`).status() == 403
+    expect ann.post("/operators", login_body("bo", password_of("bo"))).status() == 403
+    expect ann.get("/operators").status() == 403
+    expect admin.post("/operators", login_body("ann", password_of("bo"))).status() == 409
+
+    listed = admin.get("/operators")
+    (admin_id, ann_id) = (listed.text_at("items.0.id"), listed.text_at("items.1.id"))
+    expect ann.delete("/operators/{admin_id}").status() == 403
+    expect admin.delete("/operators/{admin_id}").status() == 403
+    expect admin.delete("/operators/{ann_id}").status() == 204
+    expect ann.get("/partners").status() == 401
+  })
+}
+
+test "a session ends at a new password, or when its operator logs out" {
+  with_server(() => {
+    ann = add_operator(log_in("root"), "ann")
+    change =
+      json.object().put("old_password", password_of("ann")).put("new_password", "only mine now")
+    renewed = as_user("ann").with_login(ann.post("/password", change.finish()))
+    expect ann.get("/partners").status() == 401 and renewed.get("/partners").status() == 200
+    expect anonymous().post("/login", login_body("ann", password_of("ann"))).status() == 401
+
+    expect renewed.post("/logout", "").status() == 204
+    expect renewed.get("/partners").status() == 401
+  })
+}

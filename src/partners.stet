@@ -2,13 +2,17 @@
 import error
 import json { Json }
 import sql { Row }
-import server/db { Tx }
-import server/http { Created, Staff }
+import server/db { Page, Tx }
+import server/http { Created, SignedIn, Staff }
+import server/owned
 import server/row_ids { Id }
 import server/verbs { Verbs }
 import ./access { Partners }
 
-pub fn add_routes(edit router: http.Router<Text>) { router.change("POST /partners", add_partner) }
+pub fn add_routes(edit router: http.Router<Text>) {
+  router.change("POST /partners", add_partner)
+  router.read("GET /partners", list_partners)
+}
 
 type Name = Text where 1 <= it.char_count() <= 100
 
@@ -21,4 +25,8 @@ fn add_partner(admin: Staff<Text>, edit tx: Tx, new: NewPartner) -> Created<Part
     on conflict (name) do nothing returning *
     """)
   Created(added else fail error.conflict("A partner has that name already.", code: "name_taken"))
+}
+
+fn list_partners(operator: SignedIn<Text>, paging: owned.Wanted<100>) -> Page<Partner> {
+  db.page<Partner>(access.partners_for_operator(operator), "id", paging.page())
 }
