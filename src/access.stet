@@ -1,13 +1,18 @@
 // Who is calling, and which rows they may reach. A statement takes each table from one of these
 // functions, and the library adds the partner's condition, so a handler can't forget it.
 
+import error
 import sql
 import server/auth
+import server/db { Tx }
 import server/http { SignedIn, Staff }
 import server/members
 import server/members_sql
+import server/owned
+import server/row
 import server/row_ids
 import server/tables
+import server/verbs
 
 // ## Callers
 
@@ -17,6 +22,26 @@ pub const admin_role = 1
 
 pub fn sign_in(request: http.SignInRequest) -> auth.SignIn<Text> {
   members_sql.identify_caller(request, accounts)
+}
+
+// Gives access to one partner's rows.
+pub type PartnerRows = owned.TenantOf<OfPartner>
+
+data InPartner { partner: Int }
+
+fn find_partner(edit tx: Tx, id: Int) -> PartnerRows {
+  error.found(owned.owner_by_row_in(edit tx, Partners.whole(), "id", id))
+}
+
+// An operator, at work for the partner in the path.
+pub check Operator { pub readonly partner: PartnerRows }
+
+pub Operator is verbs.Caller<Text> {
+  checks = ["operator"]
+
+  fn admit(take _by: SignedIn<Text>, given: InPartner, edit tx: Tx) -> Operator {
+    Operator { partner: find_partner(edit tx, given.partner) }
+  }
 }
 
 // ## Tables
@@ -45,4 +70,25 @@ pub fn partners_for_admin(admin: Staff<Text>) -> sql.Writable<Partners, sql.Ever
 // Every operator works for every partner.
 pub fn partners_for_operator(_operator: SignedIn<Text>) -> sql.Rows<Partners> {
   Partners.whole().shared().read_only()
+}
+
+pub type Batches {}
+
+Batches is tables.OfTenant {
+  Tenant = OfPartner
+  name = "batch"
+  tenant_column = "partner_id"
+}
+
+pub Batches is row_ids.Table {
+  Key = Int
+  fn column() -> row_ids.Column { Batches.whole().ids_in("id") }
+}
+
+pub fn batches(partner: PartnerRows) -> sql.Rows<Batches> { Batches.readable(partner) }
+
+// Returns the new batch's id.
+pub fn add_batch(edit tx: Tx, operator: Operator, name: Str) -> Int {
+  rows = Batches.writable(operator.partner)
+  row.required(tx.execute_one<Int>("insert into {rows} (name) values ({name}) returning id"))
 }

@@ -19,5 +19,19 @@ pub Migrations is db.Schema {
       "create_partner",
       "create table partner (id bigserial primary key, name text not null unique)",
     ),
+    db.step(
+      "create_batch",
+      """
+        create table batch (
+          id bigserial primary key,
+          partner_id bigint not null references partner,
+          name text not null,
+          payment_count bigint not null default 0,
+          total_cents bigint not null default 0,
+          last_number bigint not null default 0,
+          is_sealed boolean not null default false,
+          unique (partner_id, id))
+        """,
+    ),
   ]
 }

@@ -12,6 +12,7 @@ import server/members
 import server/session
 import server/session_sql
 import ./access
+import ./batches
 import ./database
 import ./operators
 import ./partners
@@ -19,6 +20,7 @@ import ./partners
 fn add_routes(edit router: http.Router<Text>) {
   operators.add_routes(edit router)
   partners.add_routes(edit router)
+  batches.add_routes(edit router)
   router.health("/healthz", () => true)
 }
 

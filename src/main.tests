@@ -78,3 +78,32 @@ test "a session ends at a new password, or when its operator logs out" {
     expect renewed.get("/partners").status() == 401
   })
 }
+
+// ## Batches
+
+// These two return the path of what they add.
+fn add_partner(admin: TestClient, name: Str) -> Text {
+  "/partners/{admin.post("/partners", json.object().put("name", name).finish()).int_at("id")}"
+}
+
+fn add_batch(operator: TestClient, partner: Str, name: Str = "March") -> Text {
+  added = operator.post("{partner}/batches", json.object().put("name", name).finish())
+  "{partner}/batches/{added.int_at("id")}"
+}
+
+test "a new batch is empty and open, and is found only under its own partner" {
+  with_server(() => {
+    admin = log_in("root")
+    (bank, other) = (add_partner(admin, "Bank"), add_partner(admin, "Other"))
+    ann = add_operator(admin, "ann")
+    batch = add_batch(ann, bank)
+    expect ann.get(batch).body
+      == `{"id":1,"name":"March","payment_count":0,"total_cents":0,"is_sealed":false}`
+
+    expect ann.get("{bank}/batches").int_at("items.size") == 1
+    expect ann.get("{other}/batches").int_at("items.size") == 0
+    expect ann.get("{other}/batches/1").status() == 404
+    expect ann.post("/partners/99/batches", `{"name":"March"}`).status() == 404
+    expect anonymous().get(batch).status() == 401
+  })
+}
