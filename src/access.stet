@@ -5,6 +5,7 @@ import error
 import sql
 import server/auth
 import server/db { Tx }
+import server/db_group
 import server/http { SignedIn, Staff }
 import server/members
 import server/members_sql
@@ -91,4 +92,22 @@ pub fn batches(partner: PartnerRows) -> sql.Rows<Batches> { Batches.readable(par
 pub fn add_batch(edit tx: Tx, operator: Operator, name: Str) -> Int {
   rows = Batches.writable(operator.partner)
   row.required(tx.execute_one<Int>("insert into {rows} (name) values ({name}) returning id"))
+}
+
+pub type Payments {}
+
+Payments is tables.OfTenant {
+  Tenant = OfPartner
+  name = "payment"
+  tenant_column = "partner_id"
+}
+
+pub fn payments(partner: PartnerRows, batch: Int) -> sql.Rows<Payments> {
+  Payments.readable(partner).where("batch_id = {batch}")
+}
+
+// This is the only way to change a batch or a payment. package.stet keeps it for batch_store.stet.
+pub fn editable_tables(operator: Operator) -> db_group.OwnedTables {
+  db_group.owned_tables(Batches.writable(operator.partner))
+    .with_table(Payments.writable(operator.partner))
 }

@@ -3,11 +3,14 @@
 // Each part of it has a spec function that gives its bytes. Its writer claims to append those, and
 // its reader claims to return the same value when they come next.
 
+import sql { Row }
 import time { Date, DayNumber }
 import ./varint { signed_bytes, unsigned_bytes }
 
 pub type Payee = Text where 1 <= it.size <= 100
 pub data Payment { payee: Payee, amount_cents: Int, value_date: Date }
+pub Payment is Row
+
 pub data Contents { batch_id: Int, total_cents: Int, payments: List<Payment> }
 
 const magic: [u8] = "VPB1".bytes

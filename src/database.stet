@@ -1,5 +1,6 @@
 // The tables. The tests check every statement in the program against them.
 import server/db
+import server/db_group
 import server/idempotency_sql
 import server/members_sql
 import server/session_sql
@@ -31,6 +32,21 @@ pub Migrations is db.Schema {
           last_number bigint not null default 0,
           is_sealed boolean not null default false,
           unique (partner_id, id))
+        """,
+    ),
+    db_group.create_table,
+    db.step(
+      "create_payment",
+      """
+        create table payment (
+          partner_id bigint not null,
+          batch_id bigint not null,
+          number bigint not null,
+          payee text not null check (octet_length(payee) between 1 and 100),
+          amount_cents bigint not null,
+          value_date date not null check (value_date between '0001-01-01' and '9999-12-31'),
+          primary key (partner_id, batch_id, number),
+          foreign key (partner_id, batch_id) references batch (partner_id, id))
         """,
     ),
   ]

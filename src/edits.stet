@@ -19,6 +19,8 @@ pub type Head {
 pub Head is Row
 pub Head is Equal
 
+pub fn Head.new() -> Head { Head {} }
+
 pub type Edit = add(Payment) | correct(Payment) | remove
 
 fn Head.check_open(self) {

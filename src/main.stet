@@ -16,11 +16,13 @@ import ./batches
 import ./database
 import ./operators
 import ./partners
+import ./payments
 
 fn add_routes(edit router: http.Router<Text>) {
   operators.add_routes(edit router)
   partners.add_routes(edit router)
   batches.add_routes(edit router)
+  payments.add_routes(edit router)
   router.health("/healthz", () => true)
 }
 

@@ -1,6 +1,7 @@
 // These tests run the real server beside an empty database, on a simulated network and clock.
 import json
 import keys { FakeKeys }
+import tasks
 import server/db { Schema }
 import server/scenarios { Reply, TestClient, anonymous, as_user }
 import server/test_db
@@ -105,5 +106,103 @@ test "a new batch is empty and open, and is found only under its own partner" {
     expect ann.get("{other}/batches/1").status() == 404
     expect ann.post("/partners/99/batches", `{"name":"March"}`).status() == 404
     expect anonymous().get(batch).status() == 401
+  })
+}
+
+// ## Payments
+
+fn payment(payee: Str, amount_cents: Int, value_date: Str = "2027-03-01") -> Text {
+  json.object()
+    .put("payee", payee)
+    .put("amount_cents", amount_cents)
+    .put("value_date", value_date)
+    .finish()
+}
+
+fn add_payments(operator: TestClient, batch: Str, sent: [Text]) -> Reply {
+  operator.post("{batch}/payments", "\{\"payments\":[{sent.join(",")}]}")
+}
+
+fn count_and_total(operator: TestClient, batch: Str) -> (Int, Int) {
+  shown = operator.get(batch)
+  (shown.int_at("payment_count"), shown.int_at("total_cents"))
+}
+
+// Gives the scene the admin, who's an operator too, and the path of an empty batch.
+fn with_batch(scene: fn(TestClient, Str)) {
+  with_server(() => {
+    admin = log_in("root")
+    scene(admin, add_batch(admin, add_partner(admin, "Bank")))
+  })
+}
+
+test "payments keep their order and numbers through corrections and removals" {
+  with_batch((admin, batch) => {
+    added = add_payments(admin, batch, [payment("Ann", 100), payment("Bo", -30), payment("Cy", 5)])
+    expect added.status() == 201 and added.body == `{"first_number":1,"last_number":3}`
+    expect admin.put("{batch}/payments/1", payment("Anne", 200, "2027-04-01")).status() == 204
+    expect admin.delete("{batch}/payments/3").status() == 204
+    expect add_payments(admin, batch, [payment("Di", 1)]).int_at("first_number") == 4
+    expect count_and_total(admin, batch) == (3, 171)
+
+    listed = admin.get("{batch}/payments")
+    expect listed.json_at("items.0")
+      == `{"number":1,"payee":"Anne","amount_cents":200,"value_date":"2027-04-01"}`
+    expect listed.int_at("items.1.number") == 2 and listed.int_at("items.2.number") == 4
+
+    expect admin.put("{batch}/payments/3", payment("Cy", 5)).status() == 404
+    expect admin.delete("{batch}/payments/3").status() == 404
+    expect add_payments(admin, "{batch}9", [payment("Di", 1)]).status() == 404
+    expect admin.delete("{batch}9/payments/1").status() == 404
+    expect admin.get("{batch}9/payments").status() == 404
+  })
+}
+
+test "a request with one bad payment adds none" {
+  with_batch((admin, batch) => {
+    bad_payments: List<Text> = [
+      payment("", 1),
+      payment("é".repeat(51), 1),
+      payment("a\u{0}b", 1),
+      payment("Ann", 1, "2027-02-29"),
+      payment("Ann", 1, "0000-12-31"),
+      `{"payee":"Ann","amount_cents":1.5,"value_date":"2027-03-01"}`,
+      `{"payee":"Ann","amount_cents":9223372036854775808,"value_date":"2027-03-01"}`,
+    ]
+    for bad in bad_payments {
+      expect add_payments(admin, batch, [payment("Bo", 1), bad]).status() == 400
+    }
+
+    expect add_payments(admin, batch, []).status() == 400
+
+    too_much = add_payments(admin, batch, [payment("Bo", 1), payment("Ann", Int.max_value())])
+    expect too_much.status() == 409 and too_much.text_at("code") == "total_too_large"
+    expect count_and_total(admin, batch) == (0, 0)
+    expect admin.get("{batch}/payments").int_at("items.size") == 0
+  })
+}
+
+test "operators who edit a batch at once lose nothing" {
+  with_batch((admin, batch) => {
+    _ = add_payments(admin, batch, [payment("Ann", 1), payment("Bo", 2)])
+    statuses = tasks.map_index(6, i => match i {
+      0 | 1 => add_payments(admin, batch, [payment("Cy", 10), payment("Di", 20)]).status()
+      2 | 3 => admin.put("{batch}/payments/1", payment("Ann", 100)).status()
+      else => admin.delete("{batch}/payments/2").status()
+    })
+
+    expect statuses.sorted() == [201, 201, 204, 204, 204, 404]
+    expect count_and_total(admin, batch) == (5, 160)
+    expect test_db.rows("select number, amount_cents from payment order by number")
+      == [["1", "100"], ["3", "10"], ["4", "20"], ["5", "10"], ["6", "20"]]
+  })
+}
+
+test "a retry doesn't add a payment twice, even if a reply is lost" {
+  with_batch((admin, batch) => {
+    retrying = admin.with_header("idempotency-key", "k")
+    _ = simulate(only: [:lost_reply], () => add_payments(retrying, batch, [payment("Ann", 7)]))
+    expect add_payments(retrying, batch, [payment("Ann", 7)]).int_at("first_number") == 1
+    expect count_and_total(admin, batch) == (1, 7)
   })
 }
