@@ -1,4 +1,5 @@
 // The tables. The tests check every statement in the program against them.
+import server/cached
 import server/db
 import server/db_group
 import server/idempotency_sql
@@ -47,6 +48,29 @@ pub Migrations is db.Schema {
           value_date date not null check (value_date between '0001-01-01' and '9999-12-31'),
           primary key (partner_id, batch_id, number),
           foreign key (partner_id, batch_id) references batch (partner_id, id))
+        """,
+    ),
+    cached.create_table,
+
+    // The version is random and not a count, so that none is used again after a backup is restored.
+    db.step(
+      "add_payments_version",
+      """
+        alter table batch add column payments_version uuid not null default gen_random_uuid();
+        create function renew_payments_version() returns trigger language plpgsql as $$
+          begin
+            update batch set payments_version = gen_random_uuid()
+              where id in (select batch_id from changed);
+            return null;
+          end $$;
+        create trigger payment_added after insert on payment referencing new table as changed
+          execute function renew_payments_version();
+        create trigger payment_removed after delete on payment referencing old table as changed
+          execute function renew_payments_version();
+        create trigger payment_changed_from after update on payment referencing old table as changed
+          execute function renew_payments_version();
+        create trigger payment_changed_to after update on payment referencing new table as changed
+          execute function renew_payments_version()
         """,
     ),
   ]

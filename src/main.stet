@@ -14,6 +14,7 @@ import server/session_sql
 import ./access
 import ./batches
 import ./database
+import ./exports
 import ./operators
 import ./partners
 import ./payments
@@ -23,6 +24,7 @@ fn add_routes(edit router: http.Router<Text>) {
   partners.add_routes(edit router)
   batches.add_routes(edit router)
   payments.add_routes(edit router)
+  exports.add_routes(edit router)
   router.health("/healthz", () => true)
 }
 
@@ -40,6 +42,7 @@ fn main() {
 
   var opened = db.open_from_settings(db.all_read_committed())
   opened.migrate<database.Migrations>()
+  opened.track_changes()  // server/cached asks for this.
 
   with Db = opened, session.Sessions = session_sql.in_db() {
     members.add_admin_from_env("ADMIN_NAME", "ADMIN_PASSWORD", access.accounts, access.admin_role)

@@ -1,10 +1,14 @@
 // These tests run the real server beside an empty database, on a simulated network and clock.
+import codec
 import json
 import keys { FakeKeys }
+import sha256
+import sql
 import tasks
 import server/db { Schema }
 import server/scenarios { Reply, TestClient, anonymous, as_user }
 import server/test_db
+import ./batch_file
 
 with scenarios
 
@@ -204,5 +208,111 @@ test "a retry doesn't add a payment twice, even if a reply is lost" {
     _ = simulate(only: [:lost_reply], () => add_payments(retrying, batch, [payment("Ann", 7)]))
     expect add_payments(retrying, batch, [payment("Ann", 7)]).int_at("first_number") == 1
     expect count_and_total(admin, batch) == (1, 7)
+  })
+}
+
+// ## Files and reports
+
+// Downloads a batch, and returns each of its records as text.
+fn records(client: TestClient, batch: Str) -> List<Text> {
+  contents =
+    batch_file.decode(client.get("{batch}/file").bytes()) else panic("it isn't a batch's file")
+  contents.payments.map(paid => "{paid.payee} {paid.amount_cents} {paid.value_date}")
+}
+
+// Writes to the database as another program would.
+fn tamper(statement: sql.Statement) {
+  with db.Pool = db.new_pool(), db.Db = test_db.of_scene() { _ = db.execute(statement) }
+}
+
+test "the file, the report and the two together agree" {
+  with_batch((admin, batch) => {
+    expect records(admin, batch) == []
+    (most, least) = (Int.max_value(), Int.min_value())
+    _ = add_payments(admin, batch, [
+      payment("Zoë", most, "9999-12-31"),
+      payment("Ann", least, "0001-01-01"),
+    ])
+    expect records(admin, batch) == ["Zoë {most} 9999-12-31", "Ann {least} 0001-01-01"]
+
+    (download, both) = (admin.get("{batch}/file"), admin.get("{batch}/export"))
+    expect both.text_at("file") == codec.base64(download.bytes())
+    expect both.text_at("report.sha256") == codec.hex(sha256.sha256(download.bytes()))
+    expect both.json_at("report.passed") == "true"
+      and both.int_at("report.decoded_total_cents") == -1
+
+    report = admin.get("{batch}/report")
+    expect report.json_at("report") == both.json_at("report") and not report.contains(`"file"`)
+    expect admin.get("{batch}9/file").status() == 404
+  })
+}
+
+test "every kind of edit shows at the next fetch, even if it keeps the total" {
+  with_batch((admin, batch) => {
+    _ = add_payments(admin, batch, [payment("Ann", 5)])
+    polling = admin.with_header("if-none-match", admin.get("{batch}/file").header("etag"))
+    expect polling.get("{batch}/file").status() == 304
+
+    _ = admin.put("{batch}/payments/1", payment("Ann", 5, "2027-03-02"))
+    expect records(polling, batch) == ["Ann 5 2027-03-02"]
+    _ = add_payments(admin, batch, [payment("Bo", 5)])
+    expect records(polling, batch) == ["Ann 5 2027-03-02", "Bo 5 2027-03-01"]
+    _ = admin.delete("{batch}/payments/1")
+    expect records(polling, batch) == ["Bo 5 2027-03-01"]
+    tamper("update payment set payee = 'Cy'")
+    expect records(polling, batch) == ["Cy 5 2027-03-01"]
+  })
+}
+
+// With the triggers off, a changed row can only show if the file is built again.
+test "a file isn't built again until a payment in its own batch changes" {
+  with_batch((admin, batch) => {
+    other = add_batch(admin, "/partners/1")
+    _ = add_payments(admin, batch, [payment("Ann", 5)])
+    expect records(admin, batch) == ["Ann 5 2027-03-01"]
+
+    tamper("alter table payment disable trigger user")
+    tamper("update payment set payee = 'Bo'")
+    tamper("alter table payment enable trigger user")
+    _ = add_payments(admin, other, [payment("Cy", 1)])
+    expect records(admin, batch) == ["Ann 5 2027-03-01"]
+
+    _ = add_payments(admin, batch, [payment("Di", 1)])
+    expect records(admin, batch) == ["Bo 5 2027-03-01", "Di 1 2027-03-01"]
+  })
+}
+
+test "a damaged batch is withheld at once, and offered again when it's repaired" {
+  with_batch((admin, batch) => {
+    _ = add_payments(admin, batch, [payment("Ann", 5), payment("Bo", 0)])
+    good = records(admin, batch)
+    match each(0..3) {
+      0 => tamper("update payment set amount_cents = 6 where number = 1")
+      1 => tamper("update batch set total_cents = 6")
+      else => tamper("delete from payment where number = 2")
+    }
+
+    refused = admin.get("{batch}/file")
+    expect refused.status() == 409 and refused.text_at("code") == "check_failed"
+    both = admin.get("{batch}/export")
+    expect both.json_at("report.passed") == "false" and not both.contains(`"file"`)
+    expect both.int_at("report.problems.size") == 1
+
+    tamper("update payment set amount_cents = 5 where number = 1")
+    tamper("update batch set total_cents = 5")
+    tamper("insert into payment values (1, 1, 2, 'Bo', 0, '2027-03-01') on conflict do nothing")
+    expect records(admin, batch) == good
+  })
+}
+
+test "a fetch during edits gets the batch as it was at one moment" {
+  with_batch((admin, batch) => {
+    _ = simulate(only: [], () => tasks.map_index(4, i => {
+      expect add_payments(admin, batch, [payment("Ann", i), payment("Bo", 10)]).status() == 201
+      fetched = records(admin, batch)
+      expect fetched.size % 2 == 0 and fetched.has("Ann {i} 2027-03-01")
+    }))
+
+    expect records(admin, batch).size == 8
   })
 }

@@ -1,0 +1,83 @@
+// The routes for a batch's file and its verification report, which are built together and cached.
+import error
+import json { Json }
+import sql { Row }
+import server/cached
+import server/db { Tx }
+import server/http { Request, Response }
+import server/verbs { Verbs }
+import ./access { Operator, PartnerRows }
+import ./batch_file { Contents, Payment }
+import ./verification { Export, Report, Stored }
+
+// Building the largest batch takes longer than a request is usually given.
+pub const building = http.Options { cpu: 5s }
+
+pub fn add_routes(edit router: http.Router<Text>) {
+  router.with(building, group => {
+    group.query("GET /partners/:partner/batches/:batch/export", show_export)
+    group.query("GET /partners/:partner/batches/:batch/report", show_report)
+    group.query("GET /partners/:partner/batches/:batch/file", download)
+  })
+}
+
+// ## The cache
+
+// This is the cache's key, and it settles all that an export is built from. The database gives a
+// batch a new `payments_version` whenever one of its payments is written, by any program.
+data Edition is Json, Row { id: Int, payment_count: Int, total_cents: Int, payments_version: Text }
+
+Edition is cached.Question<PartnerRows> {
+  name = "exports"
+  ttl = 24h
+
+  // An edit changes the key, so it needn't end the entries of the partner's other batches.
+  ends_at_changes = false
+
+  fn answer(self, partner: PartnerRows, edit tx: Tx) -> Export { @build(partner, edit tx) }
+}
+
+fn Edition.build(self, partner: PartnerRows, edit tx: Tx) -> Export {
+  payments = tx.all<Payment>("""
+    select payee, amount_cents, value_date from {access.payments(partner, @id)} order by number
+    """)
+  contents = Contents { batch_id: @id, total_cents: @total_cents, payments }
+  verification.export(Stored { contents, payment_count: @payment_count })
+}
+
+data Current is Row { edition: Edition, is_sealed: Bool }
+
+// Returns a batch's export, and whether it's sealed.
+pub fn fetch(edit tx: Tx, partner: PartnerRows, batch: Int) -> (Export, Bool) {
+  current = error.found(tx.find<Current>(access.batches(partner), batch))
+  (cached.get(edit tx, partner, current.edition), current.is_sealed)
+}
+
+// ## The routes
+
+data Shown is Json { batch_id: Int, is_sealed: Bool, report: Report, file: List<u8>? }
+
+fn show_export(operator: Operator, edit tx: Tx, batch: Int) -> Shown {
+  (export, is_sealed) = fetch(edit tx, operator.partner, batch)
+  Shown { batch_id: batch, is_sealed, report: export.report, file: export.file }
+}
+
+fn show_report(operator: Operator, edit tx: Tx, batch: Int) -> Shown {
+  (export, is_sealed) = fetch(edit tx, operator.partner, batch)
+  Shown { batch_id: batch, is_sealed, report: export.report, file: none }
+}
+
+fn download(operator: Operator, edit tx: Tx, request: Request, batch: Int) -> Response {
+  (export, _) = fetch(edit tx, operator.partner, batch)
+  file = export.file else fail check_failed()
+  var response = http.bytes(200, "application/octet-stream", file)
+    .as_attachment("batch-{batch}.vpb")
+    .header("etag", "\"{export.report.sha256}\"")
+
+  response.apply_conditions(request)
+  response
+}
+
+pub fn check_failed() -> error.Error {
+  error.conflict("That batch has failed its check. Its report says why.", code: "check_failed")
+}
