@@ -56,3 +56,8 @@ pub fn apply(edit tx: Tx, operator: Operator, batch: Int, steps: [Step]) {
     (edited, step) => edited.head.apply(edit edited.payment, step.change),
   )
 }
+
+pub fn seal(edit tx: Tx, operator: Operator, batch: Int) {
+  key = access.editable_tables(operator).key(["{batch}"])
+  _ = db_group.update(edit tx, key, Head(), head_tables, _ => true, head => head.seal())
+}

@@ -8,11 +8,16 @@ import server/owned
 import server/row_ids { Id }
 import server/verbs { Verbs }
 import ./access { Batches, Operator }
+import ./batch_store
+import ./exports
 
 pub fn add_routes(edit router: http.Router<Text>) {
   router.change("POST /partners/:partner/batches", add_batch)
   router.query("GET /partners/:partner/batches", list_batches)
   router.query("GET /partners/:partner/batches/:batch", show_batch)
+  router.with(exports.building, group => {
+    group.change("POST /partners/:partner/batches/:batch/seal", seal)
+  })
 }
 
 type Name = Text where 1 <= it.char_count() <= 100
@@ -38,4 +43,21 @@ fn list_batches(operator: Operator, edit tx: Tx, paging: owned.Wanted<100>) -> P
 
 fn show_batch(operator: Operator, edit tx: Tx, batch: Int) -> Batch {
   error.found(tx.find<Batch>(access.batches(operator.partner), batch))
+}
+
+// The operator names the file that they've reviewed, so that nobody's later edit is sealed unseen.
+data Reviewed is Json { sha256: Text }
+
+fn seal(operator: Operator, edit tx: Tx, batch: Int, reviewed: Reviewed) -> Batch {
+  // This comes first because it takes the batch's lock. A refusal below rolls it back.
+  batch_store.seal(edit tx, operator, batch)
+
+  // In a change, the export is built afresh and not taken from the cache.
+  (export, _) = exports.fetch(edit tx, operator.partner, batch)
+  if not export.report.passed { fail exports.check_failed() }
+  if export.report.sha256 != reviewed.sha256 {
+    fail error.conflict("That isn't the hash of the batch's current file.", code: "file_changed")
+  }
+
+  show_batch(operator, edit tx, batch)
 }

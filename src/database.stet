@@ -2,6 +2,7 @@
 import server/cached
 import server/db
 import server/db_group
+import server/db_rules
 import server/idempotency_sql
 import server/members_sql
 import server/session_sql
@@ -73,5 +74,10 @@ pub Migrations is db.Schema {
           execute function renew_payments_version()
         """,
     ),
+
+    // Each write to a payment updates its batch's version, so the first of these covers payments
+    // too.
+    db_rules.on_update("sealed_batch_is_final", "batch", "not old.is_sealed"),
+    db_rules.on_delete("sealed_batch_is_kept", "batch", "not old.is_sealed"),
   ]
 }

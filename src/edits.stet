@@ -27,6 +27,14 @@ fn Head.check_open(self) {
   if @is_sealed { fail error.conflict("That batch is sealed.", code: "sealed") }
 }
 
+pub fn Head.seal(edit self) {
+  claim fails == (old self).is_sealed
+  claim self == Head { ..old self, is_sealed: true }
+
+  @check_open()
+  @is_sealed = true
+}
+
 // Returns the first of `count` numbers for new payments.
 pub fn Head.take_numbers(edit self, count: Size) -> Int {
   claim if (old self).is_sealed { fails and self == old self }

@@ -1,12 +1,13 @@
 // These tests run the real server beside an empty database, on a simulated network and clock.
 import codec
+import error
 import json
 import keys { FakeKeys }
 import sha256
 import sql
 import tasks
 import server/db { Schema }
-import server/scenarios { Reply, TestClient, anonymous, as_user }
+import server/scenarios { Reply, TestClient, anonymous, as_user, kill, start }
 import server/test_db
 import ./batch_file
 
@@ -314,5 +315,84 @@ test "a fetch during edits gets the batch as it was at one moment" {
     }))
 
     expect records(admin, batch).size == 8
+  })
+}
+
+// ## Sealing
+
+fn current_hash(client: TestClient, batch: Str) -> Text {
+  client.get("{batch}/report").text_at("report.sha256")
+}
+
+fn seal(operator: TestClient, batch: Str, hash: Str) -> Reply {
+  operator.post("{batch}/seal", json.object().put("sha256", hash).finish())
+}
+
+test "a sealed batch refuses every edit, and its file stays the same" {
+  with_batch((admin, batch) => {
+    _ = add_payments(admin, batch, [payment("Ann", 5)])
+    hash = current_hash(admin, batch)
+    expect admin.get("{batch}/report").json_at("is_sealed") == "false"
+    expect seal(admin, batch, hash).json_at("is_sealed") == "true"
+
+    expect add_payments(admin, batch, [payment("Bo", 1)]).text_at("code") == "sealed"
+    expect admin.put("{batch}/payments/1", payment("Bo", 1)).text_at("code") == "sealed"
+    expect admin.delete("{batch}/payments/1").text_at("code") == "sealed"
+    expect seal(admin, batch, hash).text_at("code") == "sealed"
+    expect admin.get("{batch}/report").json_at("is_sealed") == "true"
+
+    kill()
+    start([])
+    expect current_hash(admin, batch) == hash and records(admin, batch) == ["Ann 5 2027-03-01"]
+  })
+}
+
+test "the database refuses another program's change to a sealed batch" {
+  with_batch((admin, batch) => {
+    empty = add_batch(admin, "/partners/1")
+    _ = add_payments(admin, batch, [payment("Ann", 5)])
+    for path in [batch, empty] {
+      expect seal(admin, path, current_hash(admin, path)).status() == 200
+    }
+
+    _ = add_batch(admin, "/partners/1")
+
+    expect tamper("update payment set payee = 'Bo'") fails error.Error { status: 500, .. }
+    expect tamper("update payment set batch_id = 3") fails error.Error { status: 500, .. }
+    expect tamper("delete from payment") fails error.Error { status: 500, .. }
+    expect tamper("insert into payment values (1, 2, 1, 'Bo', 0, '2027-03-01')") fails error.Error {
+      status: 500,
+      ..,
+    }
+
+    expect tamper("update batch set is_sealed = false") fails error.Error { status: 500, .. }
+    expect tamper("delete from batch where id = 2") fails error.Error { status: 500, .. }
+    expect records(admin, batch) == ["Ann 5 2027-03-01"] and records(admin, empty) == []
+  })
+}
+
+test "a batch isn't sealed if it has changed since it was reviewed, or fails its check" {
+  with_batch((admin, batch) => {
+    reviewed = current_hash(admin, batch)
+    _ = add_payments(admin, batch, [payment("Ann", 5)])
+    expect seal(admin, batch, reviewed).text_at("code") == "file_changed"
+
+    tamper("update payment set amount_cents = 6")
+    expect seal(admin, batch, current_hash(admin, batch)).text_at("code") == "check_failed"
+    expect admin.get(batch).json_at("is_sealed") == "false"
+  })
+}
+
+test "of a seal and a correction at once, only one is saved" {
+  with_batch((admin, batch) => {
+    _ = add_payments(admin, batch, [payment("Ann", 5)])
+    hash = current_hash(admin, batch)
+    statuses = simulate(only: [], () => tasks.map_index(2, i => match i {
+      0 => seal(admin, batch, hash).status()
+      else => admin.put("{batch}/payments/1", payment("Bo", 5)).status()
+    }))
+
+    expect statuses == [200, 409] or statuses == [409, 204]
+    expect (current_hash(admin, batch) == hash) == (statuses[0] == 200)
   })
 }
