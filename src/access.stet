@@ -3,6 +3,7 @@
 
 import error
 import sql
+import server/api_keys_sql
 import server/auth
 import server/db { Tx }
 import server/db_group
@@ -22,8 +23,13 @@ pub const accounts = members_sql.Accounts { options: members.Options { lifetime:
 pub const admin_role = 1
 
 pub fn sign_in(request: http.SignInRequest) -> auth.SignIn<Text> {
-  members_sql.identify_caller(request, accounts)
+  session = members_sql.identify_caller(request, accounts)
+  if session is not :unknown { return session }
+  api_keys_sql.by_api_key(request.bearer(), members_sql.account_of)
 }
+
+// A partner's key works only on the routes that have these options, and each takes a Reader.
+pub const open_to_partners = http.Options { caller_kinds: ["_", "device"] }
 
 // Gives access to one partner's rows.
 pub type PartnerRows = owned.TenantOf<OfPartner>
@@ -42,6 +48,23 @@ pub Operator is verbs.Caller<Text> {
 
   fn admit(take _by: SignedIn<Text>, given: InPartner, edit tx: Tx) -> Operator {
     Operator { partner: find_partner(edit tx, given.partner) }
+  }
+}
+
+// An operator, or a system of the partner in the path. Another partner's gets 404.
+pub check Reader { pub readonly partner: PartnerRows }
+
+pub Reader is verbs.Caller<Text> {
+  checks = ["operator or own partner"]
+  may_write = false
+
+  fn admit(take by: SignedIn<Text>, given: InPartner, edit tx: Tx) -> Reader {
+    key_id = api_keys_sql.caller_key_id(by)
+      else return Reader { partner: find_partner(edit tx, given.partner) }
+
+    partner = error.found(owned.owner_by_row_in(edit tx, PartnerKeys.whole(), "key_id", key_id))
+    if partner.id != "{given.partner}" { fail error.not_found() }
+    Reader { partner }
   }
 }
 
@@ -71,6 +94,20 @@ pub fn partners_for_admin(admin: Staff<Text>) -> sql.Writable<Partners, sql.Ever
 // Every operator works for every partner.
 pub fn partners_for_operator(_operator: SignedIn<Text>) -> sql.Rows<Partners> {
   Partners.whole().shared().read_only()
+}
+
+// Says whose each key is, in a table that a Reader's `admit` may read.
+pub type PartnerKeys {}
+
+PartnerKeys is tables.OfTenant {
+  Tenant = OfPartner
+  name = "partner_key"
+  tenant_column = "partner_id"
+}
+
+// Fails with 404 if there's no such partner.
+pub fn keys_for_admin(edit tx: Tx, _admin: Staff<Text>, partner: Int) -> sql.Writable<PartnerKeys> {
+  PartnerKeys.writable(find_partner(edit tx, partner))
 }
 
 pub type Batches {}

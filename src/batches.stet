@@ -7,15 +7,18 @@ import server/http { Created }
 import server/owned
 import server/row_ids { Id }
 import server/verbs { Verbs }
-import ./access { Batches, Operator }
+import ./access { Batches, Operator, PartnerRows, Reader }
 import ./batch_store
 import ./exports
 
 pub fn add_routes(edit router: http.Router<Text>) {
   router.change("POST /partners/:partner/batches", add_batch)
-  router.query("GET /partners/:partner/batches", list_batches)
-  router.query("GET /partners/:partner/batches/:batch", show_batch)
-  router.with(exports.building, group => {
+  router.with(access.open_to_partners, group => {
+    group.query("GET /partners/:partner/batches", list_batches)
+    group.query("GET /partners/:partner/batches/:batch", show_batch)
+  })
+
+  router.with(http.Options { cpu: exports.building_cpu }, group => {
     group.change("POST /partners/:partner/batches/:batch/seal", seal)
   })
 }
@@ -34,15 +37,19 @@ data Batch is Json, Row {
 
 fn add_batch(operator: Operator, edit tx: Tx, new: NewBatch) -> Created<Batch> {
   id = access.add_batch(edit tx, operator, new.name)
-  Created(show_batch(operator, edit tx, id))
+  Created(find_batch(edit tx, operator.partner, id))
 }
 
-fn list_batches(operator: Operator, edit tx: Tx, paging: owned.Wanted<100>) -> Page<Batch> {
-  tx.page<Batch>(access.batches(operator.partner), "id", paging.page())
+fn list_batches(reader: Reader, edit tx: Tx, paging: owned.Wanted<100>) -> Page<Batch> {
+  tx.page<Batch>(access.batches(reader.partner), "id", paging.page())
 }
 
-fn show_batch(operator: Operator, edit tx: Tx, batch: Int) -> Batch {
-  error.found(tx.find<Batch>(access.batches(operator.partner), batch))
+fn show_batch(reader: Reader, edit tx: Tx, batch: Int) -> Batch {
+  find_batch(edit tx, reader.partner, batch)
+}
+
+fn find_batch(edit tx: Tx, partner: PartnerRows, batch: Int) -> Batch {
+  error.found(tx.find<Batch>(access.batches(partner), batch))
 }
 
 // The operator names the file that they've reviewed, so that nobody's later edit is sealed unseen.
@@ -59,5 +66,5 @@ fn seal(operator: Operator, edit tx: Tx, batch: Int, reviewed: Reviewed) -> Batc
     fail error.conflict("That isn't the hash of the batch's current file.", code: "file_changed")
   }
 
-  show_batch(operator, edit tx, batch)
+  find_batch(edit tx, operator.partner, batch)
 }

@@ -1,4 +1,5 @@
 // The tables. The tests check every statement in the program against them.
+import server/api_keys_sql
 import server/cached
 import server/db
 import server/db_group
@@ -79,5 +80,14 @@ pub Migrations is db.Schema {
     // too.
     db_rules.on_update("sealed_batch_is_final", "batch", "not old.is_sealed"),
     db_rules.on_delete("sealed_batch_is_kept", "batch", "not old.is_sealed"),
+    api_keys_sql.create_table,
+    db.step(
+      "create_partner_key",
+      """
+        create table partner_key (
+          key_id text primary key,
+          partner_id bigint not null references partner)
+        """,
+    ),
   ]
 }

@@ -6,15 +6,15 @@ import server/cached
 import server/db { Tx }
 import server/http { Request, Response }
 import server/verbs { Verbs }
-import ./access { Operator, PartnerRows }
+import ./access { PartnerRows, Reader }
 import ./batch_file { Contents, Payment }
 import ./verification { Export, Report, Stored }
 
 // Building the largest batch takes longer than a request is usually given.
-pub const building = http.Options { cpu: 5s }
+pub const building_cpu = 5s
 
 pub fn add_routes(edit router: http.Router<Text>) {
-  router.with(building, group => {
+  router.with(http.Options { ..access.open_to_partners, cpu: building_cpu }, group => {
     group.query("GET /partners/:partner/batches/:batch/export", show_export)
     group.query("GET /partners/:partner/batches/:batch/report", show_report)
     group.query("GET /partners/:partner/batches/:batch/file", download)
@@ -57,18 +57,18 @@ pub fn fetch(edit tx: Tx, partner: PartnerRows, batch: Int) -> (Export, Bool) {
 
 data Shown is Json { batch_id: Int, is_sealed: Bool, report: Report, file: List<u8>? }
 
-fn show_export(operator: Operator, edit tx: Tx, batch: Int) -> Shown {
-  (export, is_sealed) = fetch(edit tx, operator.partner, batch)
+fn show_export(reader: Reader, edit tx: Tx, batch: Int) -> Shown {
+  (export, is_sealed) = fetch(edit tx, reader.partner, batch)
   Shown { batch_id: batch, is_sealed, report: export.report, file: export.file }
 }
 
-fn show_report(operator: Operator, edit tx: Tx, batch: Int) -> Shown {
-  (export, is_sealed) = fetch(edit tx, operator.partner, batch)
+fn show_report(reader: Reader, edit tx: Tx, batch: Int) -> Shown {
+  (export, is_sealed) = fetch(edit tx, reader.partner, batch)
   Shown { batch_id: batch, is_sealed, report: export.report, file: none }
 }
 
-fn download(operator: Operator, edit tx: Tx, request: Request, batch: Int) -> Response {
-  (export, _) = fetch(edit tx, operator.partner, batch)
+fn download(reader: Reader, edit tx: Tx, request: Request, batch: Int) -> Response {
+  (export, _) = fetch(edit tx, reader.partner, batch)
   file = export.file else fail check_failed()
   var response = http.bytes(200, "application/octet-stream", file)
     .as_attachment("batch-{batch}.vpb")

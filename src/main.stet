@@ -16,12 +16,14 @@ import ./batches
 import ./database
 import ./exports
 import ./operators
+import ./partner_keys
 import ./partners
 import ./payments
 
 fn add_routes(edit router: http.Router<Text>) {
   operators.add_routes(edit router)
   partners.add_routes(edit router)
+  partner_keys.add_routes(edit router)
   batches.add_routes(edit router)
   payments.add_routes(edit router)
   exports.add_routes(edit router)

@@ -6,6 +6,7 @@ import keys { FakeKeys }
 import sha256
 import sql
 import tasks
+import server/access_test { Customer }
 import server/db { Schema }
 import server/scenarios { Reply, TestClient, anonymous, as_user, kill, start }
 import server/test_db
@@ -395,4 +396,106 @@ test "of a seal and a correction at once, only one is saved" {
     expect statuses == [200, 409] or statuses == [409, 204]
     expect (current_hash(admin, batch) == hash) == (statuses[0] == 200)
   })
+}
+
+// ## Partners' keys
+
+fn key_request(label: Str, password: Str) -> Text {
+  json.object().put("label", label).put("password", password).finish()
+}
+
+// Returns a client that has a new key, and the key's path.
+fn issue_key(admin: TestClient, partner: Str, label: Str) -> (TestClient, Text) {
+  issued = admin.post("{partner}/keys", key_request(label, password_of("root")))
+  client = as_user(label).with_header("authorization", "Bearer {issued.text_at("key")}")
+  (client, "{partner}/keys/{issued.text_at("id")}")
+}
+
+test "a partner fetches what an operator does, before and after the seal, and can't change it" {
+  with_batch((admin, batch) => {
+    (bank, _) = issue_key(admin, "/partners/1", "bank")
+    _ = add_payments(admin, batch, [payment("Ann", 5)])
+    expect bank.get("/partners/1/batches").int_at("items.0.total_cents") == 5
+    expect bank.get("{batch}/export").body == admin.get("{batch}/export").body
+
+    hash = current_hash(bank, batch)
+    expect add_payments(bank, batch, [payment("Bo", 1)]).status() == 401
+    expect seal(bank, batch, hash).status() == 401
+    expect bank.get("/partners").status() == 401
+    expect bank.post("/password", `{"old_password":"","new_password":"any new one"}`).status()
+      == 401
+
+    _ = seal(admin, batch, hash)
+    expect bank.get("{batch}/report").json_at("is_sealed") == "true"
+    expect records(bank, batch) == ["Ann 5 2027-03-01"]
+  })
+}
+
+test "a partner can't fetch another's batch, even once it's cached" {
+  with_batch((admin, batch) => {
+    (other, _) = issue_key(admin, add_partner(admin, "Other"), "other")
+    for part in ["", "/export", "/report", "/file"] {
+      expect admin.get("{batch}{part}").status() == 200
+      expect other.get("{batch}{part}").status() == 404
+      expect other.get("/partners/2/batches/1{part}").status() == 404
+    }
+
+    expect other.get("/partners/1/batches").status() == 404
+    expect other.get("/partners/2/batches").int_at("items.size") == 0
+  })
+}
+
+test "a key takes the admin's password, is shown once, and works until it's revoked" {
+  with_batch((admin, batch) => {
+    ann = add_operator(admin, "ann")
+    expect ann.post("/partners/1/keys", key_request("x", password_of("ann"))).status() == 403
+    expect admin.post("/partners/1/keys", key_request("x", "a wrong guess")).status() == 403
+    expect admin.post("/partners/9/keys", key_request("x", password_of("root"))).status() == 404
+
+    (first, first_path) = issue_key(admin, "/partners/1", "first")
+    (second, _) = issue_key(admin, "/partners/1", "second")
+    listed = admin.get("/partners/1/keys")
+    expect listed.int_at("items.size") == 2 and not listed.contains(`"key"`)
+    expect first.get("{batch}/file").status() == 200
+
+    expect ann.delete(first_path).status() == 403
+    expect admin.delete(first_path).status() == 204 and admin.delete(first_path).status() == 404
+    expect first.get("{batch}/file").status() == 401
+    expect second.get("{batch}/file").status() == 200
+  })
+}
+
+fn set_up_partner(name: Str) -> Customer {
+  admin = log_in("root")
+  partner = add_partner(admin, name)
+  (system, _) = issue_key(admin, partner, name)
+  (spare, spare_path) = issue_key(admin, partner, "{name} spare")
+  batch = add_batch(admin, partner, name)
+  _ = add_payments(admin, batch, [payment(name, 5), payment(name, 6)])
+  _ = add_batch(admin, partner, name)
+  _ = system.get(
+    "{partner}/batches?after={system.get("{partner}/batches?limit=1").text_at("next")}"
+  )
+  Customer {
+    people: [system],
+    staff: [admin],
+    staff_only: [
+      "/operators/*",
+      "/logout",
+      "/partners",
+      "/partners/:partner/keys/*",
+      "POST /partners/:partner/batches",
+      "/partners/:partner/batches/:batch/payments/*",
+      "/partners/:partner/batches/:batch/seal",
+    ],
+    leavers: [(spare, admin.new_request("DELETE", spare_path, ""))],
+  }
+}
+
+// This finds each route by itself, including any that's added later.
+test "each route keeps partners apart" {
+  set_time_limit(5m)
+  access_test.run(with_server, set_up_partner, [
+    :untested("/password"),  // It would end the admin's session, so other tests cover it.
+  ])
 }
