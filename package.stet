@@ -7,5 +7,5 @@ limits src/main.stet
 
   // One file says which rows a statement can reach. Plain SQL can reach any.
   only src/access may use server/tables
-  only src/batch_store may use src/access.editable_tables
+  only src/batch_store may use src/access.editable_payments, src/access.editable_tables
   nobody may use db.unchecked

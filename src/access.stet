@@ -143,8 +143,12 @@ pub fn payments(partner: PartnerRows, batch: Int) -> sql.Rows<Payments> {
   Payments.readable(partner).where("batch_id = {batch}")
 }
 
-// This is the only way to change a batch or a payment. package.stet keeps it for batch_store.stet.
+// These two are the only ways to change a batch or a payment, and only batch_store.stet may use
+// them.
+pub fn editable_payments(operator: Operator) -> sql.Writable<Payments> {
+  Payments.writable(operator.partner)
+}
+
 pub fn editable_tables(operator: Operator) -> db_group.OwnedTables {
-  db_group.owned_tables(Batches.writable(operator.partner))
-    .with_table(Payments.writable(operator.partner))
+  db_group.owned_tables(Batches.writable(operator.partner)).with_table(editable_payments(operator))
 }

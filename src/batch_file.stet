@@ -13,6 +13,15 @@ pub Payment is Row
 
 pub data Contents { batch_id: Int, total_cents: Int, payments: List<Payment> }
 
+// Part of a sum may need over 64 bits even if the whole doesn't.
+pub fn exact_total(payments: [Payment]) -> i128 {
+  claim result == payments.sum(payment => payment.amount_cents)
+
+  var total: i128 = 0
+  for payment in payments { total += payment.amount_cents }
+  total
+}
+
 const magic: [u8] = "VPB1".bytes
 
 // The first record's delta counts from 1970-01-01.

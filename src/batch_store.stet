@@ -2,11 +2,12 @@
 //
 // A batch may be large, so an edit loads only its head and the one payment that the edit names.
 
+import sql { Row }
 import server/db { Tx }
 import server/db_group
 import ./access { Operator }
 import ./batch_file { Payment }
-import ./edits { Edit, Head }
+import ./edits { Head }
 
 data Edited { head: Head, payment: Payment? }
 
@@ -19,41 +20,37 @@ fn payment_tables(edit payment: Payment?, edit tables: db_group.Tables) {
   tables.lock_by(["partner_id", "batch_id"])
 }
 
+data Numbered is Row { batch_id: Int, number: Int, payment: Payment }
+
 // Adds payments at the end of a batch, and returns the number of the first.
 pub fn add_payments(edit tx: Tx, operator: Operator, batch: Int, payments: [Payment]) -> Int {
   key = access.editable_tables(operator).key(["{batch}"])
-  (first, _) = db_group.update(
-    edit tx,
-    key,
-    Head(),
-    head_tables,
-    _ => true,
-    head => { head.take_numbers(payments.size) },
-  )
+  (first, _) =
+    db_group.update(edit tx, key, Head(), head_tables, _ => true, head => head.add(payments))
 
-  steps = List.filled_by(payments.size, i => Step { number: first + i, change: :add(payments[i]) })
-  apply(edit tx, operator, batch, steps)
+  // The batch stays locked until the commit. As groups, these would take a statement each.
+  rows = List.filled_by(payments.size, i => Numbered {
+    batch_id: batch,
+    number: first + i,
+    payment: payments[i],
+  })
+
+  _ = tx.insert_all(access.editable_payments(operator), rows)
   first
 }
 
-pub data Step { number: Int, change: Edit }
-
-pub fn apply(edit tx: Tx, operator: Operator, batch: Int, steps: [Step]) {
+// Corrects a payment, or removes it if `new` is none.
+pub fn replace_payment(edit tx: Tx, operator: Operator, batch: Int, number: Int, new: Payment?) {
   tables = access.editable_tables(operator)
-  _ = db_group.update_each(
+  (head_key, payment_key) = (tables.key(["{batch}"]), tables.key(["{batch}", "{number}"]))
+  _ = db_group.update_several(
     edit tx,
-    steps,
     Edited { head: Head(), payment: none },
-    (edited, groups, step) => {
-      groups.add(tables.key(["{batch}"]), edit edited.head, head_tables, _ => true)
-      groups.add(
-        tables.key(["{batch}", "{step.number}"]),
-        edit edited.payment,
-        payment_tables,
-        _ => true,
-      )
+    (edited, groups) => {
+      groups.add(head_key, edit edited.head, head_tables, _ => true)
+      groups.add(payment_key, edit edited.payment, payment_tables, _ => true)
     },
-    (edited, step) => edited.head.apply(edit edited.payment, step.change),
+    edited => edited.head.replace(edit edited.payment, new),
   )
 }
 

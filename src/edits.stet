@@ -21,8 +21,6 @@ pub Head is Equal
 
 pub fn Head.new() -> Head { Head {} }
 
-pub type Edit = add(Payment) | correct(Payment) | remove
-
 fn Head.check_open(self) {
   if @is_sealed { fail error.conflict("That batch is sealed.", code: "sealed") }
 }
@@ -35,80 +33,64 @@ pub fn Head.seal(edit self) {
   @is_sealed = true
 }
 
-// Returns the first of `count` numbers for new payments.
-pub fn Head.take_numbers(edit self, count: Size) -> Int {
-  claim if (old self).is_sealed { fails and self == old self }
+// Counts new payments in, and returns the number that the first of them is to have.
+pub fn Head.add(edit self, payments: [Payment]) -> Int {
+  spec wanted_count = old @payment_count + payments.size
+  spec wanted_total = old @total_cents + payments.sum(payment => payment.amount_cents)
+  claim succeeds == (not (old self).is_sealed and wanted_count <= 100_000 and fits(wanted_total))
   claim if succeeds {
-    result == old @last_number + 1 and self == Head { ..old self, last_number: result + count - 1 }
+    @payment_count == wanted_count and @total_cents == wanted_total
   }
 
+  claim if succeeds {
+    result == old @last_number + 1 and @last_number == result + payments.size - 1
+  }
+
+  claim if fails { self == old self }
+  claim @is_sealed == old @is_sealed
+
   @check_open()
+  if @payment_count + payments.size > max_payments {
+    fail error.conflict("A batch holds at most {max_payments} payments.", code: "batch_full")
+  }
+
+  @total_cents = checked_total(batch_file.exact_total(payments) + @total_cents)
+  @payment_count += payments.size
   first = @last_number + 1
-  @last_number += count
+  @last_number += payments.size
   first
 }
 
-// `payment` is the row that has the edit's number, if there is one.
-pub fn Head.apply(edit self, edit payment: Payment?, change: Edit) {
+// Corrects a payment, or removes it if `new` is none. `payment` is none if there's no such row.
+pub fn Head.replace(edit self, edit payment: Payment?, new: Payment?) {
   // The count and the total move exactly as the payment does.
   claim @payment_count - count_of(payment) == old @payment_count - count_of(old payment)
   claim @total_cents - cents_of(payment) == old @total_cents - cents_of(old payment)
 
-  claim if (old self).is_sealed { fails }
+  spec wanted_total = old @total_cents - cents_of(old payment) + cents_of(new)
+  claim succeeds == (not (old self).is_sealed and old payment is not none and fits(wanted_total))
+  claim if succeeds { payment == new }
   claim if fails { self == old self and payment == old payment }
   claim @is_sealed == old @is_sealed and @last_number == old @last_number
-  claim if succeeds { payment == outcome(change) }
-
-  // A new payment never replaces another, and a correction never brings back one that was removed.
-  claim if succeeds { (change is :add(_)) == (old payment is none) }
-
-  // An edit to an open batch is refused only for that, or at a limit.
-  spec wanted_total = old @total_cents - cents_of(old payment) + cents_of(outcome(change))
-  claim if not (old self).is_sealed
-      and (change is :add(_)) == (old payment is none)
-      and (change is not :add(_) or old @payment_count < 100_000)
-      and Int.min_value() <= wanted_total <= Int.max_value() {
-    succeeds
-  }
 
   @check_open()
-  var count = @payment_count, total = i128(@total_cents)
-  if change is :add(_) {
-    if payment is not none { fail error.other("a new payment's number is taken") }
-    if count >= max_payments {
-      fail error.conflict("A batch holds at most {max_payments} payments.", code: "batch_full")
-    }
-  } else {
-    replaced = payment else fail error.not_found()
-    count -= 1
-    total -= replaced.amount_cents
-  }
-
-  changed: Payment? = match change {
-    :add(new) | :correct(new) => new
-    :remove => none
-  }
-
-  if changed is some(new) {
-    count += 1
-    total += new.amount_cents
-  }
-
-  @total_cents = Int.of(total)
-    else fail error.conflict("The batch's total wouldn't fit in 64 bits.", code: "total_too_large")
-  @payment_count = count
-  payment = changed
+  replaced = payment else fail error.not_found()
+  var total = i128(@total_cents) - replaced.amount_cents
+  if new is some(corrected) { total += corrected.amount_cents }
+  @total_cents = checked_total(total)
+  if new is none { @payment_count -= 1 }
+  payment = new
 }
+
+fn checked_total(total: i128) -> Int {
+  Int.of(total)
+    else fail error.conflict("The batch's total wouldn't fit in 64 bits.", code: "total_too_large")
+}
+
+spec fn fits(total: Int) -> Bool { Int.min_value() <= total <= Int.max_value() }
 
 spec fn count_of(payment: Payment?) -> Int {
   if payment is none { 0 } else { 1 }
 }
 
 spec fn cents_of(payment: Payment?) -> Int { payment?.amount_cents else 0 }
-
-spec fn outcome(change: Edit) -> Payment? {
-  match change {
-    :add(payment) | :correct(payment) => payment
-    :remove => none
-  }
-}

@@ -9,10 +9,10 @@ import server/owned
 import server/verbs { Verbs }
 import ./access { Operator }
 import ./batch_file { Payee, Payment }
-import ./batch_store { Step }
+import ./batch_store
 
 pub fn add_routes(edit router: http.Router<Text>) {
-  router.with(http.Options { max_body: 1 << 20, cpu: 2s }, group => {
+  router.with(http.Options { max_body: 1 << 20 }, group => {
     group.change("POST /partners/:partner/batches/:batch/payments", add_payments)
   })
 
@@ -41,11 +41,11 @@ fn add_payments(operator: Operator, edit tx: Tx, batch: Int, new: NewPayments) -
 }
 
 fn correct_payment(operator: Operator, edit tx: Tx, batch: Int, number: Int, sent: SentPayment) {
-  batch_store.apply(edit tx, operator, batch, [Step { number, change: :correct(sent.payment()) }])
+  batch_store.replace_payment(edit tx, operator, batch, number, sent.payment())
 }
 
 fn remove_payment(operator: Operator, edit tx: Tx, batch: Int, number: Int) {
-  batch_store.apply(edit tx, operator, batch, [Step { number, change: :remove }])
+  batch_store.replace_payment(edit tx, operator, batch, number, none)
 }
 
 data Listed is Json, Row { number: Int, payee: Text, amount_cents: Int, value_date: Date }

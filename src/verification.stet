@@ -4,7 +4,7 @@
 import codec
 import json { Json }
 import sha256
-import ./batch_file { Contents, Payment }
+import ./batch_file { Contents }
 
 // The count and the total are the batch's own, which are kept as its payments are edited. They
 // aren't worked out from the rows, so they show if a row has been lost or changed in another way.
@@ -56,7 +56,7 @@ fn verify(file: [u8], stored: Stored) -> Report {
 
   if batch_file.decode(file) is some(decoded) {
     decoded_count = decoded.payments.size
-    decoded_total_cents = Int.of(exact_total(decoded.payments))
+    decoded_total_cents = Int.of(batch_file.exact_total(decoded.payments))
     if decoded.batch_id != expected.batch_id or decoded.total_cents != expected.total_cents {
       problems.push(:header_differs)
     }
@@ -78,13 +78,4 @@ fn verify(file: [u8], stored: Stored) -> Report {
     size_bytes: file.size,
     sha256: codec.hex(sha256.sha256(file)),
   }
-}
-
-// Part of a sum may need over 64 bits even if the whole doesn't.
-fn exact_total(payments: [Payment]) -> i128 {
-  claim result == payments.sum(payment => payment.amount_cents)
-
-  var total: i128 = 0
-  for payment in payments { total += payment.amount_cents }
-  total
 }

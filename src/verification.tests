@@ -1,4 +1,5 @@
 import time { Date }
+import ./batch_file { Payment }
 
 fn stored_batch(amounts: [Int], total_cents: Int) -> Stored {
   value_date = Date.from_day_number(20_878)
