@@ -13,3 +13,17 @@
 5. Nobody is given a file or a report from before the last change to a payment.
 6. A sealed batch never changes.
 7. A partner sees only its own batches, and can't change any.
+
+## Other rules
+- There's one team, and every operator may work on every partner's batches.
+- A batch holds at most 100,000 payments (409 `batch_full`), and one request adds at most 1,000.
+- A payee is 1 to 100 bytes. A partner's or a batch's name is 1 to 100 characters, and no two partners have the same one.
+- An amount may be zero or negative. An edit is refused if the batch's total would no longer fit in a signed 64-bit number (409 `total_too_large`).
+- A value date is in the years 1 to 9999. It may be in the past, or before the previous payment's.
+- Payments are in the order that they were added. A correction keeps its payment's place and number, and a removed payment's number isn't used again. Of two corrections to one payment, the later wins.
+- A partner sees a batch as soon as it's started, so it should settle only one whose report says `is_sealed`, and whose file has that report's hash.
+- An empty batch has a file, and can be sealed. No batch can be unsealed, deleted or moved to another partner.
+- A batch fails its check if its rows were changed outside this service, so that they disagree with its count or total. No route repairs that, since the service can't know which is right. It's offered again as soon as the rows are mended.
+- A cached file is also dropped after a day, at a restart, or to make room.
+- A partner's key works until it's revoked, even if the admin who issued it changes their password. It gets 404 for another partner's batches, and 401 on an operator's routes.
+- An operator who forgets their password is removed and added again.

@@ -1,2 +1,77 @@
 # Varint payment batch encoder
-An HTTP service on Postgres that encodes batches of outgoing payments for settlement partners.
+An HTTP service on Postgres. Operators build batches of outgoing payments, each for one settlement partner. The service encodes a batch as a compact file, decodes that again, and offers it only if it matches what's stored. Partners' systems fetch the file and its verification report with their own keys, and both are cached until a payment in the batch changes.
+
+## Running it
+Postgres 14 or later has to be installed.
+
+    export ADMIN_NAME=root ADMIN_PASSWORD=$(openssl rand -hex 16)
+    stet run        # serves it at http://127.0.0.1:8080, on a development database
+    stet release    # writes a release to out/, which runs on the Postgres that DATABASE_URL names
+
+HOST and PORT say where it listens, and HOSTS lists the names that it answers to. Any number of copies can share a database.
+
+In another shell that has the same ADMIN_PASSWORD:
+
+    field() { python3 -c "import json, sys; print(json.load(sys.stdin)$1)"; }
+    url=http://127.0.0.1:8080
+    token=$(curl -s $url/login --json '{"name": "root", "password": "'$ADMIN_PASSWORD'"}' | field '["token"]')
+    admin() { curl -s -H "Authorization: Bearer $token" "$@"; }
+
+    admin $url/partners --json '{"name": "Bank"}'
+    key=$(admin $url/partners/1/keys --json '{"label": "nightly", "password": "'$ADMIN_PASSWORD'"}' | field '["key"]')
+    admin $url/partners/1/batches --json '{"name": "March"}'
+    batch=$url/partners/1/batches/1
+    admin $batch/payments --json '{"payments": [{"payee": "Ann", "amount_cents": 150, "value_date": "2027-03-01"}]}'
+
+    hash=$(admin $batch/report | field '["report"]["sha256"]')
+    admin $batch/seal --json '{"sha256": "'$hash'"}'
+    curl -s -H "Authorization: Bearer $key" $batch/file | od -An -tx1
+
+## Routes
+Send a session's token or a partner's key as a bearer token. The admin is an operator too. Below, BATCH is `/partners/:partner/batches/:batch`, and a payment is `{payee, amount_cents, value_date}`.
+
+| Route | Who | What it does |
+|-|-|-|
+| `POST /login` | Anyone | Takes `{name, password}`, and returns a `token` that lasts 12 hours |
+| `POST /logout`, `POST /password` | Operator | Ends the session, or takes `{old_password, new_password}` |
+| `POST /operators`, `GET /operators`, `DELETE /operators/:id` | Admin | Adds an operator from `{name, password}`, lists them, or removes one |
+| `POST /partners` | Admin | Adds a partner from `{name}` |
+| `GET /partners` | Operator | Lists the partners |
+| `POST /partners/:partner/keys` | Admin | Takes `{label, password}`, with the admin's own password, and shows a new `key` once |
+| `GET /partners/:partner/keys`, `DELETE /partners/:partner/keys/:id` | Admin | Lists a partner's keys, or revokes one |
+| `POST /partners/:partner/batches` | Operator | Starts a batch from `{name}` |
+| `GET /partners/:partner/batches`, `GET BATCH` | Operator or partner | Shows batches, with their counts and totals |
+| `POST BATCH/payments` | Operator | Adds `{payments: […]}` at the end, all or none, and returns their first and last numbers |
+| `GET BATCH/payments` | Operator | Lists the payments in order |
+| `PUT BATCH/payments/:number`, `DELETE BATCH/payments/:number` | Operator | Corrects or removes a payment |
+| `GET BATCH/report` | Operator or partner | Returns `{batch_id, is_sealed, report}` |
+| `GET BATCH/export` | Operator or partner | The same, with the `file` in base64 if the check passed |
+| `GET BATCH/file` | Operator or partner | Downloads the file, or gets 409 `check_failed`. Its ETag is its SHA-256, so a poll with `If-None-Match` gets 304 |
+| `POST BATCH/seal` | Operator | Takes the report's `{sha256}`, and makes the batch final if that's still its file and the check passes |
+| `GET /healthz` | Anyone | Says whether the server is ready |
+
+A list of partners, batches or payments takes `limit`, and `after` with the last page's `next`. Send an `Idempotency-Key` header with new payments, and a retry won't add them twice. Amounts are JSON numbers of up to 64 bits, which JavaScript's `JSON.parse` rounds above 2^53.
+
+A report has `passed`, the stored and the decoded count and total, the file's size and SHA-256, and a list of `problems`: `unreadable`, `header_differs`, `records_differ`, `count_differs` or `total_differs`.
+
+## The file's format
+An *unsigned* number is a varint: seven bits in each byte, lowest first, with the top bit set in every byte but the last. It takes as few bytes as it can. A *signed* number n is zigzag coded first, as 2n if it's 0 or more, and otherwise as -2n - 1.
+
+| Part | Fields, in order |
+|-|-|
+| The header | The four bytes `VPB1`, the batch's id (signed), its total in cents (signed), and the number of records (unsigned) |
+| Each record | The days since the previous record's value date, or since 1970-01-01 for the first (signed), the amount in cents (signed), the payee's size in bytes (unsigned), and the payee in UTF-8 |
+
+Nothing follows the last record. Add up the amounts in more than 64 bits, or with wrapping, since only the whole sum is sure to fit.
+
+## What's proved, and what isn't
+**Proved,** for every input:
+- Any signed 64-bit number is read back as it was written (src/varint.stet).
+- A varint that's written takes at most ten bytes, and never ends with a zero continuation byte.
+- Decoding a batch's file gives the payments that were encoded, in order, with the same dates, amounts and payees, and the same total (src/batch_file.stet).
+- The check passes exactly when the payments agree with the batch's stored count and total. An export has a file only if it passes, and that file's records are those payments and add up to that total (src/verification.stet). Reading the payments from the database, in order, is only tested.
+- Adding, correcting or removing payments moves the count and the total by exactly as much, and is refused for a sealed batch (src/edits.stet). Locking and saving are only tested.
+
+**Checked at run time:** each file is decoded and compared with the stored rows as it's built, and again as its batch is sealed. The database refuses an insert, an update or a delete that would change a sealed batch, from any program.
+
+**Only tested:** that the bytes are in the format above, by hand and by a separate decoder; that the routes send the export's file and no other; that the cache is used, and is never stale; that a partner reaches only its own batches and changes none; edits, fetches and seals that happen at once; and retries. test/largest_batch.py runs a full batch through the built server.
