@@ -9,3 +9,4 @@ limits src/main.stet
   only src/access may use server/tables
   only src/batch_store may use src/access.editable_payments, src/access.editable_tables
   nobody may use db.unchecked
+  only src/access, src/partner_keys may use other opt-outs
