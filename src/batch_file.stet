@@ -74,6 +74,7 @@ fn put_records(edit out: List<u8>, payments: [Payment]) {
 
   var previous: DayNumber = first_day
   for i, payment in payments {
+    // What's written so far, followed by the records that remain, is the whole.
     invariant out + records_bytes(previous, payments[i..])
       == old out + records_bytes(first_day, payments)
 

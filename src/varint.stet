@@ -55,7 +55,6 @@ pub fn read_unsigned(input: [u8]) -> (u64, [u8])? {
         and is_well_formed(unsigned_bytes(n))
     }
   } by {
-    leb128.reads_back(input, n)
     always_well_formed(n)
   }
 
@@ -87,6 +86,4 @@ pub fn reads_back(n: Int, later: [u8]) -> Bool {
   found == n and rest == later
 }
 
-pub proof fn always_well_formed(n: u64) {
-  claim is_well_formed(unsigned_bytes(n)) by { unfold leb128.encoding(Int(n)) 10 }
-}
+pub proof fn always_well_formed(n: u64) { claim is_well_formed(unsigned_bytes(n)) }
