@@ -24,6 +24,7 @@
 - A partner sees a batch as soon as it's started, so it should settle only one whose report says `is_sealed`, and whose file has that report's hash.
 - An empty batch has a file, and can be sealed. No batch can be unsealed, deleted or moved to another partner.
 - A batch fails its check if its rows were changed outside this service, so that they disagree with its count or total. No route repairs that, since the service can't know which is right. It's offered again as soon as the rows are mended.
+- No program can truncate the payments, even if no batch is sealed. It has to delete them.
 - A cached file is also dropped after a day, at a restart, or to make room.
 - A partner's key works until it's revoked, even if the admin who issued it changes their password. It gets 404 for another partner's batches, and 401 on an operator's routes.
 - An operator who forgets their password is removed and added again.

@@ -89,5 +89,19 @@ pub Migrations is db.Schema {
           partner_id bigint not null references partner)
         """,
     ),
+
+    // A truncate fires none of the triggers above, and even an earlier snapshot then finds no rows.
+    // One of batch or partner has to include payment, so this refuses those too.
+    db.step(
+      "refuse_payment_truncate",
+      """
+        create function refuse_truncate() returns trigger language plpgsql as $$
+          begin
+            raise '% cannot be truncated', tg_table_name using hint = 'Use delete.';
+          end $$;
+        create trigger payment_truncated before truncate on payment
+          execute function refuse_truncate()
+        """,
+    ).ignorable(),
   ]
 }

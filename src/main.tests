@@ -372,6 +372,20 @@ test "the database refuses another program's change to a sealed batch" {
   })
 }
 
+test "another program can't truncate the payments, of a sealed batch or an open one" {
+  with_batch((admin, batch) => {
+    _ = add_payments(admin, batch, [payment("Ann", 5)])
+    hash = current_hash(admin, batch)  // The file is now cached.
+    if each(false, true) { expect seal(admin, batch, hash).status() == 200 }
+
+    expect tamper("truncate payment") fails error.Error { status: 500, .. }
+    expect tamper("truncate batch cascade") fails error.Error { status: 500, .. }
+    expect tamper("truncate partner cascade") fails error.Error { status: 500, .. }
+    expect admin.get("{batch}/payments").int_at("items.size") == 1
+    expect current_hash(admin, batch) == hash and records(admin, batch) == ["Ann 5 2027-03-01"]
+  })
+}
+
 test "a batch isn't sealed if it has changed since it was reviewed, or fails its check" {
   with_batch((admin, batch) => {
     reviewed = current_hash(admin, batch)
