@@ -103,5 +103,23 @@ pub Migrations is db.Schema {
           execute function refuse_truncate()
         """,
     ).ignorable(),
+
+    // No program chooses a version, so none can bring an old one back. And the renewal has to find
+    // the real batch table, even in a session that has a temporary one of that name.
+    db.step(
+      "protect_payments_version",
+      """
+        create function choose_payments_version() returns trigger language plpgsql as $$
+          begin
+            new.payments_version = gen_random_uuid();
+            return new;
+          end $$;
+        create trigger payments_version_set before update on batch for each row
+          when (new.payments_version <> old.payments_version)
+          execute function choose_payments_version();
+        select set_config('search_path', current_setting('search_path') || ', pg_temp', true);
+        alter function renew_payments_version() set search_path from current
+        """,
+    ).ignorable(),
   ]
 }

@@ -266,6 +266,41 @@ test "every kind of edit shows at the next fetch, even if it keeps the total" {
   })
 }
 
+test "a program that saves a batch's row back as it had read it doesn't bring an old file back" {
+  with_batch((admin, batch) => {
+    _ = add_payments(admin, batch, [payment("Ann", 5)])
+    expect records(admin, batch) == ["Ann 5 2027-03-01"]
+
+    tamper("create table loaded as select * from batch")
+    _ = admin.put("{batch}/payments/1", payment("Bo", 5))
+    tamper("update batch set payments_version = (select payments_version from loaded)")
+    expect records(admin, batch) == ["Bo 5 2027-03-01"]
+  })
+}
+
+// Postgres looks for a name among a session's temporary tables first.
+fn rename_payees_beside_temporary_batch() {
+  tamper("""
+    do $$ begin
+      create temporary table batch on commit drop as select * from batch;
+      update payment set payee = payee || '!';
+    end $$
+    """)
+}
+
+test "a program's own temporary table called batch gets past neither the cache nor the seal" {
+  with_batch((admin, batch) => {
+    _ = add_payments(admin, batch, [payment("Ann", 5)])
+    expect records(admin, batch) == ["Ann 5 2027-03-01"]
+    rename_payees_beside_temporary_batch()
+    expect records(admin, batch) == ["Ann! 5 2027-03-01"]
+
+    expect seal(admin, batch, current_hash(admin, batch)).status() == 200
+    expect rename_payees_beside_temporary_batch() fails error.Error { status: 500, .. }
+    expect test_db.rows("select payee from payment") == [["Ann!"]]
+  })
+}
+
 // With the triggers off, a changed row can only show if the file is built again.
 test "a file isn't built again until a payment in its own batch changes" {
   with_batch((admin, batch) => {
