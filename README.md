@@ -8,7 +8,7 @@ Postgres 14 or later has to be installed.
     stet run        # serves it at http://127.0.0.1:8080, on a development database
     stet release    # writes a release to out/, which runs on the Postgres that DATABASE_URL names
 
-HOST and PORT say where it listens, and HOSTS lists the names that it answers to. Any number of copies can share a database.
+HOST and PORT say where it listens, and HOSTS lists the names that it answers to. Any number of copies can share a database. Another role that writes batches or payments needs `select, insert, delete` on the table `movement`, which the triggers use.
 
 In another shell that has the same ADMIN_PASSWORD:
 
@@ -72,6 +72,6 @@ Nothing follows the last record. Add up the amounts in more than 64 bits, or wit
 - The check passes exactly when the payments agree with the batch's stored count and total. An export has a file only if it passes, and that file's records are those payments and add up to that total (src/verification.stet). Reading the payments from the database, in order, is only tested.
 - Adding, correcting or removing payments moves the count and the total by exactly as much, and is refused for a sealed batch (src/edits.stet). Locking and saving are only tested.
 
-**Checked at run time:** each file is decoded and compared with the stored rows as it's built, and again as its batch is sealed. The database refuses an insert, an update or a delete that would change a sealed batch, from any program, and any truncate of the payments.
+**Checked at run time:** each file is decoded and compared with the stored rows as it's built, and again as its batch is sealed. The database refuses an insert, an update or a delete that would change a sealed batch, from any program, and any truncate of the payments. It also refuses a commit that moves a batch's payments and its count or total by different amounts, unless that mends the batch.
 
 **Only tested:** that the bytes are in the format above, by hand and by a separate decoder; that the routes send the export's file and no other; that the cache is used, and is never stale; that a partner reaches only its own batches and changes none; edits, fetches and seals that happen at once; and retries. test/largest_batch.py runs a full batch through the built server.

@@ -121,5 +121,75 @@ pub Migrations is db.Schema {
         alter function renew_payments_version() set search_path from current
         """,
     ).ignorable(),
+
+    add_up_at_commit,
   ]
 }
+
+// A transaction commits only if it moves each batch's count and total exactly as it moves its
+// payments. So a batch that adds up always will. One that was damaged earlier is mended by a
+// transaction that leaves it adding up, and only that takes a recount.
+//
+// Each write adds entries to `movement`: positive for a payment, and negative for what the batch's
+// own row says. The commit takes them out again, and they have to cancel. db_rules.always would
+// recount the batch at every edit, which made a correction to the largest 15 times as slow.
+const add_up_at_commit = db.step(
+  "add_up_at_commit",
+  """
+    select set_config('search_path', current_setting('search_path') || ', pg_temp', true);
+    create table movement (
+      batch_id bigint not null, payments numeric not null, cents numeric not null);
+    create index on movement (batch_id);
+
+    create function move_payments() returns trigger language plpgsql
+      set search_path from current as $$
+      declare direction int = tg_argv[0];
+      begin
+        insert into movement
+          select batch_id, direction * count(*), direction * sum(amount_cents)
+          from changed group by batch_id;
+        return null;
+      end $$;
+    create trigger move_added after insert on payment referencing new table as changed
+      execute function move_payments(1);
+    create trigger move_removed after delete on payment referencing old table as changed
+      execute function move_payments('-1');
+    create trigger move_changed_from after update on payment referencing old table as changed
+      execute function move_payments('-1');
+    create trigger move_changed_to after update on payment referencing new table as changed
+      execute function move_payments(1);
+
+    create function move_batch() returns trigger language plpgsql
+      set search_path from current as $$
+      begin
+        insert into movement
+          select old.id, old.payment_count, old.total_cents where tg_op <> 'INSERT'
+          union all
+          select new.id, -new.payment_count::numeric, -new.total_cents::numeric
+            where tg_op <> 'DELETE';
+        return null;
+      end $$;
+    create trigger move_batch
+      after insert or delete or update of id, payment_count, total_cents on batch
+      for each row execute function move_batch();
+
+    create function check_movements() returns trigger language plpgsql
+      set search_path from current as $$
+      declare is_uneven boolean;
+      begin
+        with taken as (delete from movement where batch_id = new.batch_id returning *)
+          select sum(payments) <> 0 or sum(cents) <> 0 into is_uneven from taken;
+        if is_uneven then
+          perform from batch where id = new.batch_id and (payment_count, total_cents) <> (
+            select count(*), coalesce(sum(amount_cents), 0) from payment
+            where partner_id = batch.partner_id and batch_id = batch.id);
+          if found then
+            raise 'the payments of batch % would not add up to its count and total', new.batch_id;
+          end if;
+        end if;
+        return null;
+      end $$;
+    create constraint trigger batch_adds_up after insert on movement initially deferred
+      for each row execute function check_movements()
+    """,
+).ignorable()

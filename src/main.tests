@@ -17,9 +17,10 @@ with scenarios
 // The test database accepts any client, so its password is empty.
 with Keys, KeyChecks = FakeKeys.with_keys([("DATABASE_URL", "".bytes)])
 
+fn admin_settings() -> List<Text> { ["ADMIN_NAME=root", "ADMIN_PASSWORD={password_of("root")}"] }
+
 fn with_server(scene: fn()) {
-  admin_settings: List<Text> = ["ADMIN_NAME=root", "ADMIN_PASSWORD={password_of("root")}"]
-  test_db.run(main, database.Migrations.steps, settings: admin_settings, scene)
+  test_db.run(main, database.Migrations.steps, settings: admin_settings(), scene)
 }
 
 // ## Accounts and partners
@@ -227,6 +228,14 @@ fn tamper(statement: sql.Statement) {
   with db.Pool = db.new_pool(), db.Db = test_db.of_scene() { _ = db.execute(statement) }
 }
 
+// Like `tamper`, for a program that turns off the check that a batch adds up.
+fn damage(statement: sql.Statement) {
+  tamper("alter table movement disable trigger batch_adds_up")
+  tamper(statement)
+  tamper("delete from movement")
+  tamper("alter table movement enable trigger batch_adds_up")
+}
+
 test "the file, the report and the two together agree" {
   with_batch((admin, batch) => {
     expect records(admin, batch) == []
@@ -324,9 +333,9 @@ test "a damaged batch is withheld at once, and offered again when it's repaired"
     _ = add_payments(admin, batch, [payment("Ann", 5), payment("Bo", 0)])
     good = records(admin, batch)
     match each(0..3) {
-      0 => tamper("update payment set amount_cents = 6 where number = 1")
-      1 => tamper("update batch set total_cents = 6")
-      else => tamper("delete from payment where number = 2")
+      0 => damage("update payment set amount_cents = 6 where number = 1")
+      1 => damage("update batch set total_cents = 6")
+      else => damage("delete from payment where number = 2")
     }
 
     refused = admin.get("{batch}/file")
@@ -339,6 +348,51 @@ test "a damaged batch is withheld at once, and offered again when it's repaired"
     tamper("update batch set total_cents = 5")
     tamper("insert into payment values (1, 1, 2, 'Bo', 0, '2027-03-01') on conflict do nothing")
     expect records(admin, batch) == good
+  })
+}
+
+// The triggers here stand in for a slip in the code that saves new payments.
+test "a route that saves other rows than it counted is rolled back at its commit" {
+  with_batch((admin, batch) => {
+    _ = add_payments(admin, batch, [payment("Ann", 5)])
+    tamper("""
+      create function slip() returns trigger language plpgsql as $$
+        begin
+          if new.payee = 'Lost' then return null; end if;
+          if new.payee = 'Off' then new.amount_cents = new.amount_cents + 1; end if;
+          return new;
+        end $$
+      """)
+    tamper("create trigger slip before insert on payment for each row execute function slip()")
+
+    slipped = payment(each("Lost", "Off"), 0)
+    expect add_payments(admin, batch, [payment("Bo", 1), slipped]).status() == 500
+    expect count_and_total(admin, batch) == (1, 5) and records(admin, batch) == ["Ann 5 2027-03-01"]
+    expect add_payments(admin, batch, [payment("Bo", 1)]).int_at("first_number") == 2
+  })
+}
+
+test "an upgrade that adds the check at the commit starts on sealed and damaged batches" {
+  steps = database.Migrations.steps
+  old_rows: List<Sql> = [
+    "insert into partner (name) values ('Bank')",
+    """
+      insert into batch (partner_id, name, payment_count, total_cents, last_number)
+      values (1, 'Sealed', 1, 5, 1), (1, 'Damaged', 1, 6, 1)
+      """,
+    "insert into payment values (1, 1, 1, 'Ann', 5, '2027-03-01'), (1, 2, 1, 'Bo', 5, '2027-03-01')",
+    "update batch set is_sealed = true where id = 1",
+  ]
+  test_db.run(main, steps[..14], settings: admin_settings(), inserts: old_rows, () => {
+    (admin, damaged) = (log_in("root"), "/partners/1/batches/2")
+    expect records(admin, "/partners/1/batches/1") == ["Ann 5 2027-03-01"]
+    expect add_payments(admin, damaged, [payment("Cy", 1)]).status() == 201
+    expect admin.get("{damaged}/file").text_at("code") == "check_failed"
+
+    expect tamper("update batch set total_cents = 8 where id = 2") fails error.Error { .. }
+    tamper("update batch set total_cents = 6 where id = 2")
+    expect records(admin, damaged) == ["Bo 5 2027-03-01", "Cy 1 2027-03-01"]
+    expect tamper("update batch set total_cents = 7 where id = 2") fails error.Error { .. }
   })
 }
 
@@ -427,7 +481,7 @@ test "a batch isn't sealed if it has changed since it was reviewed, or fails its
     _ = add_payments(admin, batch, [payment("Ann", 5)])
     expect seal(admin, batch, reviewed).text_at("code") == "file_changed"
 
-    tamper("update payment set amount_cents = 6")
+    damage("update payment set amount_cents = 6")
     expect seal(admin, batch, current_hash(admin, batch)).text_at("code") == "check_failed"
     expect admin.get(batch).json_at("is_sealed") == "false"
   })

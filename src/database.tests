@@ -1,0 +1,105 @@
+// These tests write to the tables directly, as another program or a mistaken route would.
+import error
+import fake_net
+import sql
+import server/db { Schema, Tx }
+import server/test_db
+
+with fake_net.Network = test_db.network(),
+  Net = fake_net.FakeNet {},
+  test_db.TestDb = test_db.new(Migrations.steps)
+
+// Each of these moves one side of a batch without the other. Some undo what others do.
+type Write =
+  | add_row
+  | add_free_row
+  | remove_rows
+  | raise_amounts
+  | move_rows
+  | count_one_in
+  | count_free_one_in
+  | count_none
+  | raise_total
+  | recount
+  | replace_batch
+
+fn statement_for(write: Write) -> sql.Statement {
+  match write {
+    :add_row => "insert into payment values (1, 1, nextval('numbers'), 'Bo', 5, '2027-03-01')"
+    :add_free_row => "insert into payment values (1, 1, nextval('numbers'), 'Bo', 0, '2027-03-01')"
+    :remove_rows => "delete from payment where batch_id = 1"
+    :raise_amounts => "update payment set amount_cents = amount_cents + 1"
+    :move_rows => "update payment set batch_id = 3 - batch_id"
+    :count_one_in => "update batch set payment_count = payment_count + 1, total_cents = total_cents + 5 where id = 1"
+    :count_free_one_in => "update batch set payment_count = payment_count + 1 where id = 1"
+    :count_none => "update batch set payment_count = 0, total_cents = 0 where id = 1"
+    :raise_total => "update batch set total_cents = total_cents + 1 where id = 1"
+    :recount => """
+      update batch set (payment_count, total_cents) =
+        (select count(*), coalesce(sum(amount_cents), 0) from payment where batch_id = batch.id)
+      """
+    :replace_batch => """
+      do $$ begin
+        delete from payment where batch_id = 1;
+        delete from batch where id = 1;
+        insert into batch (id, partner_id, name) values (1, 1, 'Again');
+      end $$
+      """
+  }
+}
+
+// Leaves one payment of 5 cents in the first batch, and none in the second.
+fn reset(edit tx: Tx) {
+  tx.execute("delete from payment")
+  tx.execute("delete from batch")
+  tx.execute("insert into batch (id, partner_id, name) values (1, 1, 'A'), (2, 1, 'B')")
+  tx.execute(statement_for(:add_row))
+  tx.execute(statement_for(:count_one_in))
+}
+
+// This is the rule as NOTES.md has it, worked out the slow way.
+fn all_add_up(edit tx: Tx) -> Bool {
+  tx.all<Int>("""
+    select id from batch
+    where payment_count <> (select count(*) from payment where batch_id = batch.id)
+      or total_cents <> (select coalesce(sum(amount_cents), 0) from payment where batch_id = batch.id)
+    """)
+    .is_empty()
+}
+
+data RolledBack { adds_up: Bool }
+
+fn would_add_up(writes: [Write]) -> Bool {
+  db.transaction(tx => {
+    for write in writes { tx.execute(statement_for(write)) }
+    fail RolledBack { adds_up: all_add_up(edit tx) }
+  }) catch RolledBack(tried) {
+    tried.adds_up
+  }
+}
+
+fn commits(writes: [Write]) -> Bool {
+  db.transaction(
+    tx => for write in writes { tx.execute(statement_for(write)) }
+  ) catch error.Error { status: 500, .. } {
+    return false
+  }
+
+  true
+}
+
+test "two writes commit together exactly when they leave every batch adding up" {
+  test_db.connect(connection => with db.Pool = db.new_pool(), db.Db = connection {
+    _ = db.execute("create sequence numbers")
+    _ = db.execute("insert into partner (name) values ('Bank')")
+    for first in Write.all {
+      for second in Write.all {
+        db.transaction(tx => reset(edit tx))
+        writes = [first, second]
+        adds_up = would_add_up(writes)
+        expect (writes, commits(writes)) == (writes, adds_up)
+        expect db.all<Int>("select batch_id from movement").is_empty()
+      }
+    }
+  })
+}
