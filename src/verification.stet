@@ -30,13 +30,18 @@ pub type Export { pub readonly report: Report, pub readonly file: List<u8>? }
 
 pub Export is Json
 
+// The cache keeps an export as JSON, which loses nothing.
+pub proof fn survives_the_cache(made: Export) {
+  claim json.try_decode<Export>(json.encode(made)) == some(made)
+}
+
 pub fn export(stored: Stored) -> Export {
   spec payments = stored.contents.payments
+  spec sum = payments.sum(payment => payment.amount_cents)
 
   // A batch passes just when its payments agree with its count and its total.
   claim result.report.passed
-    == (payments.size == stored.payment_count
-      and payments.sum(payment => payment.amount_cents) == stored.contents.total_cents)
+    == (payments.size == stored.payment_count and sum == stored.contents.total_cents)
 
   // Whoever decodes a file that's offered gets the stored payments, and they add up to the total.
   claim if result.file is some(file) {
@@ -44,6 +49,29 @@ pub fn export(stored: Stored) -> Export {
       and decoded == stored.contents
       and decoded.payments.sum(payment => payment.amount_cents) == stored.contents.total_cents
   }
+
+  // The report's size and hash are those of the file that's offered.
+  claim if result.file is some(file) {
+    result.report.size_bytes == file.size and result.report.sha256 == codec.hex(sha256.sha256(file))
+  }
+
+  // Even if it's withheld, they're those of the stored batch's encoding.
+  claim result.report.size_bytes == batch_file.encode(stored.contents).size
+  claim result.report.sha256 == codec.hex(sha256.sha256(batch_file.encode(stored.contents)))
+
+  // The stored figures are the batch's own, and the decoded ones are its payments'.
+  claim result.report.stored_count == stored.payment_count
+  claim result.report.stored_total_cents == stored.contents.total_cents
+  claim result.report.decoded_count is some(count) and count == payments.size
+  claim match result.report.decoded_total_cents {
+    some(total) => total == sum
+    none => sum < Int.min_value() or sum > Int.max_value()
+  }
+
+  // The problems are just those that the batch has.
+  claim result.report.problems
+    == (if payments.size != stored.payment_count { [Problem.count_differs] } else { [] })
+      + (if sum != stored.contents.total_cents { [Problem.total_differs] } else { [] })
 
   file = batch_file.encode(stored.contents)
   report = verify(file, stored)
