@@ -10,3 +10,6 @@ limits src/main.stet
   only src/batch_store may use src/access.editable_payments, src/access.editable_tables
   nobody may use db.unchecked
   only src/access, src/partner_keys may use other opt-outs
+
+  // A file can't be made without being checked.
+  only src/verification may use src/batch_file.encode

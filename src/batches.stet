@@ -56,6 +56,15 @@ fn find_batch(edit tx: Tx, partner: PartnerRows, batch: Int) -> Batch {
 data Reviewed is Json { sha256: Text }
 
 fn seal(operator: Operator, edit tx: Tx, batch: Int, reviewed: Reviewed) -> Batch {
+  // A seal stands only if the batch, as read under its lock, passes and has the reviewed hash.
+  claim before exports.fetch(_, _, fetched) { batch_store.seal(batch: fetched) returned _ }
+  claim before batch_store.seal(_, _, sealed) { sealed == batch }
+  claim if succeeds {
+    last exports.fetch(batch: batch) returned found
+      and found.0.report.passed
+      and found.0.report.sha256 == reviewed.sha256
+  }
+
   // This comes first because it takes the batch's lock. A refusal below rolls it back.
   batch_store.seal(edit tx, operator, batch)
 

@@ -38,6 +38,18 @@ Edition is cached.Question<PartnerRows> {
 }
 
 fn Edition.build(self, partner: PartnerRows, edit tx: Tx) -> Export {
+  // What's checked is the rows that were read, against the batch's own count and total.
+  claim before verification.export(stored) {
+    stored.payment_count == @payment_count
+      and stored.contents.total_cents == @total_cents
+      and stored.contents.batch_id == @id
+      and any Tx.all<Payment> returned rows { rows == stored.contents.payments }
+  }
+
+  claim if succeeds {
+    any verification.export returned made { identical(result, made) }
+  }
+
   payments = tx.all<Payment>("""
     select payee, amount_cents, value_date from {access.payments(partner, @id)} order by number
     """)
@@ -58,16 +70,38 @@ pub fn fetch(edit tx: Tx, partner: PartnerRows, batch: Int) -> (Export, Bool) {
 data Shown is Json { batch_id: Int, is_sealed: Bool, report: Report, file: List<u8>? }
 
 fn show_export(reader: Reader, edit tx: Tx, batch: Int) -> Shown {
+  claim if succeeds {
+    last fetch(batch: batch) returned found
+      and result.report == found.0.report
+      and result.file == found.0.file
+      and result.is_sealed == found.1
+  }
+
+  claim if succeeds { (result.file is not none) == result.report.passed }
+
   (export, is_sealed) = fetch(edit tx, reader.partner, batch)
   Shown { batch_id: batch, is_sealed, report: export.report, file: export.file }
 }
 
 fn show_report(reader: Reader, edit tx: Tx, batch: Int) -> Shown {
+  claim if succeeds {
+    last fetch(batch: batch) returned found
+      and result.report == found.0.report
+      and result.file is none
+      and result.is_sealed == found.1
+  }
+
   (export, is_sealed) = fetch(edit tx, reader.partner, batch)
   Shown { batch_id: batch, is_sealed, report: export.report, file: none }
 }
 
 fn download(reader: Reader, edit tx: Tx, request: Request, batch: Int) -> Response {
+  // There's a reply just when the check has passed, and it's made from that export's file.
+  claim succeeds == (last fetch(batch: batch) returned found and found.0.report.passed)
+  claim before http.bytes(_, _, body) {
+    last fetch(batch: batch) returned found and found.0.file == some(body)
+  }
+
   (export, _) = fetch(edit tx, reader.partner, batch)
   file = export.file else fail check_failed()
   var response = http.bytes(200, "application/octet-stream", file)

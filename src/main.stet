@@ -12,6 +12,7 @@ import server/members
 import server/session
 import server/session_sql
 import ./access
+import ./batch_store
 import ./batches
 import ./database
 import ./exports
@@ -19,6 +20,9 @@ import ./operators
 import ./partner_keys
 import ./partners
 import ./payments
+
+// No route can seal a batch without the checks that `batches.seal` is proved to make.
+claim never uses batch_store.seal except [batches.seal]
 
 fn add_routes(edit router: http.Router<Text>) {
   operators.add_routes(edit router)
