@@ -73,7 +73,8 @@ Nothing follows the last record. Add up the amounts in more than 64 bits, or wit
 - A report's counts and totals are the stored ones and the payments' own, and it lists just the problems that the batch has. Its size and SHA-256 are those of the export's file. An export is the same after it's written as JSON and read back, as the cache does (src/verification.stet).
 - The report and export routes return the export that was fetched for that batch. A download is made from that export's file, and is refused just when there's none (src/exports.stet). Finding the export in the cache, and sending the reply, are only tested.
 - The one route that seals succeeds only if the batch, fetched after it was marked as sealed, passes its check and has the hash that the operator sent (src/batches.stet). That a refusal undoes the mark is only tested.
-- Adding, correcting or removing payments moves the count and the total by exactly as much, and is refused for a sealed batch (src/edits.stet). Locking and saving are only tested.
+- Adding, correcting or removing payments moves the count and the total by exactly as much, and is refused for a sealed batch (src/edits.stet). The new rows that go to the database are the payments that were counted, in order and with consecutive numbers (src/batch_store.stet). Locking and saving are only tested.
+- A partner's key is let in only as the partner that a lookup returned, and only if that's the one in the path (src/access.stet). The lookup, and that each query keeps to that partner's rows, are only tested.
 
 **Checked at run time:** each file is decoded and compared with the stored rows as it's built, and again as its batch is sealed. The database refuses an insert, an update or a delete that would change a sealed batch, from any program, and any truncate of the payments. It also refuses a commit that moves a batch's payments and its count or total by different amounts, unless that mends the batch.
 

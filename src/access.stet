@@ -59,6 +59,13 @@ pub Reader is verbs.Caller<Text> {
   may_write = false
 
   fn admit(take by: SignedIn<Text>, given: InPartner, edit tx: Tx) -> Reader {
+    // A key is let in only as the partner that it was looked up to belong to.
+    claim if succeeds and api_keys_sql.caller_key_id(by) is not none {
+      last owned.owner_by_row_in<PartnerKeys, OfPartner> returned some(owner)
+        and owner.id == result.partner.id
+        and owner.id == "{given.partner}"
+    }
+
     key_id = api_keys_sql.caller_key_id(by)
       else return Reader { partner: find_partner(edit tx, given.partner) }
 

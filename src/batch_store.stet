@@ -2,10 +2,10 @@
 //
 // A batch may be large, so an edit loads only its head and the one payment that the edit names.
 
-import sql { Row }
+import sql { OneOwner, Row }
 import server/db { Tx }
 import server/db_group
-import ./access { Operator }
+import ./access { Operator, Payments }
 import ./batch_file { Payment }
 import ./edits { Head }
 
@@ -24,6 +24,18 @@ data Numbered is Row { batch_id: Int, number: Int, payment: Payment }
 
 // Adds payments at the end of a batch, and returns the number of the first.
 pub fn add_payments(edit tx: Tx, operator: Operator, batch: Int, payments: [Payment]) -> Int {
+  // The rows that are inserted are the payments that were counted, in order and in this batch.
+  claim before Head.add(_, counted) { counted == payments }
+  claim before Tx.insert_all<Payments, OneOwner, Numbered>(_, _, saved) {
+    saved.size == payments.size and every i in 0..saved.size {
+      saved[i].payment == payments[i]
+        and saved[i].batch_id == batch
+        and saved[i].number == saved[0].number + i
+    }
+  }
+
+  claim if succeeds { Tx.insert_all<Payments, OneOwner, Numbered> returned _ }
+
   key = access.editable_tables(operator).key(["{batch}"])
   (first, _) =
     db_group.update(edit tx, key, Head(), head_tables, _ => true, head => head.add(payments))
