@@ -4,6 +4,7 @@
 - **May a partner still fetch a batch once it's sealed?** SPEC.md says that partners fetch "until the batch is sealed". That's read as the end of the changes, and not of their access: a sealed batch stays available, and its report says that it's final.
 - **Is there more than one partner?** SPEC.md speaks of "a settlement partner" and of "partner systems". There may be several here. Each batch is for one of them, and the others can't see it.
 - **What else is in a payment?** SPEC.md names only an amount and a value date. A payment also has a payee here, as free text, since the partner has to know whom to pay.
+- **May a partner tell how many batches the others have?** All batches are numbered from one sequence, so the gaps between a partner's own ids count the others' batches, though they say nothing else about them. That's left as it is, since the id is in each file and path.
 
 ## Rules that must always hold
 1. An amount is read back as it was written, whatever 64-bit number it is.

@@ -10,6 +10,7 @@ import server/access_test { Customer }
 import server/db { Schema }
 import server/scenarios { Reply, TestClient, anonymous, as_user, kill, start }
 import server/test_db
+import server/two_worlds
 import ./batch_file
 
 with scenarios
@@ -545,6 +546,36 @@ test "a partner can't fetch another's batch, even once it's cached" {
 
     expect other.get("/partners/1/batches").status() == 404
     expect other.get("/partners/2/batches").int_at("items.size") == 0
+  })
+}
+
+// The secret is that the batch exists at all, or else what's in it and whether it's sealed.
+test "nothing that a partner is sent depends on another's batch" {
+  set_time_limit(5m)
+  is_batch_secret = each(true, false)
+  two_worlds.run(with_server, worlds => {
+    admin = log_in("root")
+    (bank, other) = (add_partner(admin, "Bank"), add_partner(admin, "Other"))
+    (bank_system, bank_key) = issue_key(admin, bank, "bank")
+    (other_system, _) = issue_key(admin, other, "other")
+    _ = add_payments(admin, add_batch(admin, other), [payment("Bo", 7)])
+
+    batch = "{bank}/batches/2"
+    if not is_batch_secret { _ = add_batch(admin, bank) }
+    _ = worlds.secretly(owner: bank_system, outsiders: [other_system, anonymous()], () => {
+      if is_batch_secret { _ = add_batch(admin, bank) }
+      _ = add_payments(admin, batch, [payment("Ann", 5)])
+      seal(admin, batch, current_hash(admin, batch))
+    })
+
+    admin_id = admin.get("/operators").text_at("items.0.id")
+    for path in [bank_key, "/operators/{admin_id}"] {
+      expect other_system.delete(path).status() == 401
+    }
+
+    for part in ["", "/export", "/report", "/file", "/payments"] {
+      worlds.also_get(["{batch}{part}", "{other}/batches/2{part}"])
+    }
   })
 }
 
