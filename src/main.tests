@@ -166,6 +166,49 @@ test "payments keep their order and numbers through corrections and removals" {
   })
 }
 
+// Follows a list to its end, and returns the JSON of each item on each page.
+fn pages(client: TestClient, path: Str, query: Str = "") -> List<List<Text>> {
+  var found = List<List<Text>>(), after = ""
+  loop {
+    page = client.get("{path}?after={after}&{query}")
+    found.push(List.filled_by(page.int_at("items.size"), i => page.json_at("items.{i}")))
+    after = json.parse(page.body).at("next").opt_text() else return found
+  }
+}
+
+fn listed_as(number: Int, sent: Str) -> Text { "\{\"number\":{number},{sent[1..]}" }
+
+test "a batch's pages have each of its payments once, in order, and no other batch's" {
+  with_batch((admin, batch) => {
+    other = add_batch(admin, "/partners/1")
+    sent = List.filled_by(12, i => payment("Ann {i}", -i))
+    _ = add_payments(admin, batch, sent)
+    _ = add_payments(admin, other, List.filled(14, payment("Bo", 1)))
+    _ = admin.put("{batch}/payments/1", sent[0])  // This moves its row to the table's end.
+    _ = admin.delete("{batch}/payments/4")
+
+    expected = [1, 2, 3, 5, 6, 7, 8, 9, 10, 11, 12].map(n => listed_as(n, sent[n - 1]))
+    for limit in [1, 3, 10, 11, 12] {
+      expect pages(admin, "{batch}/payments", "limit={limit}")
+        == expected.chunks(limit).map(page => copy page)
+    }
+  })
+}
+
+test "the next page of payments goes on from its place, whatever has been edited since" {
+  with_batch((admin, batch) => {
+    _ = add_payments(admin, batch, List.filled(4, payment("Ann", 1)))
+    next = admin.get("{batch}/payments?limit=2").text_at("next")
+    for number in [1, 2] { _ = admin.delete("{batch}/payments/{number}") }
+    _ = add_payments(admin, batch, [payment("Bo", 2)])
+
+    rest = admin.get("{batch}/payments?after={next}")
+    expect List.filled_by(rest.int_at("items.size"), i => rest.int_at("items.{i}.number"))
+      == [3, 4, 5]
+    expect admin.get("{batch}/payments?after=nonsense").status() == 400
+  })
+}
+
 test "a request with one bad payment adds none" {
   with_batch((admin, batch) => {
     bad_payments: List<Text> = [

@@ -36,6 +36,15 @@ def call(token, method, path, body=None, expect=200):
     return json.loads(data) if "json" in reply.headers.get("content-type", "") else data
 
 
+def pages(token, path):
+    found, after = [], ""
+    while after is not None:
+        page = call(token, "GET", f"{path}?after={after}")
+        found.append(page["items"])
+        after = page.get("next")
+    return found
+
+
 def timed(label, action):
     start = time.monotonic()
     result = action()
@@ -130,7 +139,11 @@ def run():
     assert base64.b64decode(export["file"]) == file
     assert report["passed"] and report["decoded_total_cents"] == total
     assert report["sha256"] == hashlib.sha256(file).hexdigest()
-    assert len(call(admin, "GET", f"{batch}/payments?limit=1000")["items"]) == 1000
+
+    listed = timed("list", lambda: pages(admin, f"{batch}/payments"))
+    assert [len(page) for page in listed] == [1000] * 100
+    numbered = [{"number": i + 1, **payment} for i, payment in enumerate(payments)]
+    assert [item for page in listed for item in page] == numbered
 
     timed("seal", lambda: call(admin, "POST", f"{batch}/seal", {"sha256": report["sha256"]}))
     assert call(key, "GET", f"{batch}/file") == file
