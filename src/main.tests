@@ -676,3 +676,107 @@ test "each route keeps partners apart" {
     :untested("/password"),  // It would end the admin's session, so other tests cover it.
   ])
 }
+
+// ## The whole service, against a plain list
+
+type Amount = zero | small | refund | most | least
+type Day = first | middle | last
+data Drawn { amount: Amount, day: Day, is_ann: Bool }
+type Number = Int where 1 <= it <= 3
+type SomeDrawn = List<Drawn> where 1 <= it.size <= 3
+type Action = add(SomeDrawn) | correct(Number, Drawn) | remove(Number) | seal | restart
+type Actions = List<Action> where it.size <= 10
+
+fn Drawn.payee(self) -> Str {
+  if @is_ann { "Ann" } else { "Zoë" }
+}
+
+fn Drawn.cents(self) -> Int { [0, 5, -5, Int.max_value(), Int.min_value()][Int(@amount)] }
+fn Drawn.date(self) -> Str { ["0001-01-01", "2027-03-01", "9999-12-31"][Int(@day)] }
+fn Drawn.sent(self) -> Text { payment(@payee(), @cents(), @date()) }
+
+// A payment's number is its place plus one, and one that's removed leaves a gap.
+data Model { places: List<Drawn?> = [], is_sealed: Bool = false }
+
+fn Model.kept(self) -> List<Drawn> { @places.filter_map(place => place) }
+
+fn Model.total(self) -> Int? {
+  var total: i128 = 0
+  for drawn in @kept() { total += drawn.cents() }
+  Int.of(total)
+}
+
+fn Model.has(self, number: Int) -> Bool { @places.get(number - 1) is some(some(_)) }
+
+// Returns the status that the action should get.
+fn Model.apply(edit self, action: Action) -> Int {
+  if @is_sealed { return 409 }
+  var next = copy self
+  match action {
+    :add(new) => for drawn in new { next.places.push(drawn) }
+    :correct(number, drawn) if @has(number) => next.places[number - 1] = drawn
+    :remove(number) if @has(number) => next.places[number - 1] = none
+    :seal => next.is_sealed = true
+    else => return 404
+  }
+
+  if next.total() is none { return 409 }
+  self = next
+  match action {
+    :add(_) => 201
+    :seal => 200
+    else => 204
+  }
+}
+
+fn expect_shown(model: Model, admin: TestClient, bank: TestClient, batch: Str) {
+  (kept, total) = (model.kept(), model.total() else panic("the model keeps its total in range"))
+  expect count_and_total(bank, batch) == (kept.size, total)
+  expect records(bank, batch) == kept.map(paid => "{paid.payee()} {paid.cents()} {paid.date()}")
+
+  var listed = List<Text>()
+  for i, place in model.places {
+    if place is some(drawn) { listed.push(listed_as(i + 1, drawn.sent())) }
+  }
+
+  expect pages(admin, "{batch}/payments", "limit=4").flat_map(page => page) == listed
+
+  (download, shown) = (bank.get("{batch}/file"), bank.get("{batch}/report"))
+  hash = codec.hex(sha256.sha256(download.bytes()))
+  expect download.header("etag") == "\"{hash}\"" and shown.text_at("report.sha256") == hash
+  expect shown.int_at("report.size_bytes") == download.bytes().size
+  expect shown.int_at("report.decoded_total_cents") == total
+  expect shown.json_at("is_sealed") == "{model.is_sealed}"
+}
+
+test "after any edits, a partner is shown what a plain list holds" (actions: Actions) {
+  set_time_limit(5m)
+  with_batch((admin, batch) => {
+    (bank, _) = issue_key(admin, "/partners/1", "bank")
+    var model = Model {}
+
+    // This one has the same numbers, and no action may reach it.
+    other = add_batch(admin, "/partners/1")
+    _ = add_payments(admin, other, [payment("Cy", 1), payment("Di", 2)])
+
+    for action in actions {
+      reply = match action {
+        :add(new) => add_payments(admin, batch, new.map(drawn => drawn.sent()))
+        :correct(number, drawn) => admin.put("{batch}/payments/{number}", drawn.sent())
+        :remove(number) => admin.delete("{batch}/payments/{number}")
+        :seal => seal(admin, batch, current_hash(admin, batch))
+        :restart => {
+          kill()
+          start([])
+          continue
+        }
+      }
+
+      expect reply.status() == model.apply(action)
+      expect_shown(model, admin, bank, batch)
+    }
+
+    expect_shown(model, admin, bank, batch)
+    expect records(bank, other) == ["Cy 1 2027-03-01", "Di 2 2027-03-01"]
+  })
+}
