@@ -71,11 +71,23 @@ Nothing follows the last record. Add up the amounts in more than 64 bits, or wit
 - Decoding a batch's file gives the payments that were encoded, in order, with the same dates, amounts and payees, and the same total (src/batch_file.stet).
 - The check passes exactly when the payments agree with the batch's stored count and total. An export has a file only if it passes, and that file's records are those payments and add up to that total (src/verification.stet). Reading the payments from the database, in order, is only tested.
 - A report's counts and totals are the stored ones and the payments' own, and it lists just the problems that the batch has. Its size and SHA-256 are those of the export's file. An export is the same after it's written as JSON and read back, as the cache does (src/verification.stet).
-- The report and export routes return the export that was fetched for that batch. A download is made from that export's file, and is refused just when there's none (src/exports.stet). Finding the export in the cache, and sending the reply, are only tested.
+- The report and export routes return the export that was fetched for that batch. A download succeeds only if that export passed its check (src/exports.stet). Finding the current export in the cache, and the download's bytes and ETag, are only tested.
 - The one route that seals succeeds only if the batch, fetched after it was marked as sealed, passes its check and has the hash that the operator sent (src/batches.stet). That a refusal undoes the mark is only tested.
-- Adding, correcting or removing payments moves the count and the total by exactly as much, and is refused for a sealed batch (src/edits.stet). The new rows that go to the database are the payments that were counted, in order and with consecutive numbers (src/batch_store.stet). Locking and saving are only tested.
+- Adding, correcting or removing payments moves the count and the total by exactly as much, and is refused for a sealed batch (src/edits.stet). The rows that are sent for insertion are the payments to be added, in order and with consecutive numbers (src/batch_store.stet). Locking is only tested, and so is saving, apart from the check at the commit below.
 - A partner's key is let in only as the partner that a lookup returned, and only if that's the one in the path (src/access.stet). The lookup, and that each query keeps to that partner's rows, are only tested.
 
-**Checked at run time:** each file is decoded and compared with the stored rows as it's built, and again as its batch is sealed. The database refuses an insert, an update or a delete that would change a sealed batch, from any program, and any truncate of the payments. It also refuses a commit that moves a batch's payments and its count or total by different amounts, unless that mends the batch.
+**Checked at run time:**
+- Each file is decoded and compared with the stored rows as it's built, and again as its batch is sealed.
+- The database refuses a commit that moves a batch's payments and its count or total by different amounts, unless that mends the batch.
+- It refuses an insert, an update or a delete that would change a sealed batch, and any truncate of the payments.
 
-**Only tested:** that the bytes are in the format above, by hand and by a separate decoder; that the routes send the export's file and no other; that the cache is used, and is never stale; that a partner reaches only its own batches and changes none; edits, fetches and seals that happen at once; and retries. test/largest_batch.py runs a full batch through the built server.
+The database's checks are triggers (src/database.stet), and so is what tells the cache of a change. They cover every route and every other program, but not one that turns triggers off or alters the tables. After such a change, restart each copy of the server, so that it checks its files again.
+
+**Only tested:**
+- That the bytes are in the format above, by hand and by a separate decoder.
+- That valid edits are accepted, and that the file, the report and the pages of payments then match a plain list.
+- That the cache is used, and is never stale, even after another program's edit.
+- That the triggers refuse what they should, and nothing else, and that an older database upgrades.
+- That a partner reaches only its own batches and changes none, and that its replies don't depend on another's batch, apart from the ids of later batches (NOTES.md).
+- Edits, fetches and seals that happen at once, and retries. test/two_copies.py does these across two copies of the built server.
+- A full batch, which test/largest_batch.py runs through the built server.
