@@ -683,8 +683,8 @@ type Amount = zero | small | refund | most | least
 type Day = first | middle | last
 data Drawn { amount: Amount, day: Day, is_ann: Bool }
 type Number = Int where 1 <= it <= 3
-type SomeDrawn = List<Drawn> where 1 <= it.size <= 3
-type Action = add(SomeDrawn) | correct(Number, Drawn) | remove(Number) | seal | restart
+type MoreDrawn = List<Drawn> where it.size <= 2
+type Action = add(Drawn, MoreDrawn) | correct(Number, Drawn) | remove(Number) | seal | restart
 type Actions = List<Action> where it.size <= 10
 
 fn Drawn.payee(self) -> Str {
@@ -713,7 +713,7 @@ fn Model.apply(edit self, action: Action) -> Int {
   if @is_sealed { return 409 }
   var next = copy self
   match action {
-    :add(new) => for drawn in new { next.places.push(drawn) }
+    :add(first, more) => for drawn in [first] + more { next.places.push(drawn) }
     :correct(number, drawn) if @has(number) => next.places[number - 1] = drawn
     :remove(number) if @has(number) => next.places[number - 1] = none
     :seal => next.is_sealed = true
@@ -723,7 +723,7 @@ fn Model.apply(edit self, action: Action) -> Int {
   if next.total() is none { return 409 }
   self = next
   match action {
-    :add(_) => 201
+    :add(_, _) => 201
     :seal => 200
     else => 204
   }
@@ -749,8 +749,7 @@ fn expect_shown(model: Model, admin: TestClient, bank: TestClient, batch: Str) {
   expect shown.json_at("is_sealed") == "{model.is_sealed}"
 }
 
-test "after any edits, a partner is shown what a plain list holds" (actions: Actions) {
-  set_time_limit(5m)
+fn compare_with_model(actions: [Action]) {
   with_batch((admin, batch) => {
     (bank, _) = issue_key(admin, "/partners/1", "bank")
     var model = Model {}
@@ -761,7 +760,7 @@ test "after any edits, a partner is shown what a plain list holds" (actions: Act
 
     for action in actions {
       reply = match action {
-        :add(new) => add_payments(admin, batch, new.map(drawn => drawn.sent()))
+        :add(first, more) => add_payments(admin, batch, ([first] + more).map(drawn => drawn.sent()))
         :correct(number, drawn) => admin.put("{batch}/payments/{number}", drawn.sent())
         :remove(number) => admin.delete("{batch}/payments/{number}")
         :seal => seal(admin, batch, current_hash(admin, batch))
@@ -779,4 +778,19 @@ test "after any edits, a partner is shown what a plain list holds" (actions: Act
     expect_shown(model, admin, bank, batch)
     expect records(bank, other) == ["Cy 1 2027-03-01", "Di 2 2027-03-01"]
   })
+}
+
+test "after any edits, a partner is shown what a plain list holds" (actions: Actions) {
+  set_time_limit(5m)
+  compare_with_model(actions)
+}
+
+// A quick run draws few actions, and they may find no payment to correct or remove.
+test "the same holds for edits to a batch that has three payments" (actions: Actions) {
+  set_time_limit(5m)
+  opening: Action = :add(Drawn { amount: :most, day: :last, is_ann: true }, [
+    Drawn { amount: :least, day: :first, is_ann: false },
+    Drawn { amount: :small, day: :middle, is_ann: true },
+  ])
+  compare_with_model([opening] + actions)
 }
