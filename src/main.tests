@@ -331,6 +331,25 @@ test "a program that saves a batch's row back as it had read it doesn't bring an
   })
 }
 
+test "new payments go after one that another program has added, and reuse no number" {
+  with_batch((admin, batch) => {
+    _ = add_payments(admin, batch, [payment("Ann", 5)])
+    number = each(2, 50)
+    tamper("""
+      with added as (insert into payment values (1, 1, {number}, 'Bo', 7, '2027-03-01'))
+      update batch set payment_count = 2, total_cents = 12
+      """)
+
+    added = add_payments(admin, batch, [payment("Cy", 1)])
+    expect added.status() == 201 and added.int_at("first_number") == number + 1
+    expect records(admin, batch) == ["Ann 5 2027-03-01", "Bo 7 2027-03-01", "Cy 1 2027-03-01"]
+
+    expect admin.delete("{batch}/payments/{number + 1}").status() == 204
+    tamper("update batch set last_number = 1")  // It saves the row back as it had read it.
+    expect add_payments(admin, batch, [payment("Di", 1)]).int_at("first_number") == number + 2
+  })
+}
+
 // Postgres looks for a name among a session's temporary tables first.
 fn rename_payees_beside_temporary_batch() {
   tamper("""
