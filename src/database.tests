@@ -9,13 +9,15 @@ with fake_net.Network = test_db.network(),
   Net = fake_net.FakeNet {},
   test_db.TestDb = test_db.new(Migrations.steps)
 
-// Each of these moves one side of a batch without the other. Some undo what others do.
+// Most of these move one side of a batch without the other. Some undo what others do.
 type Write =
   | add_row
   | add_free_row
   | remove_rows
   | raise_amounts
   | move_rows
+  | renumber_rows
+  | forget_numbers
   | count_one_in
   | count_free_one_in
   | count_none
@@ -30,6 +32,8 @@ fn statement_for(write: Write) -> sql.Statement {
     :remove_rows => "delete from payment where batch_id = 1"
     :raise_amounts => "update payment set amount_cents = amount_cents + 1"
     :move_rows => "update payment set batch_id = 3 - batch_id"
+    :renumber_rows => "update payment set number = nextval('numbers')"
+    :forget_numbers => "update batch set last_number = 0"
     :count_one_in => "update batch set payment_count = payment_count + 1, total_cents = total_cents + 5 where id = 1"
     :count_free_one_in => "update batch set payment_count = payment_count + 1 where id = 1"
     :count_none => "update batch set payment_count = 0, total_cents = 0 where id = 1"
@@ -99,6 +103,36 @@ test "two writes commit together exactly when they leave every batch adding up" 
         adds_up = would_add_up(writes)
         expect (writes, commits(writes)) == (writes, adds_up)
         expect db.all<Int>("select batch_id from movement").is_empty()
+      }
+    }
+  })
+}
+
+// A route numbers new payments from `last_number`, so that has to cover every number ever used.
+test "whatever is written, a batch's next number is above all that it has had" {
+  test_db.connect(connection => with db.Pool = db.new_pool(), db.Db = connection {
+    _ = db.execute("create sequence numbers")
+    _ = db.execute("insert into partner (name) values ('Bank')")
+    _ = db.execute("create table used (batch_id bigint, number bigint)")
+    for first in Write.all {
+      for second in Write.all {
+        db.transaction(tx => {
+          reset(edit tx)
+          tx.execute("delete from used")
+          for write in [first, second] {
+            tx.execute("insert into used select batch_id, number from payment")
+            tx.execute(statement_for(write))
+            if write == :replace_batch { tx.execute("delete from used where batch_id = 1") }
+          }
+
+          tx.execute("insert into used select batch_id, number from payment")
+          tx.execute(statement_for(:recount))
+        })
+
+        uncovered = db.all<Int>("""
+          select number from used join batch on batch.id = batch_id where number > last_number
+          """)
+        expect (first, second, uncovered) == (first, second, [])
       }
     }
   })
