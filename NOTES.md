@@ -15,6 +15,7 @@
 6. A sealed batch never changes.
 7. A partner sees only its own batches, and can't change any.
 8. No commit leaves a batch that added up disagreeing with its count or total.
+9. A payment that a route adds goes at the end of its batch, under a number that the batch has never used.
 
 ## Other rules
 - There's one team, and every operator may work on every partner's batches.
@@ -25,7 +26,7 @@
 - Payments are in the order that they were added. A correction keeps its payment's place and number, and a removed payment's number isn't used again. Of two corrections to one payment, the later wins.
 - A partner sees a batch as soon as it's started, so it should settle only one whose report says `is_sealed`, and whose file has that report's hash.
 - An empty batch has a file, and can be sealed. No batch can be unsealed, deleted or moved to another partner.
-- Another program may edit an open batch, if it moves the count and the total to match in the same transaction.
+- Another program may edit an open batch, if it moves the count and the total to match in the same transaction. It should number a new payment above the batch's `last_number`, which the database then raises, and never lets fall.
 - A batch fails its check if its rows disagree with its count or total, as they may if they were changed with the database's triggers off, or before rule 8 was enforced. No route repairs that, since the service can't know which is right. It's offered again as soon as it's mended, which has to be done in one transaction.
 - No program can truncate the payments, even if no batch is sealed. It has to delete them.
 - A cached file is also dropped after a day, at a restart, or to make room.

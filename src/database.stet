@@ -123,6 +123,7 @@ pub Migrations is db.Schema {
     ).ignorable(),
 
     add_up_at_commit,
+    keep_last_number,
   ]
 }
 
@@ -191,5 +192,41 @@ const add_up_at_commit = db.step(
       end $$;
     create constraint trigger batch_adds_up after insert on movement initially deferred
       for each row execute function check_movements()
+    """,
+).ignorable()
+
+// The routes number new payments from a batch's `last_number`. So whichever program writes, that
+// rises to the highest number that the batch has had, and never falls.
+const keep_last_number = db.step(
+  "keep_last_number",
+  """
+    select set_config('search_path', current_setting('search_path') || ', pg_temp', true);
+    create function hold_last_number() returns trigger language plpgsql as $$
+      begin
+        new.last_number = old.last_number;
+        return new;
+      end $$;
+    create trigger last_number_lowered before update on batch for each row
+      when (new.last_number < old.last_number) execute function hold_last_number();
+
+    create function raise_last_number() returns trigger language plpgsql
+      set search_path from current as $$
+      begin
+        update batch set last_number = highest
+          from (select batch_id, max(number) as highest from changed group by batch_id) used
+          where id = batch_id and last_number < highest;
+        return null;
+      end $$;
+    create trigger number_added after insert on payment referencing new table as changed
+      execute function raise_last_number();
+    create trigger number_changed after update on payment referencing new table as changed
+      execute function raise_last_number();
+
+    update batch
+      set last_number = (
+        select max(number) from payment where partner_id = batch.partner_id and batch_id = batch.id)
+      where not is_sealed and exists (
+        select from payment
+        where partner_id = batch.partner_id and batch_id = batch.id and number > last_number)
     """,
 ).ignorable()

@@ -459,6 +459,27 @@ test "an upgrade that adds the check at the commit starts on sealed and damaged 
   })
 }
 
+test "an upgrade lets a batch take payments again if its numbers had got ahead of it" {
+  old_rows: List<Sql> = [
+    "insert into partner (name) values ('Bank')",
+    """
+      with started as (
+        insert into batch (partner_id, name, payment_count, total_cents)
+        values (1, 'Sealed', 1, 5), (1, 'Open', 1, 5))
+      insert into payment values (1, 1, 1, 'Ann', 5, '2027-03-01'), (1, 2, 1, 'Bo', 5, '2027-03-01')
+      """,
+    "update batch set is_sealed = true where id = 1",
+  ]
+  steps = database.Migrations.steps
+  test_db.run(main, steps[..15], settings: admin_settings(), inserts: old_rows, () => {
+    (admin, open) = (log_in("root"), "/partners/1/batches/2")
+    expect test_db.rows("select last_number from batch order by id") == [["0"], ["1"]]
+    expect add_payments(admin, open, [payment("Cy", 1)]).int_at("first_number") == 2
+    expect records(admin, open) == ["Bo 5 2027-03-01", "Cy 1 2027-03-01"]
+    expect records(admin, "/partners/1/batches/1") == ["Ann 5 2027-03-01"]
+  })
+}
+
 test "a fetch during edits gets the batch as it was at one moment" {
   with_batch((admin, batch) => {
     _ = simulate(only: [], () => tasks.map_index(4, i => {
