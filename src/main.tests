@@ -350,6 +350,19 @@ test "new payments go after one that another program has added, and reuse no num
   })
 }
 
+test "another program can't put more in a batch than a route could" {
+  set_time_limit(2m)
+  with_batch((admin, batch) => {
+    expect tamper("""
+      with added as (
+        insert into payment select 1, 1, n, 'Ann', 0, '2027-03-01' from generate_series(1, 100001) n)
+      update batch set payment_count = 100001
+      """) fails error.Error { status: 500, .. }
+
+    expect count_and_total(admin, batch) == (0, 0)
+  })
+}
+
 // Postgres looks for a name among a session's temporary tables first.
 fn rename_payees_beside_temporary_batch() {
   tamper("""
