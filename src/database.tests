@@ -4,6 +4,7 @@ import fake_net
 import sql
 import server/db { Schema, Tx }
 import server/test_db
+import ./edits
 
 with fake_net.Network = test_db.network(),
   Net = fake_net.FakeNet {},
@@ -135,5 +136,50 @@ test "whatever is written, a batch's next number is above all that it has had" {
         expect (first, second, uncovered) == (first, second, [])
       }
     }
+  })
+}
+
+// Each of these leaves some batch with one more payment than the first had.
+type Growth = by_adding | by_moving | by_starting_anew
+
+fn grow(edit tx: Tx, growth: Growth) {
+  match growth {
+    :by_adding => tx.execute("insert into payment values (1, 1, 200000, 'Bo', 0, '2027-03-01')")
+    :by_moving => tx.execute("update payment set batch_id = 1, number = 200000 where batch_id = 2")
+    :by_starting_anew => tx.execute("""
+      with started as (
+        insert into batch (id, partner_id, name, payment_count)
+        select 3, 1, 'C', payment_count + 1 from batch where id = 1 returning payment_count)
+      insert into payment
+      select 1, 3, generate_series(1, payment_count), 'Bo', 0, '2027-03-01' from started
+      """)
+  }
+
+  tx.execute("""
+    update batch set payment_count = (select count(*) from payment where batch_id = batch.id)
+    where id < 3
+    """)
+}
+
+test "however a batch grows, it may reach the routes' limit and may not pass it" {
+  set_time_limit(2m)
+  (growth, room) = (each(Growth.all), each(1, 0))
+  test_db.connect(connection => with db.Pool = db.new_pool(), db.Db = connection {
+    _ = db.execute("insert into partner (name) values ('Bank')")
+    _ = db.execute("""
+      with started as (
+        insert into batch (id, partner_id, name, payment_count)
+        values (1, 1, 'A', {edits.max_payments - room}), (2, 1, 'B', 1) returning id, payment_count)
+      insert into payment
+      select 1, id, generate_series(1, payment_count), 'Bo', 0, '2027-03-01' from started
+      """)
+
+    if room == 1 {
+      db.transaction(tx => grow(edit tx, growth))
+    } else {
+      expect db.transaction(tx => grow(edit tx, growth)) fails error.Error { status: 500, .. }
+    }
+
+    expect db.one<Int>("select max(payment_count) from batch") == some(edits.max_payments)
   })
 }
