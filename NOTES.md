@@ -19,7 +19,7 @@
 
 ## Other rules
 - There's one team, and every operator may work on every partner's batches.
-- A batch holds at most 100,000 payments (409 `batch_full`), and one request adds at most 1,000.
+- A batch holds at most 100,000 payments (409 `batch_full`), whichever program adds them, and one request adds at most 1,000.
 - A payee is 1 to 100 bytes. A partner's or a batch's name is 1 to 100 characters, and no two partners have the same one.
 - An amount may be zero or negative. An edit is refused if the batch's total would no longer fit in a signed 64-bit number (409 `total_too_large`).
 - A value date is in the years 1 to 9999. It may be in the past, or before the previous payment's.

@@ -124,6 +124,15 @@ pub Migrations is db.Schema {
 
     add_up_at_commit,
     keep_last_number,
+
+    // These hold other programs to edits.max_payments. A batch that's already over it may shrink.
+    db_rules.on_insert("batch_starts_within_quota", "batch", "new.payment_count <= 100000")
+      .ignorable(),
+    db_rules.on_update(
+      "batch_stays_within_quota",
+      "batch",
+      "new.payment_count <= 100000 or new.payment_count <= old.payment_count",
+    ).ignorable(),
   ]
 }
 

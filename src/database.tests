@@ -183,3 +183,23 @@ test "however a batch grows, it may reach the routes' limit and may not pass it"
     expect db.one<Int>("select max(payment_count) from batch") == some(edits.max_payments)
   })
 }
+
+test "a batch that was over the limit before the database had it may shrink, and may not grow" {
+  set_time_limit(2m)
+  test_db.connect(connection => with db.Pool = db.new_pool(), db.Db = connection {
+    _ = db.execute("insert into partner (name) values ('Bank')")
+    _ = db.execute("alter table batch disable trigger user")
+    _ = db.execute("insert into batch (partner_id, name, payment_count) values (1, 'A', 100002)")
+    _ = db.execute("alter table batch enable trigger user")
+    _ = db.execute(
+      "insert into payment select 1, 1, generate_series(1, 100002), 'Bo', 0, '2027-03-01'"
+    )
+    _ = db.execute("create sequence numbers start 200000")
+
+    expect not commits([:add_row, :count_one_in])
+    db.transaction(tx => {
+      tx.execute("delete from payment where number = 1")
+      tx.execute("update batch set payment_count = 100001")
+    })
+  })
+}

@@ -4,7 +4,7 @@ import error
 import sql { Row }
 import ./batch_file { Payment }
 
-// A file is built and checked in memory, so a batch has a quota.
+// A file is built and checked in memory, so a batch has a quota. The database has it too.
 pub const max_payments = 100_000
 
 // A batch's own row. Its payments are numbered from 1 as they're added, and no number is used
