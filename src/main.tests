@@ -681,6 +681,7 @@ test "a key takes the admin's password, is shown once, and works until it's revo
     expect ann.post("/partners/1/keys", key_request("x", password_of("ann"))).status() == 403
     expect admin.post("/partners/1/keys", key_request("x", "a wrong guess")).status() == 403
     expect admin.post("/partners/9/keys", key_request("x", password_of("root"))).status() == 404
+    expect admin.get("/partners/9/keys").status() == 404
 
     (first, first_path) = issue_key(admin, "/partners/1", "first")
     (second, _) = issue_key(admin, "/partners/1", "second")
