@@ -696,6 +696,30 @@ test "a key takes the admin's password, is shown once, and works until it's revo
   })
 }
 
+test "every route under a partner that doesn't exist gives 404" {
+  with_batch((admin, batch) => {
+    _ = add_payments(admin, batch, [payment("Ann", 5)])
+    (_, key) = issue_key(admin, "/partners/1", "bank")
+    (lost_batch, lost_key) = ("/partners/9/batches/1", key.replace("/partners/1", "/partners/9"))
+    replies: List<Reply> = [
+      admin.get("/partners/9/keys"),
+      admin.post("/partners/9/keys", key_request("x", password_of("root"))),
+      admin.delete(lost_key),
+      admin.get("/partners/9/batches"),
+      admin.post("/partners/9/batches", `{"name":"March"}`),
+      add_payments(admin, lost_batch, [payment("Bo", 1)]),
+      admin.put("{lost_batch}/payments/1", payment("Bo", 1)),
+      admin.delete("{lost_batch}/payments/1"),
+      seal(admin, lost_batch, current_hash(admin, batch)),
+    ]
+    expect replies.map(reply => reply.status()) == List.filled(replies.size, 404)
+
+    for part in ["", "/payments", "/export", "/report", "/file"] {
+      expect admin.get("{lost_batch}{part}").status() == 404
+    }
+  })
+}
+
 fn set_up_partner(name: Str) -> Customer {
   admin = log_in("root")
   partner = add_partner(admin, name)
