@@ -1,6 +1,7 @@
 // The routes by which the admin issues and revokes the keys of partners' systems.
 //
 // To the library a partner is a "device": an id of ours whose keys outlast whoever issued them.
+import error
 import json { Json }
 import server/account { Password }
 import server/api_keys_sql { Key }
@@ -37,7 +38,10 @@ fn issue_key(admin: Staff<Text>, request: Request, partner: Int, new: NewKey) ->
 
 data IssuedKeys is Json { items: List<Key> }
 
-fn list_keys(_: Staff<Text>, partner: Int) -> IssuedKeys {
+fn list_keys(admin: Staff<Text>, partner: Int) -> IssuedKeys {
+  _ = error.found(
+    db.one<Int>("select id from {access.partners_for_admin(admin)} where id = {partner}")
+  )
   IssuedKeys { items: api_keys_sql.list_device_keys("{partner}") }
 }
 
