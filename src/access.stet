@@ -46,7 +46,11 @@ pub check Operator { pub readonly partner: PartnerRows }
 pub Operator is verbs.Caller<Text> {
   checks = ["operator"]
 
-  fn admit(take _by: SignedIn<Text>, given: InPartner, edit tx: Tx) -> Operator {
+  fn admit(take by: SignedIn<Text>, given: InPartner, edit tx: Tx) -> Operator {
+    // Whatever a route's options say, a key never gets the means to change a batch.
+    claim if succeeds { api_keys_sql.caller_key_id(by) is none }
+
+    if api_keys_sql.caller_key_id(by) is not none { panic("an operator's route took a key") }
     Operator { partner: find_partner(edit tx, given.partner) }
   }
 }
