@@ -15,6 +15,7 @@ import ./access
 import ./batch_store
 import ./batches
 import ./database
+import ./edits
 import ./exports
 import ./operators
 import ./partner_keys
@@ -22,7 +23,7 @@ import ./partners
 import ./payments
 
 // No route can seal a batch without the checks that `batches.seal` is proved to make.
-claim never uses batch_store.seal except [batches.seal]
+claim never uses edits.Head.seal except [batches.seal]
 
 fn add_routes(edit router: http.Router<Text>) {
   operators.add_routes(edit router)
