@@ -4,7 +4,9 @@
 - **May a partner still fetch a batch once it's sealed?** SPEC.md says that partners fetch "until the batch is sealed". That's read as the end of the changes, and not of their access: a sealed batch stays available, and its report says that it's final.
 - **Is there more than one partner?** SPEC.md speaks of "a settlement partner" and of "partner systems". There may be several here. Each batch is for one of them, and the others can't see it.
 - **What else is in a payment?** SPEC.md names only an amount and a value date. A payment also has a payee here, as free text, since the partner has to know whom to pay.
-- **May a partner tell how many batches the others have?** All batches are numbered from one sequence, so the gaps between a partner's own ids count the others' batches, though they say nothing else about them. That's left as it is, since the id is in each file and path.
+- **May a partner tell how many batches the others have?** All batches are numbered from one sequence, so the gaps between a partner's own ids count the others' batches, though they say nothing else about them. That's left as it is, since the id is in each file and path. Random ids would hide it.
+- **Should a sealed batch be held to the hash that it was sealed at?** That hash isn't stored. So if the database's owner turns the triggers off and changes a payee, the new file is offered as sealed and passing, once it's next built. Storing the hash would withhold that file, unless the hash was changed too. A partner can compare with the hash that it first saw sealed.
+- **How is an admin removed?** Starting with a new ADMIN_NAME adds another, but neither can remove the other. So a stolen admin's account can only be ended in the database. The alternative is a setting that gives a new admin a higher role.
 
 ## Rules that must always hold
 1. An amount is read back as it was written, whatever 64-bit number it is.
@@ -25,7 +27,7 @@
 - A value date is in the years 1 to 9999. It may be in the past, or before the previous payment's.
 - Payments are in the order that they were added. A correction keeps its payment's place and number, and a removed payment's number isn't used again. Of two corrections to one payment, the later wins.
 - A partner sees a batch as soon as it's started, so it should settle only one whose report says `is_sealed`, and whose file has that report's hash.
-- An empty batch has a file, and can be sealed. No batch can be unsealed, deleted or moved to another partner.
+- An empty batch has a file, and can be sealed. No batch can be unsealed. No route deletes one or moves it to another partner, though another program may while it's open.
 - Another program may edit an open batch, if it moves the count and the total to match in the same transaction. It should number a new payment above the batch's `last_number`, which the database then raises, and never lets fall.
 - A batch fails its check if its rows disagree with its count or total, as they may if they were changed with the database's triggers off, or before rule 8 was enforced. No route repairs that, since the service can't know which is right. It's offered again as soon as it's mended, which has to be done in one transaction.
 - No program can truncate the payments, even if no batch is sealed. It has to delete them.

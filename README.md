@@ -8,7 +8,11 @@ Postgres 14 or later has to be installed.
     stet run        # serves it at http://127.0.0.1:8080, on a development database
     stet release    # writes a release to out/, which runs on the Postgres that DATABASE_URL names
 
-HOST and PORT say where it listens, and HOSTS lists the names that it answers to. Any number of copies can share a database. Another role that writes batches or payments needs `select, insert, delete` on the table `movement`, which the triggers use.
+HOST and PORT say where it listens, and HOSTS lists the names that it answers to. Any number of copies can share a database.
+
+Each copy's cache gets a 32nd of its memory limit (STET_MEMORY), and the largest batch takes 15 MB there. So allow 512 MB for each such batch that's being fetched, or it's built again and again.
+
+Another role that writes batches or payments needs `select, insert, delete` on the table `movement`, which the triggers use. It should write many payments in one statement, since a transaction's time grows with the square of its statements on one batch.
 
 In another shell that has the same ADMIN_PASSWORD:
 
@@ -48,7 +52,7 @@ Send a session's token or a partner's key as a bearer token. The admin is an ope
 | `GET BATCH/export` | Operator or partner | The same, with the `file` in base64 if the check passed |
 | `GET BATCH/file` | Operator or partner | Downloads the file, or gets 409 `check_failed`. Its ETag is its SHA-256, so a poll with `If-None-Match` gets 304 |
 | `POST BATCH/seal` | Operator | Takes the report's `{sha256}`, and makes the batch final if that's still its file and the check passes |
-| `GET /healthz` | Anyone | Says whether the server is ready |
+| `GET /healthz` | Anyone | Says whether the server is ready, without asking the database |
 
 A list of partners, batches or payments takes `limit`, and `after` with the last page's `next`. Send an `Idempotency-Key` header with new payments, and a retry won't add them twice. Amounts are JSON numbers of up to 64 bits, which JavaScript's `JSON.parse` rounds above 2^53.
 
@@ -73,15 +77,17 @@ Nothing follows the last record. Add up the amounts in more than 64 bits, or wit
 - A report's counts and totals are the stored ones and the payments' own, and it lists just the problems that the batch has. Its size and SHA-256 are those of the export's file. An export is the same after it's written as JSON and read back, as the cache does (src/verification.stet).
 - The report and export routes return the export that was fetched for that batch. A download succeeds only if that export passed its check (src/exports.stet). Finding the current export in the cache, and the download's bytes and ETag, are only tested.
 - The one route that seals succeeds only if the batch, fetched after it was marked as sealed, passes its check and has the hash that the operator sent (src/batches.stet). That a refusal undoes the mark is only tested.
-- Adding, correcting or removing payments moves the count and the total by exactly as much, and is refused for a sealed batch (src/edits.stet). The rows that are sent for insertion are the payments to be added, in order and with consecutive numbers (src/batch_store.stet). Locking is only tested, and so is saving, apart from the check at the commit below.
+- Adding, correcting or removing payments moves the count and the total by exactly as much, and is refused for a sealed batch (src/edits.stet). The rows that are sent for insertion are the payments to be added, in order and with consecutive numbers (src/batch_store.stet). Copying a request's fields into payments is only tested. So are locking, the first number that's used, and saving, apart from the check at the commit below.
 - A partner's key is let in only as the partner that a lookup returned, and only if that's the one in the path (src/access.stet). The lookup, and that each query keeps to that partner's rows, are only tested.
 
 **Checked at run time:**
 - Each file is decoded and compared with the stored rows as it's built, and again as its batch is sealed.
 - The database refuses a commit that moves a batch's payments and its count or total by different amounts, unless that mends the batch.
 - It refuses an insert, an update or a delete that would change a sealed batch, and any truncate of the payments.
+- It refuses to grow a batch past 100,000 payments, and keeps a batch's next number above all that it has had.
+- Each call that works on batches as an operator is checked not to come from a partner's key, whatever its route's options say (src/access.stet).
 
-The database's checks are triggers (src/database.stet), and so is what tells the cache of a change. They cover every route and every other program, but not one that turns triggers off or alters the tables. After such a change, restart each copy of the server, so that it checks its files again.
+The database's checks are triggers (src/database.stet), and so is what tells the cache of a change. They cover every route and every other program, but not one that turns triggers off, alters the tables or writes to `movement` itself. After such a change, restart each copy of the server, so that it checks its files again. That finds a wrong count or total, but not a changed payee or date, or amounts that still add up, even in a sealed batch (NOTES.md).
 
 **Only tested:**
 - That the bytes are in the format above, by hand and by a separate decoder.

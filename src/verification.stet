@@ -1,5 +1,6 @@
 // Encodes a batch, decodes the file again, and compares that with what's stored. Only this module
-// can make an Export, and it keeps the file only if the check has passed.
+// can build an Export, and it keeps the file only if the check has passed. Reading one from JSON,
+// as the cache does, doesn't check its file again.
 
 import codec
 import json { Json }
