@@ -1,10 +1,6 @@
 # Notes
 
 ## Open questions
-- **May a partner still fetch a batch once it's sealed?** SPEC.md says that partners fetch "until the batch is sealed". That's read as the end of the changes, and not of their access: a sealed batch stays available, and its report says that it's final.
-- **Is there more than one partner?** SPEC.md speaks of "a settlement partner" and of "partner systems". There may be several here. Each batch is for one of them, and the others can't see it.
-- **What else is in a payment?** SPEC.md names only an amount and a value date. A payment also has a payee here, as free text, since the partner has to know whom to pay.
-- **May a partner tell how many batches the others have?** All batches are numbered from one sequence, so the gaps between a partner's own ids count the others' batches, though they say nothing else about them. That's left as it is, since the id is in each file and path. Random ids would hide it.
 - **Should a sealed batch be held to the hash that it was sealed at?** That hash isn't stored. So if the database's owner turns the triggers off and changes a payee, the new file is offered as sealed and passing, once it's next built. Storing the hash would withhold that file, unless the hash was changed too. A partner can compare with the hash that it first saw sealed.
 - **How is an admin removed?** Starting with a new ADMIN_NAME adds another, but neither can remove the other. So a stolen admin's account can only be ended in the database. The alternative is a setting that gives a new admin a higher role.
 
@@ -20,6 +16,10 @@
 9. A payment that a route adds goes at the end of its batch, under a number that the batch has never used.
 
 ## Other rules
+- A partner may still fetch a batch once it's sealed. The seal ends the changes, and not the partner's access.
+- There may be several partners, and each batch is for one of them.
+- A payment has a payee, as free text, beside its amount and value date.
+- All batches are numbered from one sequence, so the gaps between a partner's own ids count the others' batches.
 - There's one team, and every operator may work on every partner's batches.
 - A batch holds at most 100,000 payments (409 `batch_full`), whichever program adds them, and one request adds at most 1,000.
 - A payee is 1 to 100 bytes. A partner's or a batch's name is 1 to 100 characters, and no two partners have the same one.
