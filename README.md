@@ -44,14 +44,14 @@ Send a session's token or a partner's key as a bearer token. The admin is an ope
 | `POST /partners/:partner/keys` | Admin | Takes `{label, password}`, with the admin's own password, and shows a new `key` once |
 | `GET /partners/:partner/keys`, `DELETE /partners/:partner/keys/:id` | Admin | Lists a partner's keys, or revokes one |
 | `POST /partners/:partner/batches` | Operator | Starts a batch from `{name}` |
-| `GET /partners/:partner/batches`, `GET BATCH` | Operator or partner | Shows batches, with their counts and totals |
+| `GET /partners/:partner/batches`, `GET BATCH` | Operator or partner | Shows batches, with their counts, totals and `sealed_sha256` |
 | `POST BATCH/payments` | Operator | Adds `{payments: […]}` at the end, all or none, and returns their first and last numbers |
 | `GET BATCH/payments` | Operator | Lists the payments in order |
 | `PUT BATCH/payments/:number`, `DELETE BATCH/payments/:number` | Operator | Corrects or removes a payment |
 | `GET BATCH/report` | Operator or partner | Returns `{batch_id, is_sealed, report}` |
 | `GET BATCH/export` | Operator or partner | The same, with the `file` in base64 if the check passed |
 | `GET BATCH/file` | Operator or partner | Downloads the file, or gets 409 `check_failed`. Its ETag is its SHA-256, so a poll with `If-None-Match` gets 304 |
-| `POST BATCH/seal` | Operator | Takes the report's `{sha256}`, and makes the batch final if that's still its file and the check passes |
+| `POST BATCH/seal` | Operator | Takes the report's `{sha256}`, and makes the batch final if that's still its file and the check passes. The batch keeps that hash as its `sealed_sha256`, which is null until then |
 | `GET /healthz` | Anyone | Says whether the server is ready, without asking the database |
 
 A list of partners, batches or payments takes `limit`, and `after` with the last page's `next`. Send an `Idempotency-Key` header with new payments, and a retry won't add them twice. Amounts are JSON numbers of up to 64 bits, which JavaScript's `JSON.parse` rounds above 2^53.
@@ -76,7 +76,7 @@ Nothing follows the last record. Add up the amounts in more than 64 bits, or wit
 - The check passes exactly when the payments agree with the batch's stored count and total. An export has a file only if it passes, and that file's records are those payments and add up to that total (src/verification.stet). Reading the payments from the database, in order, is only tested.
 - A report's counts and totals are the stored ones and the payments' own, and it lists just the problems that the batch has. Its size and SHA-256 are those of the export's file. An export is the same after it's written as JSON and read back, as the cache does (src/verification.stet).
 - The report and export routes return the export that was fetched for that batch. A download succeeds only if that export passed its check (src/exports.stet). Finding the current export in the cache, and the download's bytes and ETag, are only tested.
-- The one route that seals succeeds only if the batch, fetched after it was marked as sealed, passes its check and has the hash that the operator sent (src/batches.stet). That a refusal undoes the mark is only tested.
+- The one route that seals does so only if the batch, fetched after it was locked, passes its check and has the hash that the operator sent, and that's the hash that it sends to be kept (src/batches.stet). That the lock keeps every edit out, and saving the hash, are only tested.
 - Adding, correcting or removing payments moves the count and the total by exactly as much, and is refused for a sealed batch (src/edits.stet). The rows that are sent for insertion are the payments to be added, in order and with consecutive numbers (src/batch_store.stet). Copying a request's fields into payments is only tested. So are locking, the first number that's used, and saving, apart from the check at the commit below.
 - A partner's key is let in only as the partner that a lookup returned, and only if that's the one in the path (src/access.stet). The lookup, and that each query keeps to that partner's rows, are only tested.
 

@@ -142,6 +142,12 @@ pub fn add_batch(edit tx: Tx, operator: Operator, name: Str) -> Int {
   row.required(tx.execute_one<Int>("insert into {rows} (name) values ({name}) returning id"))
 }
 
+// Other programs wait for this too, since each write to a payment updates its batch's row.
+pub fn lock_batch_row(edit tx: Tx, operator: Operator, batch: Int) {
+  rows = Batches.writable(operator.partner)
+  _ = error.found(tx.one<Int>("select id from {rows} where id = {batch} for no key update"))
+}
+
 pub type Payments {}
 
 Payments is tables.OfTenant {

@@ -66,7 +66,17 @@ pub fn replace_payment(edit tx: Tx, operator: Operator, batch: Int, number: Int,
   )
 }
 
-pub fn seal(edit tx: Tx, operator: Operator, batch: Int) {
+// Keeps an open batch as it is until the commit, and fails if it's sealed.
+pub fn lock_open(edit tx: Tx, operator: Operator, batch: Int) {
+  // The group's lock comes first, as in every edit, but other programs don't take that one.
   key = access.editable_tables(operator).key(["{batch}"])
-  _ = db_group.update(edit tx, key, Head(), head_tables, _ => true, head => head.seal())
+  _ = db_group.update(edit tx, key, Head(), head_tables, _ => true, head => head.check_open())
+  access.lock_batch_row(edit tx, operator, batch)
+}
+
+pub fn seal(edit tx: Tx, operator: Operator, batch: Int, sha256: Text) {
+  claim before Head.seal(_, kept) { kept == sha256 }
+
+  key = access.editable_tables(operator).key(["{batch}"])
+  _ = db_group.update(edit tx, key, Head(), head_tables, _ => true, head => head.seal(sha256))
 }

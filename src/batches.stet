@@ -27,13 +27,16 @@ type Name = Text where 1 <= it.char_count() <= 100
 
 data NewBatch is Json { name: Name }
 
-data Batch is Json, Row {
+data Batch is Row {
   id: Id<Batches>,
   name: Text,
   payment_count: Int,
   total_cents: Int,
   is_sealed: Bool,
+  sealed_sha256: Text?,
 }
+
+Batch is Json { writes_null = true }
 
 fn add_batch(operator: Operator, edit tx: Tx, new: NewBatch) -> Created<Batch> {
   id = access.add_batch(edit tx, operator, new.name)
@@ -56,17 +59,20 @@ fn find_batch(edit tx: Tx, partner: PartnerRows, batch: Int) -> Batch {
 data Reviewed is Json { sha256: Text }
 
 fn seal(operator: Operator, edit tx: Tx, batch: Int, reviewed: Reviewed) -> Batch {
-  // A seal stands only if the batch, as read under its lock, passes and has the reviewed hash.
-  claim before exports.fetch(_, _, fetched) { batch_store.seal(batch: fetched) returned _ }
-  claim before batch_store.seal(_, _, sealed) { sealed == batch }
-  claim if succeeds {
+  // A batch is sealed only if, as read under its lock, it passes and has the reviewed hash. That's
+  // the hash that it keeps.
+  claim before exports.fetch(_, _, fetched) { batch_store.lock_open(batch: fetched) returned _ }
+  claim before batch_store.seal(_, _, sealed, kept) {
     last exports.fetch(batch: batch) returned found
       and found.0.report.passed
       and found.0.report.sha256 == reviewed.sha256
+      and sealed == batch
+      and kept == reviewed.sha256
   }
 
-  // This comes first because it takes the batch's lock. A refusal below rolls it back.
-  batch_store.seal(edit tx, operator, batch)
+  claim if succeeds { batch_store.seal returned _ }
+
+  batch_store.lock_open(edit tx, operator, batch)
 
   // In a change, the export is built afresh and not taken from the cache.
   (export, _) = exports.fetch(edit tx, operator.partner, batch)
@@ -75,5 +81,6 @@ fn seal(operator: Operator, edit tx: Tx, batch: Int, reviewed: Reviewed) -> Batc
     fail error.conflict("That isn't the hash of the batch's current file.", code: "file_changed")
   }
 
+  batch_store.seal(edit tx, operator, batch, export.report.sha256)
   find_batch(edit tx, operator.partner, batch)
 }

@@ -133,6 +133,15 @@ pub Migrations is db.Schema {
       "batch",
       "new.payment_count <= 100000 or new.payment_count <= old.payment_count",
     ).ignorable(),
+
+    // Batches that are sealed already get no hash, since their rows may have changed by now.
+    db.step(
+      "add_sealed_sha256",
+      """
+        alter table batch add column sealed_sha256 text
+          constraint open_batch_has_no_hash check (is_sealed or sealed_sha256 is null)
+        """,
+    ),
   ]
 }
 

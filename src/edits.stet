@@ -14,6 +14,7 @@ pub type Head {
   pub readonly total_cents: Int = 0,
   pub readonly last_number: Int = 0,
   pub readonly is_sealed: Bool = false,
+  pub readonly sealed_sha256: Text? = none,
 }
 
 pub Head is Row
@@ -21,16 +22,21 @@ pub Head is Equal
 
 pub fn Head.new() -> Head { Head {} }
 
-fn Head.check_open(self) {
+pub fn Head.check_open(self) {
   if @is_sealed { fail error.conflict("That batch is sealed.", code: "sealed") }
 }
 
-pub fn Head.seal(edit self) {
+pub fn Head.seal(edit self, sha256: Text) {
   claim fails == (old self).is_sealed
-  claim self == Head { ..old self, is_sealed: true }
+  claim if succeeds {
+    self == Head { ..old self, is_sealed: true, sealed_sha256: sha256 }
+  }
+
+  claim if fails { self == old self }
 
   @check_open()
   @is_sealed = true
+  @sealed_sha256 = sha256
 }
 
 // Counts new payments in, and returns the number that the first of them is to have.

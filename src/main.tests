@@ -107,7 +107,7 @@ test "a new batch is empty and open, and is found only under its own partner" {
     ann = add_operator(admin, "ann")
     batch = add_batch(ann, bank)
     expect ann.get(batch).body
-      == `{"id":1,"name":"March","payment_count":0,"total_cents":0,"is_sealed":false}`
+      == `{"id":1,"name":"March","payment_count":0,"total_cents":0,"is_sealed":false,"sealed_sha256":null}`
 
     expect ann.get("{bank}/batches").int_at("items.size") == 1
     expect ann.get("{other}/batches").int_at("items.size") == 0
@@ -270,6 +270,12 @@ fn records(client: TestClient, batch: Str) -> List<Text> {
 // Writes to the database as another program would.
 fn tamper(statement: sql.Statement) {
   with db.Pool = db.new_pool(), db.Db = test_db.of_scene() { _ = db.execute(statement) }
+}
+
+// Like `tamper`, but returns false if a trigger refuses it.
+fn is_saved(statement: sql.Statement) -> Bool {
+  tamper(statement) catch error.Error { status: 500, .. } { return false }
+  true
 }
 
 // Like `tamper`, for a program that turns off the check that a batch adds up.
@@ -552,7 +558,8 @@ test "the database refuses another program's change to a sealed batch" {
       ..,
     }
 
-    expect tamper("update batch set is_sealed = false") fails error.Error { status: 500, .. }
+    expect tamper("update batch set is_sealed = false") fails error.Error { status: 400, .. }
+    expect not is_saved("update batch set is_sealed = false, sealed_sha256 = null")
     expect tamper("delete from batch where id = 2") fails error.Error { status: 500, .. }
     expect records(admin, batch) == ["Ann 5 2027-03-01"] and records(admin, empty) == []
   })
@@ -580,7 +587,9 @@ test "a batch isn't sealed if it has changed since it was reviewed, or fails its
 
     damage("update payment set amount_cents = 6")
     expect seal(admin, batch, current_hash(admin, batch)).text_at("code") == "check_failed"
+    expect seal(admin, batch, reviewed).text_at("code") == "check_failed"
     expect admin.get(batch).json_at("is_sealed") == "false"
+    expect admin.get(batch).json_at("sealed_sha256") == "null"
   })
 }
 
@@ -595,6 +604,115 @@ test "of a seal and a correction at once, only one is saved" {
 
     expect statuses == [200, 409] or statuses == [409, 204]
     expect (current_hash(admin, batch) == hash) == (statuses[0] == 200)
+  })
+}
+
+// Returns the hash in the batch's report.
+fn pay_ann_and_bo(operator: TestClient, batch: Str) -> Text {
+  expect add_payments(operator, batch, [payment("Ann", 5), payment("Bo", 7)]).status() == 201
+  current_hash(operator, batch)
+}
+
+test "a batch shows the hash that it was sealed at, and none until then" {
+  with_batch((admin, batch) => {
+    (bank, _) = issue_key(admin, "/partners/1", "bank")
+    started = admin.post("/partners/1/batches", `{"name":"April"}`)
+    expect started.json_at("sealed_sha256") == "null"
+
+    hash = pay_ann_and_bo(admin, batch)
+    file = bank.get("{batch}/file").bytes()
+    for wrong in ["0".repeat(64), "", "a\u{0}b"] {
+      refused = seal(admin, batch, wrong)
+      expect refused.status() == 409 and refused.text_at("code") == "file_changed"
+      expect admin.get(batch).json_at("sealed_sha256") == "null"
+    }
+
+    sealed = seal(admin, batch, hash)
+    expect sealed.status() == 200 and sealed.text_at("sealed_sha256") == hash
+    expect seal(admin, batch, "0".repeat(64)).text_at("code") == "sealed"
+    expect bank.get(batch).text_at("sealed_sha256") == hash
+
+    listed = bank.get("/partners/1/batches")
+    expect listed.text_at("items.0.sealed_sha256") == hash
+    expect listed.json_at("items.1.sealed_sha256") == "null"
+
+    expect bank.get("{batch}/file").bytes() == file
+    start([])
+    expect bank.get("{batch}/file").bytes() == file
+  })
+}
+
+test "another program can't change a kept hash or give an open batch one, and its seal keeps none" {
+  with_batch((admin, batch) => {
+    other = add_batch(admin, "/partners/1")
+    _ = seal(admin, batch, pay_ann_and_bo(admin, batch))
+    _ = add_payments(admin, other, [payment("Cy", 1)])
+    expect not is_saved("update batch set sealed_sha256 = null where id = 1")
+    expect tamper("update batch set sealed_sha256 = 'ab' where id = 2") fails error.Error {
+      status: 400,
+      ..,
+    }
+
+    tamper("update batch set is_sealed = true where id = 2")
+    expect admin.get(other).json_at("sealed_sha256") == "null"
+    expect records(admin, other) == ["Cy 1 2027-03-01"]
+  })
+}
+
+test "an upgrade gives no batch a hash, and an open one gets its own when it's sealed" {
+  old_rows: List<Sql> = [
+    "insert into partner (name) values ('Bank')",
+    """
+      with started as (
+        insert into batch (partner_id, name, payment_count, total_cents)
+        values (1, 'Sealed', 1, 5), (1, 'Open', 1, 7))
+      insert into payment values (1, 1, 1, 'Ann', 5, '2027-03-01'), (1, 2, 1, 'Bo', 7, '2027-03-01')
+      """,
+    "update batch set is_sealed = true where id = 1",
+  ]
+  steps = database.Migrations.steps
+  test_db.run(main, steps[..20], settings: admin_settings(), inserts: old_rows, () => {
+    (admin, sealed, open) = (log_in("root"), "/partners/1/batches/1", "/partners/1/batches/2")
+    for batch in [sealed, open] { expect admin.get(batch).json_at("sealed_sha256") == "null" }
+    expect records(admin, sealed) == ["Ann 5 2027-03-01"]
+    expect records(admin, open) == ["Bo 7 2027-03-01"]
+
+    hash = current_hash(admin, open)
+    expect seal(admin, open, hash).text_at("sealed_sha256") == hash
+  })
+}
+
+// A statement takes none of a test's time, so a task falls behind by sending some of its own.
+fn fall_behind(statements: Int) {
+  with db.Pool = db.new_pool(), db.Db = test_db.of_scene() {
+    for _ in 0..statements { _ = db.one<Int>("select 1") }
+  }
+}
+
+// The edit comes one statement later each time, so that it meets each stage of the seal.
+test "of a seal and another program's edit at once, only one is saved" {
+  set_time_limit(2m)
+  with_server(() => {
+    admin = log_in("root")
+    partner = add_partner(admin, "Bank")
+    var winners = Set<Text>()
+    for id in 1..=40 {
+      batch = add_batch(admin, partner)
+      hash = pay_ann_and_bo(admin, batch)
+      saved = tasks.map_index(2, i => if i == 0 {
+        fall_behind(5)
+        seal(admin, batch, hash).status() == 200
+      } else {
+        fall_behind(id)
+        is_saved("update payment set payee = 'Eve' where batch_id = {id}")
+      })
+
+      expect saved[0] != saved[1]
+      expect (current_hash(admin, batch) == hash) == saved[0]
+      winners.add(if saved[0] { "seal" } else { "edit" })
+    }
+
+    expect winners.size == 2
   })
 }
 
@@ -825,6 +943,8 @@ fn expect_shown(model: Model, admin: TestClient, bank: TestClient, batch: Str) {
   expect shown.int_at("report.size_bytes") == download.bytes().size
   expect shown.int_at("report.decoded_total_cents") == total
   expect shown.json_at("is_sealed") == "{model.is_sealed}"
+  expect bank.get(batch).json_at("sealed_sha256")
+    == if model.is_sealed { json.quote(hash) } else { "null" }
 }
 
 fn compare_with_model(actions: [Action]) {
