@@ -716,6 +716,74 @@ test "of a seal and another program's edit at once, only one is saved" {
   })
 }
 
+// ## A sealed batch whose rows have been changed
+
+// Writes as the database's owner could. The restart then empties the cache.
+fn restart_after_triggers_off(statements: [sql.Statement]) {
+  tamper("alter table payment disable trigger user")
+  tamper("alter table batch disable trigger user")
+  for statement in statements { tamper(statement) }
+  tamper("alter table payment enable trigger user")
+  tamper("alter table batch enable trigger user")
+  start([])
+}
+
+fn expect_withheld(client: TestClient, batch: Str, polled_hashes: [Str]) {
+  both = client.get("{batch}/export")
+  expect both.json_at("report.passed") == "false" and not both.contains(`"file"`)
+
+  polling = polled_hashes.map(hash => client.with_header("if-none-match", "\"{hash}\""))
+  for fetcher in [client] + polling {
+    refused = fetcher.get("{batch}/file")
+    expect refused.status() == 409 and refused.text_at("code") == "check_failed"
+  }
+}
+
+test "a sealed batch that now pays someone else is withheld until it's put back" {
+  with_batch((admin, batch) => {
+    (bank, _) = issue_key(admin, "/partners/1", "bank")
+    hash = pay_ann_and_bo(admin, batch)
+    _ = seal(admin, batch, hash)
+    restart_after_triggers_off(["update payment set payee = 'Eve' where number = 1"])
+
+    shown = bank.get("{batch}/report")
+    expect shown.json_at("report.problems") == `["seal_differs"]`
+    expect shown.json_at("is_sealed") == "true" and shown.text_at("report.sha256") != hash
+    expect shown.int_at("report.stored_total_cents") == 12
+    expect shown.int_at("report.decoded_total_cents") == 12
+    expect bank.get(batch).text_at("sealed_sha256") == hash
+    expect_withheld(bank, batch, [hash, shown.text_at("report.sha256")])
+
+    restart_after_triggers_off(["update payment set payee = 'Ann' where number = 1"])
+    download = bank.get("{batch}/file")
+    expect download.status() == 200 and codec.hex(sha256.sha256(download.bytes())) == hash
+  })
+}
+
+test "so is one with other amounts or dates, and its report lists the seal last" {
+  with_batch((admin, batch) => {
+    _ = seal(admin, batch, pay_ann_and_bo(admin, batch))
+    moves_date = each(false, true)
+    restart_after_triggers_off([
+      if moves_date {
+        "update payment set value_date = '2027-03-02' where number = 2"
+      } else {
+        "update payment set amount_cents = 12 - amount_cents"
+      },
+    ])
+    expect admin.get("{batch}/report").json_at("report.problems") == `["seal_differs"]`
+
+    restart_after_triggers_off([
+      "update payment set amount_cents = 6 where number = 1",
+      "update payment set amount_cents = 7, value_date = '2027-03-01' where number = 2",
+    ])
+    shown = admin.get("{batch}/report")
+    expect shown.json_at("report.problems") == `["total_differs","seal_differs"]`
+    expect shown.int_at("report.stored_total_cents") == 12
+    expect shown.int_at("report.decoded_total_cents") == 13
+  })
+}
+
 // ## Partners' keys
 
 fn key_request(label: Str, password: Str) -> Text {
