@@ -25,7 +25,13 @@ pub fn add_routes(edit router: http.Router<Text>) {
 
 // This is the cache's key, and it settles all that an export is built from. The database gives a
 // batch a new `payments_version` whenever one of its payments is written, by any program.
-data Edition is Json, Row { id: Int, payment_count: Int, total_cents: Int, payments_version: Text }
+data Edition is Json, Row {
+  id: Int,
+  payment_count: Int,
+  total_cents: Int,
+  payments_version: Text,
+  sealed_sha256: Text?,
+}
 
 Edition is cached.Question<PartnerRows> {
   name = "exports"
@@ -38,10 +44,11 @@ Edition is cached.Question<PartnerRows> {
 }
 
 fn Edition.build(self, partner: PartnerRows, edit tx: Tx) -> Export {
-  // What's checked is the rows that were read, against the batch's own count and total.
+  // What's checked is the rows that were read, against the batch's own count, total and hash.
   claim before verification.export(stored) {
     stored.payment_count == @payment_count
       and stored.contents.total_cents == @total_cents
+      and stored.sealed_sha256 == @sealed_sha256
       and stored.contents.batch_id == @id
       and any Tx.all<Payment> returned rows { rows == stored.contents.payments }
   }
@@ -54,7 +61,11 @@ fn Edition.build(self, partner: PartnerRows, edit tx: Tx) -> Export {
     select payee, amount_cents, value_date from {access.payments(partner, @id)} order by number
     """)
   contents = Contents { batch_id: @id, total_cents: @total_cents, payments }
-  verification.export(Stored { contents, payment_count: @payment_count })
+  verification.export(Stored {
+    contents,
+    payment_count: @payment_count,
+    sealed_sha256: @sealed_sha256,
+  })
 }
 
 data Current is Row { edition: Edition, is_sealed: Bool }

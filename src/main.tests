@@ -784,6 +784,83 @@ test "so is one with other amounts or dates, and its report lists the seal last"
   })
 }
 
+// Most of these keep the count and the total right. Some change nothing that's in the file, and
+// some undo others.
+type Forgery =
+  | rename
+  | move_dates
+  | swap_amounts
+  | raise_with_total
+  | add_counted
+  | remove_counted
+  | reorder
+  | renumber
+  | miscount
+
+fn statements_for(forgery: Forgery) -> List<sql.Statement> {
+  match forgery {
+    :rename => ["update payment set payee = reverse(payee)"]
+    :move_dates => ["update payment set value_date = value_date + 1"]
+    :swap_amounts => ["update payment set amount_cents = 12 - amount_cents"]
+    :raise_with_total => [
+      "update payment set amount_cents = amount_cents + 1",
+      "update batch set total_cents = total_cents + payment_count",
+    ]
+    :add_counted => [
+      "insert into payment select 1, 1, max(number) + 1, 'Eve', 0, '2027-03-01' from payment",
+      "update batch set payment_count = payment_count + 1",
+    ]
+    :remove_counted => [
+      """
+        with gone as (
+          delete from payment where number = (select max(number) from payment) returning amount_cents)
+        update batch set payment_count = payment_count - 1, total_cents = total_cents - amount_cents
+        from gone
+        """,
+    ]
+    :reorder => ["update payment set number = -number"]
+    :renumber => ["update payment set number = number + 100"]
+    :miscount => ["update batch set payment_count = payment_count + 1"]
+  }
+}
+
+// Returns all that an operator approves by sealing the one batch.
+fn approved_rows() -> List<List<Text?>> {
+  test_db.rows("select payment_count, total_cents from batch")
+    + test_db.rows("select payee, amount_cents, value_date from payment order by number")
+}
+
+test "whatever is done to a sealed batch, a partner gets its file just if it's as approved" {
+  set_time_limit(5m)
+  with_batch((admin, batch) => {
+    (bank, _) = issue_key(admin, "/partners/1", "bank")
+    hash = pay_ann_and_bo(admin, batch)
+    (file, approved) = (bank.get("{batch}/file").bytes(), approved_rows())
+    _ = seal(admin, batch, hash)
+
+    tamper("create table backup as select * from payment")
+    restore: List<sql.Statement> = [
+      "delete from payment",
+      "insert into payment select * from backup",
+      "update batch set payment_count = 2, total_cents = 12",
+    ]
+    for first in Forgery.all {
+      for second in Forgery.all {
+        restart_after_triggers_off(restore + statements_for(first) + statements_for(second))
+        is_intact = approved_rows() == approved
+        download = bank.get("{batch}/file")
+        expect (first, second, download.status())
+          == (first, second, if is_intact { 200 } else { 409 })
+        if is_intact {
+          expect download.bytes() == file
+        } else {
+          expect_withheld(bank, batch, [hash])
+        }
+      }
+    }
+  })
+}
+
 // ## Partners' keys
 
 fn key_request(label: Str, password: Str) -> Text {

@@ -9,9 +9,16 @@ import ./batch_file { Contents }
 
 // The count and the total are the batch's own, which are kept as its payments are edited. They
 // aren't worked out from the rows, so they show if a row has been lost or changed in another way.
-pub data Stored { contents: Contents, payment_count: Int }
+// The hash shows any change since the seal, and is none if the batch has kept none.
+pub data Stored { contents: Contents, payment_count: Int, sealed_sha256: Text? }
 
-pub type Problem = unreadable | header_differs | records_differ | count_differs | total_differs
+pub type Problem =
+  | unreadable
+  | header_differs
+  | records_differ
+  | count_differs
+  | total_differs
+  | seal_differs
 
 pub data Report {
   passed: Bool,
@@ -39,10 +46,19 @@ pub proof fn survives_the_cache(made: Export) {
 pub fn export(stored: Stored) -> Export {
   spec payments = stored.contents.payments
   spec sum = payments.sum(payment => payment.amount_cents)
+  spec hash = codec.hex(sha256.sha256(batch_file.encode(stored.contents)))
+  spec breaks_seal = stored.sealed_sha256 is some(sealed) and sealed != hash
 
-  // A batch passes just when its payments agree with its count and its total.
+  // A batch passes just when its payments agree with its count, its total and any kept hash.
   claim result.report.passed
-    == (payments.size == stored.payment_count and sum == stored.contents.total_cents)
+    == (payments.size == stored.payment_count
+      and sum == stored.contents.total_cents
+      and not breaks_seal)
+
+  // No file is offered but the one that was sealed.
+  claim if result.file is some(file) and stored.sealed_sha256 is some(sealed) {
+    codec.hex(sha256.sha256(file)) == sealed
+  }
 
   // Whoever decodes a file that's offered gets the stored payments, and they add up to the total.
   claim if result.file is some(file) {
@@ -58,7 +74,7 @@ pub fn export(stored: Stored) -> Export {
 
   // Even if it's withheld, they're those of the stored batch's encoding.
   claim result.report.size_bytes == batch_file.encode(stored.contents).size
-  claim result.report.sha256 == codec.hex(sha256.sha256(batch_file.encode(stored.contents)))
+  claim result.report.sha256 == hash
 
   // The stored figures are the batch's own, and the decoded ones are its payments'.
   claim result.report.stored_count == stored.payment_count
@@ -73,10 +89,21 @@ pub fn export(stored: Stored) -> Export {
   claim result.report.problems
     == (if payments.size != stored.payment_count { [Problem.count_differs] } else { [] })
       + (if sum != stored.contents.total_cents { [Problem.total_differs] } else { [] })
+      + (if breaks_seal { [Problem.seal_differs] } else { [] })
 
   file = batch_file.encode(stored.contents)
   report = verify(file, stored)
   Export { file: if report.passed { file } else { none }, report }
+}
+
+// Sealing a batch at its own report's hash never gets it withheld.
+pub proof fn survives_its_seal(open: Stored) {
+  require open.sealed_sha256 is none
+
+  spec unsealed = export(open)
+  spec sealed = export(Stored { ..open, sealed_sha256: unsealed.report.sha256 })
+  claim sealed.report.passed == unsealed.report.passed
+    and sealed.report.sha256 == unsealed.report.sha256
 }
 
 fn verify(file: [u8], stored: Stored) -> Report {

@@ -4,7 +4,11 @@ import ./batch_file { Payment }
 fn stored_batch(amounts: [Int], total_cents: Int) -> Stored {
   value_date = Date.from_day_number(20_878)
   payments = amounts.map(amount_cents => Payment { payee: "Ann", amount_cents, value_date })
-  Stored { contents: Contents { batch_id: 1, total_cents, payments }, payment_count: amounts.size }
+  Stored {
+    contents: Contents { batch_id: 1, total_cents, payments },
+    payment_count: amounts.size,
+    sealed_sha256: none,
+  }
 }
 
 test "a batch that adds up has its file" {
