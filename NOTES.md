@@ -1,7 +1,6 @@
 # Notes
 
 ## Open questions
-- **Should a sealed batch be held to the hash that it was sealed at?** That hash isn't stored. So if the database's owner turns the triggers off and changes a payee, the new file is offered as sealed and passing, once it's next built. Storing the hash would withhold that file, unless the hash was changed too. A partner can compare with the hash that it first saw sealed.
 - **How is an admin removed?** Starting with a new ADMIN_NAME adds another, but neither can remove the other. So a stolen admin's account can only be ended in the database. The alternative is a setting that gives a new admin a higher role.
 
 ## Rules that must always hold
@@ -14,6 +13,8 @@
 7. A partner sees only its own batches, and can't change any.
 8. No commit leaves a batch that added up disagreeing with its count or total.
 9. A payment that a route adds goes at the end of its batch, under a number that the batch has never used.
+10. Any file that's offered for a batch with a `sealed_sha256` has that hash.
+11. An untouched batch is never withheld because it was sealed.
 
 ## Other rules
 - A partner may still fetch a batch once it's sealed. The seal ends the changes, and not the partner's access.
@@ -30,7 +31,8 @@
 - An empty batch has a file, and can be sealed. No batch can be unsealed. No route deletes one or moves it to another partner, though another program may while it's open.
 - Another program may edit an open batch, if it moves the count and the total to match in the same transaction. It should number a new payment above the batch's `last_number`, which the database then raises, and never lets fall.
 - A batch fails its check if its rows disagree with its count or total, as they may if they were changed with the database's triggers off, or before rule 8 was enforced. No route repairs that, since the service can't know which is right. It's offered again as soon as it's mended, which has to be done in one transaction.
+- An open batch never has a `sealed_sha256`. The database refuses that even with its triggers off.
 - No program can truncate the payments, even if no batch is sealed. It has to delete them.
-- A cached file is also dropped after a day, at a restart, or to make room.
+- A cached file is also dropped when its batch is sealed, after a day, at a restart, or to make room.
 - A partner's key works until it's revoked, even if the admin who issued it changes their password. It gets 404 for another partner's batches, and 401 on an operator's routes.
 - An operator who forgets their password is removed and added again.

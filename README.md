@@ -56,7 +56,11 @@ Send a session's token or a partner's key as a bearer token. The admin is an ope
 
 A list of partners, batches or payments takes `limit`, and `after` with the last page's `next`. Send an `Idempotency-Key` header with new payments, and a retry won't add them twice. Amounts are JSON numbers of up to 64 bits, which JavaScript's `JSON.parse` rounds above 2^53.
 
-A report has `passed`, the stored and the decoded count and total, the file's size and SHA-256, and a list of `problems`: `unreadable`, `header_differs`, `records_differ`, `count_differs` or `total_differs`.
+A report has `passed`, the stored and the decoded count and total, the file's size and SHA-256, and a list of `problems`: `unreadable`, `header_differs`, `records_differ`, `count_differs`, `total_differs` or `seal_differs`.
+
+`seal_differs` comes last, and means that a sealed batch's file would no longer have its `sealed_sha256`. The file is withheld, and the report's figures are those of the rows as they now are. Once the rows are put back it's offered again, after a restart at the latest. This has two limits:
+- A batch that another program sealed, or that was sealed before hashes were kept, shows null and is checked only against its count and total.
+- Someone who can change the kept hash too isn't caught. A partner can compare it with the hash that it first saw.
 
 ## The file's format
 An *unsigned* number is a varint: seven bits in each byte, lowest first, with the top bit set in every byte but the last. It takes as few bytes as it can. A *signed* number n is zigzag coded first, as 2n if it's 0 or more, and otherwise as -2n - 1.
@@ -73,7 +77,8 @@ Nothing follows the last record. Add up the amounts in more than 64 bits, or wit
 - Any signed 64-bit number is read back as it was written (src/varint.stet).
 - A varint that's written takes at most ten bytes, and never ends with a zero continuation byte.
 - Decoding a batch's file gives the payments that were encoded, in order, with the same dates, amounts and payees, and the same total (src/batch_file.stet).
-- The check passes exactly when the payments agree with the batch's stored count and total. An export has a file only if it passes, and that file's records are those payments and add up to that total (src/verification.stet). Reading the payments from the database, in order, is only tested.
+- The check passes exactly when the payments agree with the batch's stored count and total, and their file has its `sealed_sha256`, if it has one. An export has a file only if it passes, and that file's records are those payments and add up to that total (src/verification.stet). Reading the payments from the database, in order, is only tested.
+- An export that's built for a batch with a `sealed_sha256` has no file but one with that hash, and a batch that passed still does once it's sealed at its report's hash (src/verification.stet, src/exports.stet). Reading that hash from the database is only tested.
 - A report's counts and totals are the stored ones and the payments' own, and it lists just the problems that the batch has. Its size and SHA-256 are those of the export's file. An export is the same after it's written as JSON and read back, as the cache does (src/verification.stet).
 - The report and export routes return the export that was fetched for that batch. A download succeeds only if that export passed its check (src/exports.stet). Finding the current export in the cache, and the download's bytes and ETag, are only tested.
 - The one route that seals does so only if the batch, fetched after it was locked, passes its check and has the hash that the operator sent, and that's the hash that it sends to be kept (src/batches.stet). That the lock keeps every edit out, and saving the hash, are only tested.
@@ -87,7 +92,7 @@ Nothing follows the last record. Add up the amounts in more than 64 bits, or wit
 - It refuses to grow a batch past 100,000 payments, and keeps a batch's next number above all that it has had.
 - Each call that works on batches as an operator is checked not to come from a partner's key, whatever its route's options say (src/access.stet).
 
-The database's checks are triggers (src/database.stet), and so is what tells the cache of a change. They cover every route and every other program, but not one that turns triggers off, alters the tables or writes to `movement` itself. After such a change, restart each copy of the server, so that it checks its files again. That finds a wrong count or total, but not a changed payee or date, or amounts that still add up, even in a sealed batch (NOTES.md).
+The database's checks are triggers (src/database.stet), and so is what tells the cache of a change. They cover every route and every other program, but not one that turns triggers off, alters the tables or writes to `movement` itself. After such a change, restart each copy of the server, so that it checks its files again. Until then, a copy may go on giving the file that it has cached. The check finds any change to the file of a batch that has a `sealed_sha256`. In any other it finds a wrong count or total, but not a changed payee or date, or amounts that still add up.
 
 **Only tested:**
 - That the bytes are in the format above, by hand and by a separate decoder.

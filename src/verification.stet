@@ -124,6 +124,9 @@ fn verify(file: [u8], stored: Stored) -> Report {
     problems.push(:unreadable)
   }
 
+  hash = codec.hex(sha256.sha256(file))
+  if stored.sealed_sha256 is some(sealed) and sealed != hash { problems.push(:seal_differs) }
+
   Report {
     passed: problems.is_empty(),
     problems,
@@ -132,6 +135,6 @@ fn verify(file: [u8], stored: Stored) -> Report {
     stored_total_cents: expected.total_cents,
     decoded_total_cents,
     size_bytes: file.size,
-    sha256: codec.hex(sha256.sha256(file)),
+    sha256: hash,
   }
 }

@@ -72,7 +72,8 @@ def run(server):
     assert [item for page in listed for item in page] == numbered
 
     timed("seal", lambda: call(admin, "POST", f"{batch}/seal", {"sha256": report["sha256"]}))
-    assert call(key, "GET", f"{batch}/file") == file
+    assert call(key, "GET", batch)["sealed_sha256"] == report["sha256"]
+    assert timed("sealed file", lambda: call(key, "GET", f"{batch}/file")) == file
 
 
 with servers(1) as (server,):
