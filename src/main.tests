@@ -1018,6 +1018,53 @@ test "each route keeps partners apart" {
   ])
 }
 
+// ## Replacing an admin
+
+fn restart_with_admin(name: Str, role: Int) {
+  start(["ADMIN_NAME={name}", "ADMIN_PASSWORD={password_of(name)}", "ADMIN_ROLE={role}"])
+}
+
+fn login_status(name: Str) -> Int {
+  anonymous().post("/login", login_body(name, password_of(name))).status()
+}
+
+// Returns the path and the role of an account.
+fn account_named(admin: TestClient, name: Str) -> (Text, Int) {
+  listed = admin.get("/operators")
+  for i in 0..listed.int_at("items.size") {
+    if listed.text_at("items.{i}.name") == name {
+      return ("/operators/{listed.text_at("items.{i}.id")}", listed.int_at("items.{i}.role"))
+    }
+  }
+
+  panic("there's no such account")
+}
+
+test "a higher admin ends a stolen account, whose operators and keys stay until they're ended too" {
+  with_batch((root, batch) => {
+    (bank, key) = issue_key(root, "/partners/1", "bank")
+    ann = add_operator(root, "ann")
+    restart_with_admin("root2", 2)
+    root2 = log_in("root2")
+
+    refused = root.delete(account_named(root, "root2").0)
+    expect refused.status() == 403 and refused.text_at("code") == "outranked"
+    expect root2.delete(account_named(root2, "root").0).status() == 204
+    expect root.get("/partners").status() == 401 and login_status("root") == 401
+
+    expect bank.get("{batch}/file").status() == 200 and ann.get(batch).status() == 200
+    expect key.ends_with(root2.get("/partners/1/keys").text_at("items.0.id"))
+    expect root2.delete(key).status() == 204 and bank.get("{batch}/file").status() == 401
+    expect root2.delete(account_named(root2, "ann").0).status() == 204
+    expect ann.get(batch).status() == 401
+
+    for role in [1, 3] {
+      restart_with_admin("root", role)
+      expect login_status("root") == 401 and root.get("/partners").status() == 401
+    }
+  })
+}
+
 // ## The whole service, against a plain list
 
 type Amount = zero | small | refund | most | least
