@@ -25,7 +25,14 @@ import ./payments
 // No route can seal a batch without the checks that `batches.seal` is proved to make.
 claim never uses edits.Head.seal except [batches.seal]
 
+// An account keeps the role that it was added with.
+claim never uses members.set_role
+
 fn add_routes(edit router: http.Router<Text>) {
+  // Only a restart adds an admin.
+  claim never uses members.add_admin_from_env
+  claim never uses members.add_admin_from_env_with
+
   operators.add_routes(edit router)
   partners.add_routes(edit router)
   partner_keys.add_routes(edit router)

@@ -8,7 +8,7 @@ import sql
 import tasks
 import server/access_test { Customer }
 import server/db { Schema }
-import server/scenarios { Reply, TestClient, anonymous, as_user, kill, start }
+import server/scenarios { Reply, TestClient, anonymous, as_user, kill, run_command, start }
 import server/test_db
 import server/two_worlds
 import ./batch_file
@@ -1062,6 +1062,73 @@ test "a higher admin ends a stolen account, whose operators and keys stay until 
       restart_with_admin("root", role)
       expect login_status("root") == 401 and root.get("/partners").status() == 401
     }
+  })
+}
+
+test "an admin can remove just those whose role is lower" {
+  set_time_limit(2m)
+  roles = [1, 2, 99, 100]
+  (own_role, other_role) = (each(roles), each(roles))
+  with_server(() => {
+    restart_with_admin("own", own_role)
+    restart_with_admin("other", other_role)
+    (own, other) = (log_in("own"), log_in("other"))
+    expect own.delete(account_named(own, "own").0).status() == 403
+
+    removal = own.delete(account_named(own, "other").0)
+    if other_role < own_role {
+      expect removal.status() == 204 and other.get("/operators").status() == 401
+      start([])
+      expect login_status("other") == 401
+    } else {
+      expect removal.status() == 403 and removal.text_at("code") == "outranked"
+      expect other.get("/operators").status() == 200
+    }
+  })
+}
+
+test "an admin of any role can use every admin's route, and adds only plain operators" {
+  role = each(1, 2, 100)
+  settings = admin_settings() + ["ADMIN_ROLE={role}"]
+  test_db.run(main, database.Migrations.steps, settings: settings, () => {
+    admin = log_in("root")
+    expect account_named(admin, "root").1 == role
+
+    partner = add_partner(admin, "Bank")
+    (_, key) = issue_key(admin, partner, "bank")
+    expect admin.get("{partner}/keys").int_at("items.size") == 1
+    expect admin.delete(key).status() == 204
+
+    batch = add_batch(admin, partner)
+    expect seal(admin, batch, pay_ann_and_bo(admin, batch)).status() == 200
+
+    ranked = json.object().put("name", "ann").put("password", password_of("ann")).put("role", 1)
+    expect admin.post("/operators", ranked.finish()).status() == 400
+    expect add_operator(admin, "ann").get("/operators").status() == 403
+    (ann, ann_role) = account_named(admin, "ann")
+    expect ann_role == 0 and admin.delete(ann).status() == 204
+  })
+}
+
+test "a restart never changes an account's role, which is 1 for an admin unless it's set" {
+  with_server(() => {
+    admin = log_in("root")
+    _ = add_operator(admin, "ann")
+    for name in ["root", "ROOT", "ann"] { restart_with_admin(name, 5) }
+    expect account_named(admin, "root").1 == 1 and account_named(admin, "ann").1 == 0
+    expect admin.get("/operators").int_at("items.size") == 2
+  })
+}
+
+test "a bad ADMIN_ROLE stops the server before it changes the database" {
+  test_db.run(main, [], autostart: false, settings: admin_settings(), () => {
+    for role in ["0", "101", "two", "-1", "1.5"] {
+      ended = run_command("ADMIN_ROLE={role}")
+      expect ended.exit_code == 2 and ended.stderr.contains("ADMIN_ROLE")
+    }
+
+    expect test_db.rows("select tablename from pg_tables where tablename in ('batch', 'st_member')")
+      == []
   })
 }
 
