@@ -1,7 +1,7 @@
 # Notes
 
 ## Open questions
-- **How is an admin removed?** Starting with a new ADMIN_NAME adds another, but neither can remove the other. So a stolen admin's account can only be ended in the database. The alternative is a setting that gives a new admin a higher role.
+None.
 
 ## Rules that must always hold
 1. An amount is read back as it was written, whatever 64-bit number it is.
@@ -15,6 +15,7 @@
 9. A payment that a route adds goes at the end of its batch, under a number that the batch has never used.
 10. Any file that's offered for a batch with a `sealed_sha256` has that hash.
 11. An untouched batch is never withheld because it was sealed.
+12. No request can give an account a higher role than it was added with.
 
 ## Other rules
 - A partner may still fetch a batch once it's sealed. The seal ends the changes, and not the partner's access.
@@ -35,4 +36,5 @@
 - No program can truncate the payments, even if no batch is sealed. It has to delete them.
 - A cached file is also dropped when its batch is sealed, after a day, at a restart, or to make room.
 - A partner's key works until it's revoked, even if the admin who issued it changes their password. It gets 404 for another partner's batches, and 401 on an operator's routes.
+- An empty ADMIN_ROLE counts as not set, as with the other settings, and one such as `2.0` counts as a whole number. A bad one stops the server even if no admin is being added.
 - An operator who forgets their password is removed and added again.

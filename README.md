@@ -10,6 +10,8 @@ Postgres 14 or later has to be installed.
 
 HOST and PORT say where it listens, and HOSTS lists the names that it answers to. Any number of copies can share a database.
 
+A start adds the admin that ADMIN_NAME names, unless an account has that name or an admin was added under it before. ADMIN_ROLE is that admin's role, a whole number from 1 to 100, and 1 if it isn't set. It never changes an existing account's role. Every admin can use all the admin's routes, and can remove only accounts of a lower role, so keep it low: nobody can remove an admin whose role is 100.
+
 Each copy's cache gets a 32nd of its memory limit (STET_MEMORY), and the largest batch takes 15 MB there. So allow 512 MB for each such batch that's being fetched, or it's built again and again.
 
 Another role that writes batches or payments needs `select, insert, delete` on the table `movement`, which the triggers use. It should write many payments in one statement, since a transaction's time grows with the square of its statements on one batch.
@@ -31,14 +33,21 @@ In another shell that has the same ADMIN_PASSWORD:
     admin $batch/seal --json '{"sha256": "'$hash'"}'
     curl -s -H "Authorization: Bearer $key" $batch/file | od -An -tx1
 
+## If an admin's account is stolen
+1. Restart with a new ADMIN_NAME and ADMIN_PASSWORD, and an ADMIN_ROLE above the stolen account's. Choose a name that the thief can't guess, since nobody is added if they've given it to an operator.
+2. Log in as the new admin, find the stolen account in `GET /operators`, note its id, and remove it with `DELETE /operators/:id`. Its sessions end at once, and no restart brings it back.
+3. The operators that it added stay. Go through `GET /operators`, and remove any that you can't vouch for. A familiar name isn't enough, since the thief could have removed that operator and added the name again.
+4. The keys that it issued stay too. For each of `GET /partners`, go through `GET /partners/:partner/keys`, where `creator` is the id of the admin who issued a key, and revoke any that you can't vouch for.
+5. Review the batches. One that the thief sealed can't be unsealed, so tell its partner not to settle it.
+
 ## Routes
-Send a session's token or a partner's key as a bearer token. The admin is an operator too. Below, BATCH is `/partners/:partner/batches/:batch`, and a payment is `{payee, amount_cents, value_date}`.
+Send a session's token or a partner's key as a bearer token. An admin is an operator too. Below, BATCH is `/partners/:partner/batches/:batch`, and a payment is `{payee, amount_cents, value_date}`.
 
 | Route | Who | What it does |
 |-|-|-|
 | `POST /login` | Anyone | Takes `{name, password}`, and returns a `token` that lasts 12 hours |
 | `POST /logout`, `POST /password` | Operator | Ends the session, or takes `{old_password, new_password}` |
-| `POST /operators`, `GET /operators`, `DELETE /operators/:id` | Admin | Adds an operator from `{name, password}`, lists them, or removes one |
+| `POST /operators`, `GET /operators`, `DELETE /operators/:id` | Admin | Adds an operator from `{name, password}`, lists all accounts with their roles, or removes one whose role is lower than the caller's (otherwise 403 `outranked`) |
 | `POST /partners` | Admin | Adds a partner from `{name}` |
 | `GET /partners` | Operator | Lists the partners |
 | `POST /partners/:partner/keys` | Admin | Takes `{label, password}`, with the admin's own password, and shows a new `key` once |
@@ -84,6 +93,7 @@ Nothing follows the last record. Add up the amounts in more than 64 bits, or wit
 - The one route that seals does so only if the batch, fetched after it was locked, passes its check and has the hash that the operator sent, and that's the hash that it sends to be kept (src/batches.stet). That the lock keeps every edit out, and saving the hash, are only tested.
 - Adding, correcting or removing payments moves the count and the total by exactly as much, and is refused for a sealed batch (src/edits.stet). The rows that are sent for insertion are the payments to be added, in order and with consecutive numbers (src/batch_store.stet). Copying a request's fields into payments is only tested. So are locking, the first number that's used, and saving, apart from the check at the commit below.
 - A partner's key is let in only as the partner that a lookup returned, and only if that's the one in the path (src/access.stet). The lookup, and that each query keeps to that partner's rows, are only tested.
+- No code calls the library's function that changes a role, and no route calls those that add an admin (src/main.stet). That an account is added with the right role, and who can remove whom, are only tested.
 
 **Checked at run time:**
 - Each file is decoded and compared with the stored rows as it's built, and again as its batch is sealed.

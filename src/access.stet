@@ -18,9 +18,11 @@ import server/verbs
 
 // ## Callers
 
-// The team's accounts. Each is an operator, and the admin has a higher role too.
+// The team's accounts. Each is an operator, and an admin has a role above 0 too. Admins can all do
+// the same things, and their roles only say who may remove whom.
 pub const accounts = members_sql.Accounts { options: members.Options { lifetime: 12h } }
-pub const admin_role = 1
+pub const lowest_admin_role = 1
+pub const highest_admin_role = 100
 
 pub fn sign_in(request: http.SignInRequest) -> auth.SignIn<Text> {
   session = members_sql.identify_caller(request, accounts)

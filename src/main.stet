@@ -47,7 +47,9 @@ fn main() {
   system.private_file_modes()
   host = settings.host("HOST") else "127.0.0.1"
   port = settings.port("PORT") else 8080
-  http_config = http.Config { max_body: 65_536, staff_role: access.admin_role }
+  admin_role = settings.int("ADMIN_ROLE", access.lowest_admin_role, access.highest_admin_role)
+    else access.lowest_admin_role
+  http_config = http.Config { max_body: 65_536, staff_role: access.lowest_admin_role }
 
   // Check the settings first, since a migration can't be undone.
   http_config.validate(host)
@@ -59,7 +61,7 @@ fn main() {
   opened.track_changes()  // server/cached asks for this.
 
   with Db = opened, session.Sessions = session_sql.in_db() {
-    members.add_admin_from_env("ADMIN_NAME", "ADMIN_PASSWORD", access.accounts, access.admin_role)
+    members.add_admin_from_env("ADMIN_NAME", "ADMIN_PASSWORD", access.accounts, admin_role)
   }
 
   cores.each(config.core_count(port), _ => {

@@ -1049,11 +1049,14 @@ test "a higher admin ends a stolen account, whose operators and keys stay until 
 
     refused = root.delete(account_named(root, "root2").0)
     expect refused.status() == 403 and refused.text_at("code") == "outranked"
-    expect root2.delete(account_named(root2, "root").0).status() == 204
+    (stolen, _) = account_named(root2, "root")
+    expect root2.delete(stolen).status() == 204
     expect root.get("/partners").status() == 401 and login_status("root") == 401
 
     expect bank.get("{batch}/file").status() == 200 and ann.get(batch).status() == 200
-    expect key.ends_with(root2.get("/partners/1/keys").text_at("items.0.id"))
+    listed = root2.get("/partners/1/keys")
+    expect key == "/partners/1/keys/{listed.text_at("items.0.id")}"
+    expect stolen == "/operators/{listed.text_at("items.0.creator")}"
     expect root2.delete(key).status() == 204 and bank.get("{batch}/file").status() == 401
     expect root2.delete(account_named(root2, "ann").0).status() == 204
     expect ann.get(batch).status() == 401
