@@ -861,6 +861,44 @@ test "whatever is done to a sealed batch, a partner gets its file just if it's a
   })
 }
 
+// ## The last payment numbers
+
+// Another program adds Ann's 5 cents to the one batch.
+fn add_numbered(number: Int) {
+  tamper("""
+    with added as (insert into payment values (1, 1, {number}, 'Ann', 5, '2027-03-01'))
+    update batch set payment_count = payment_count + 1, total_cents = total_cents + 5
+    """)
+}
+
+fn refusal(reply: Reply) -> (Int, Text) { (reply.status(), reply.text_at("code")) }
+
+test "the last number is given out once, and then all but adding still works" {
+  with_batch((admin, batch) => {
+    (last, bo) = (Int.max_value(), payment("Bo", 7))
+    add_numbered(last - 1)
+    expect refusal(add_payments(admin, batch, [bo, bo])) == (409, "numbers_used_up")
+    expect count_and_total(admin, batch) == (1, 5)
+
+    added = add_payments(admin, batch, [bo])
+    expect added.status() == 201
+    expect added.int_at("first_number") == last and added.int_at("last_number") == last
+    expect refusal(add_payments(admin, batch, [bo])) == (409, "numbers_used_up")
+    expect refusal(add_payments(admin, batch, [payment("Cy", Int.max_value())]))
+      == (409, "total_too_large")
+
+    expect admin.put("{batch}/payments/{last}", payment("Cy", 1)).status() == 204
+    expect pages(admin, "{batch}/payments", "limit=1")
+      == [[listed_as(last - 1, payment("Ann", 5))], [listed_as(last, payment("Cy", 1))]]
+    expect admin.delete("{batch}/payments/{last}").status() == 204
+    expect refusal(add_payments(admin, batch, [bo])) == (409, "numbers_used_up")
+    expect records(admin, batch) == ["Ann 5 2027-03-01"]
+
+    expect seal(admin, batch, current_hash(admin, batch)).status() == 200
+    expect refusal(add_payments(admin, batch, [bo])) == (409, "sealed")
+  })
+}
+
 // ## Partners' keys
 
 fn key_request(label: Str, password: Str) -> Text {
