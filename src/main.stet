@@ -22,6 +22,9 @@ import ./partner_keys
 import ./partners
 import ./payments
 
+// Other programs write the rows too, so no number that's read from one may overflow unnoticed.
+must only panic explicitly
+
 // No route can seal a batch without the checks that `batches.seal` is proved to make.
 claim never uses edits.Head.seal except [batches.seal]
 

@@ -899,6 +899,26 @@ test "the last number is given out once, and then all but adding still works" {
   })
 }
 
+test "a request adds all of its payments if there are numbers for them, and otherwise none" {
+  set_time_limit(2m)
+  (room, wanted) = (each(0, 1, 2, 999, 1_000), each(1, 2, 1_000))
+  with_batch((admin, batch) => {
+    used = Int.max_value() - room
+    add_numbered(used)
+    reply = add_payments(admin, batch, List.filled(wanted, payment("Bo", 1)))
+    if wanted <= room {
+      expect reply.body == "\{\"first_number\":{used + 1},\"last_number\":{used + wanted}}"
+    } else {
+      expect refusal(reply) == (409, "numbers_used_up")
+    }
+
+    added = if wanted <= room { wanted } else { 0 }
+    expect count_and_total(admin, batch) == (1 + added, 5 + added)
+    expect test_db.rows("select max(number), count(*) from payment")
+      == [["{used + added}", "{1 + added}"]]
+  })
+}
+
 // ## Partners' keys
 
 fn key_request(label: Str, password: Str) -> Text {
