@@ -24,6 +24,7 @@ None.
 - All batches are numbered from one sequence, so the gaps between a partner's own ids count the others' batches.
 - There's one team, and every operator may work on every partner's batches.
 - A batch holds at most 100,000 payments (409 `batch_full`), whichever program adds them, and one request adds at most 1,000.
+- Payment numbers end at 2^63 - 1, which another program may have used. A request whose payments can't all be numbered adds none, and gets 409 `numbers_used_up` if nothing else refuses it. Removing payments frees no number.
 - A payee is 1 to 100 bytes. A partner's or a batch's name is 1 to 100 characters, and no two partners have the same one.
 - An amount may be zero or negative. An edit is refused if the batch's total would no longer fit in a signed 64-bit number (409 `total_too_large`).
 - A value date is in the years 1 to 9999. It may be in the past, or before the previous payment's.

@@ -91,8 +91,9 @@ Nothing follows the last record. Add up the amounts in more than 64 bits, or wit
 - A report's counts and totals are the stored ones and the payments' own, and it lists just the problems that the batch has. Its size and SHA-256 are those of the export's file. An export is the same after it's written as JSON and read back, as the cache does (src/verification.stet).
 - The report and export routes return the export that was fetched for that batch. A download succeeds only if that export passed its check (src/exports.stet). Finding the current export in the cache, and the download's bytes and ETag, are only tested.
 - The one route that seals does so only if the batch, fetched after it was locked, passes its check and has the hash that the operator sent, and that's the hash that it sends to be kept (src/batches.stet). That the lock keeps every edit out, and saving the hash, are only tested.
-- Adding, correcting or removing payments moves the count and the total by exactly as much, and is refused for a sealed batch (src/edits.stet). The rows that are sent for insertion are the payments to be added, in order and with consecutive numbers (src/batch_store.stet). Copying a request's fields into payments is only tested. So are locking, the first number that's used, and saving, apart from the check at the commit below.
+- Adding, correcting or removing payments moves the count and the total by exactly as much, and is refused for a sealed batch. Adding is also refused if the payments can't all be numbered (src/edits.stet). The rows that are sent for insertion are the payments to be added, in order and with consecutive numbers (src/batch_store.stet). Copying a request's fields into payments is only tested. So are locking, the first number that's used, and saving, apart from the check at the commit below.
 - A partner's key is let in only as the partner that a lookup returned, and only if that's the one in the path (src/access.stet). The lookup, and that each query keeps to that partner's rows, are only tested.
+- No sum or index in this program's own code can overflow or be out of range, apart from stepping a batch's count of payments (src/main.stet). That each new payment's number fits is checked again as its row is made.
 - No code calls the library's function that changes a role, and no route calls those that add an admin (src/main.stet). That an account is added with the right role, and who can remove whom, are only tested.
 
 **Checked at run time:**

@@ -35,6 +35,7 @@ pub fn add_payments(edit tx: Tx, operator: Operator, batch: Int, payments: [Paym
   }
 
   claim if succeeds { Tx.insert_all<Payments, OneOwner, Numbered> returned _ }
+  claim if succeeds { result + payments.size - 1 <= Int.max_value() }
 
   key = access.editable_tables(operator).key(["{batch}"])
   (first, _) =
@@ -43,7 +44,7 @@ pub fn add_payments(edit tx: Tx, operator: Operator, batch: Int, payments: [Paym
   // The batch stays locked until the commit. As groups, these would take a statement each.
   rows = List.filled_by(payments.size, i => Numbered {
     batch_id: batch,
-    number: first + i,
+    number: first.checked_add(i) else panic("Head.add found a number for each payment"),
     payment: payments[i],
   })
 

@@ -43,7 +43,9 @@ pub fn Head.seal(edit self, sha256: Text) {
 pub fn Head.add(edit self, payments: [Payment]) -> Int {
   spec wanted_count = old @payment_count + payments.size
   spec wanted_total = old @total_cents + payments.sum(payment => payment.amount_cents)
-  claim succeeds == (not (old self).is_sealed and wanted_count <= 100_000 and fits(wanted_total))
+  spec has_numbers = fits(old @last_number + 1) and fits(old @last_number + payments.size)
+  claim succeeds
+    == (not (old self).is_sealed and wanted_count <= 100_000 and fits(wanted_total) and has_numbers)
   claim if succeeds {
     @payment_count == wanted_count and @total_cents == wanted_total
   }
@@ -56,15 +58,24 @@ pub fn Head.add(edit self, payments: [Payment]) -> Int {
   claim @is_sealed == old @is_sealed
 
   @check_open()
-  if @payment_count + payments.size > max_payments {
+  if @payment_count > max_payments - payments.size {
     fail error.conflict("A batch holds at most {max_payments} payments.", code: "batch_full")
   }
 
-  @total_cents = checked_total(batch_file.exact_total(payments) + @total_cents)
+  total = checked_total(batch_file.exact_total(payments) + @total_cents)
+  first = @number_ahead(1)
+  @last_number = @number_ahead(payments.size)
+  @total_cents = total
   @payment_count += payments.size
-  first = @last_number + 1
-  @last_number += payments.size
   first
+}
+
+// Another program may have used any number, even the highest.
+fn Head.number_ahead(self, places: Int) -> Int {
+  @last_number.checked_add(places) else fail error.conflict(
+    "That batch has too few payment numbers left.",
+    code: "numbers_used_up",
+  )
 }
 
 // Corrects a payment, or removes it if `new` is none. `payment` is none if there's no such row.

@@ -50,3 +50,8 @@ test "a full batch takes corrections, but no more payments" {
   head.replace(edit last, paid(2))
   expect head.payment_count == 100_000 and head.total_cents == 2
 }
+
+test "a batch that's both full and out of numbers is refused as full" {
+  var head = Head { payment_count: each(100_000, Int.max_value()), last_number: Int.max_value() }
+  expect head.add([paid(1)]) fails error.Error { code: "batch_full", .. }
+}

@@ -37,7 +37,7 @@ data Added is Json { first_number: Int, last_number: Int }
 fn add_payments(operator: Operator, edit tx: Tx, batch: Int, new: NewPayments) -> Created<Added> {
   payments = new.payments.map(sent => sent.payment())
   first_number = batch_store.add_payments(edit tx, operator, batch, payments)
-  Created(Added { first_number, last_number: first_number + payments.size - 1 })
+  Created(Added { first_number, last_number: first_number + (payments.size - 1) })
 }
 
 fn correct_payment(operator: Operator, edit tx: Tx, batch: Int, number: Int, sent: SentPayment) {
