@@ -142,6 +142,52 @@ pub Migrations is db.Schema {
           constraint open_batch_has_no_hash check (is_sealed or sealed_sha256 is null)
         """,
     ),
+
+    // A batch's state follows from these and `is_sealed`, so one that another program seals is
+    // sealed. An older build would offer a withdrawn batch's file, so it mustn't start.
+    db.step(
+      "add_steps_after_seal",
+      """
+        alter table batch
+          add column reference text check (char_length(reference) between 1 and 100),
+          add column rejected_count bigint not null default 0,
+          add column rejected_total_cents bigint not null default 0,
+          add column is_settled boolean not null default false,
+          add column is_withdrawn boolean not null default false,
+          add constraint taken_batch_is_sealed_and_not_withdrawn
+            check (reference is null or (is_sealed and not is_withdrawn)),
+          add constraint only_taken_batch_goes_on check (
+            reference is not null
+            or (rejected_count = 0 and rejected_total_cents = 0 and not is_settled))
+        """,
+    ).block_rollback(),
+
+    // These take over from sealed_batch_is_final, which would refuse every later step. Like it, the
+    // first two cover payments too, through the batch's version.
+    db_rules.on_update(
+      "sealed_contents_are_final",
+      "batch",
+      """
+        not old.is_sealed or (
+          new.is_sealed
+          and new.id = old.id
+          and new.partner_id = old.partner_id
+          and new.name = old.name
+          and new.payment_count = old.payment_count
+          and new.total_cents = old.total_cents
+          and new.last_number = old.last_number
+          and new.payments_version = old.payments_version
+          and new.sealed_sha256 is not distinct from old.sealed_sha256)
+        """,
+    ),
+    db_rules.on_update("ended_batch_is_final", "batch", "not (old.is_settled or old.is_withdrawn)"),
+    db_rules.on_update(
+      "reference_is_final",
+      "batch",
+      "old.reference is null or new.reference = old.reference",
+    ),
+    db_rules.on_delete("withdrawn_batch_is_kept", "batch", "not old.is_withdrawn"),
+    db_rules.drop("sealed_batch_is_final"),
   ]
 }
 

@@ -203,3 +203,140 @@ test "a batch that was over the limit before the database had it may shrink, and
     })
   })
 }
+
+// ## The steps after the seal
+
+// Some of these take a step. The rest undo one, or change what a seal or a withdrawal has fixed.
+type Move =
+  | seal
+  | take_for_a
+  | take_for_b
+  | settle
+  | withdraw
+  | unseal
+  | untake
+  | unsettle
+  | unwithdraw
+  | edit_payment
+  | add_payment
+  | rename
+  | set_hash
+  | set_last_number
+  | delete_batch
+
+fn statement_for_move(move: Move) -> sql.Statement {
+  match move {
+    :seal => "update batch set is_sealed = true"
+    :take_for_a => "update batch set reference = 'a'"
+    :take_for_b => "update batch set reference = 'b'"
+    :settle => "update batch set is_settled = true"
+    :withdraw => "update batch set is_withdrawn = true"
+    :unseal => "update batch set is_sealed = false"
+    :untake => "update batch set reference = null"
+    :unsettle => "update batch set is_settled = false"
+    :unwithdraw => "update batch set is_withdrawn = false"
+    :edit_payment => "update payment set payee = payee || '!'"
+    :add_payment => """
+      with added as (
+        insert into payment select 1, 1, last_number + 1, 'Eve', 0, '2027-03-01' from batch)
+      update batch set payment_count = payment_count + 1
+      """
+    :rename => "update batch set name = name || '!'"
+    :set_hash => "update batch set sealed_sha256 = 'ab'"
+    :set_last_number => "update batch set last_number = last_number + 1"
+    :delete_batch => "with gone as (delete from payment) delete from batch"
+  }
+}
+
+// Leaves one batch, with one payment of 5 cents, whatever state the last was in.
+fn start_over(steps: [Move]) {
+  db.transaction(tx => {
+    tx.execute("alter table batch disable trigger user")
+    tx.execute("alter table payment disable trigger user")
+    tx.execute("delete from payment")
+    tx.execute("delete from batch")
+  })
+
+  db.transaction(tx => {
+    tx.execute("alter table batch enable trigger user")
+    tx.execute("alter table payment enable trigger user")
+    tx.execute("""
+      insert into batch (id, partner_id, name, payment_count, total_cents) values (1, 1, 'A', 1, 5)
+      """)
+    tx.execute("insert into payment values (1, 1, 1, 'Bo', 5, '2027-03-01')")
+    for step in steps { tx.execute(statement_for_move(step)) }
+  })
+}
+
+fn stored_rows() -> List<Text> {
+  db.all<Text>("select batch::text from batch union all select payment::text from payment")
+}
+
+// A constraint's refusal is a 400, and a trigger's is a 500.
+fn changes_rows(statement: sql.Statement) -> Bool {
+  before = stored_rows()
+  _ = db.execute(statement) catch error.Error { status: 400 | 500, .. } { 0 }
+  stored_rows() != before
+}
+
+test "in each state, another program can make just the moves that lead on from it" {
+  set_time_limit(2m)
+  when_open: List<Move> = [
+    :seal,
+    :withdraw,
+    :edit_payment,
+    :add_payment,
+    :rename,
+    :set_last_number,
+    :delete_batch,
+  ]
+  cases: List<(List<Move>, List<Move>)> = [
+    ([], when_open),
+    ([:seal], [:take_for_a, :take_for_b, :withdraw]),
+    ([:seal, :take_for_a], [:settle]),
+    ([:seal, :take_for_a, :settle], []),
+    ([:withdraw], []),
+    ([:seal, :withdraw], []),
+  ]
+  test_db.connect(connection => with db.Pool = db.new_pool(), db.Db = connection {
+    _ = db.execute("insert into partner (name) values ('Bank')")
+    for (steps, allowed) in cases {
+      for move in Move.all {
+        start_over(steps)
+        expect (steps, move, changes_rows(statement_for_move(move)))
+          == (steps, move, allowed.has(move))
+      }
+    }
+  })
+}
+
+// These have to be tried on an empty batch, where no payment's foreign key gets in the way.
+test "a sealed or withdrawn batch can't be moved or deleted, even along with a step" {
+  test_db.connect(connection => with db.Pool = db.new_pool(), db.Db = connection {
+    _ = db.execute("insert into partner (name) values ('Bank'), ('Other')")
+    _ = db.execute("""
+      insert into batch (id, partner_id, name, is_sealed, is_withdrawn)
+      values (1, 1, 'Sealed', true, false), (2, 1, 'Withdrawn', false, true)
+      """)
+    for id in [1, 2] {
+      expect not changes_rows("update batch set is_withdrawn = true, id = 3 where id = {id}")
+      expect not changes_rows(
+        "update batch set is_withdrawn = true, partner_id = 2 where id = {id}"
+      )
+      expect not changes_rows("delete from batch where id = {id}")
+    }
+  })
+}
+
+// A column that's added later is final at the seal only if a rule lists it.
+test "a batch has no column that the rules about its steps don't know of" {
+  test_db.connect(connection => with db.Pool = db.new_pool(), db.Db = connection {
+    columns = db.all<Text>("""
+      select column_name::text from information_schema.columns
+      where table_name = 'batch' order by ordinal_position
+      """)
+    expect columns.join(" ")
+      == "id partner_id name payment_count total_cents last_number is_sealed payments_version "
+        + "sealed_sha256 reference rejected_count rejected_total_cents is_settled is_withdrawn"
+  })
+}
