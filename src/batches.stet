@@ -10,6 +10,7 @@ import server/verbs { Verbs }
 import ./access { Batches, Operator, PartnerRows, Reader }
 import ./batch_store
 import ./exports
+import ./states { State }
 
 pub fn add_routes(edit router: http.Router<Text>) {
   router.change("POST /partners/:partner/batches", add_batch)
@@ -34,17 +35,34 @@ data Batch is Row {
   total_cents: Int,
   is_sealed: Bool,
   sealed_sha256: Text?,
+  state: State,
+  reference: Text?,
+  rejected_count: Int,
+  rejected_total_cents: Int,
 }
 
 Batch is Json { writes_null = true }
+
+fn shown_batches(partner: PartnerRows) -> sql.Rows<Batch> {
+  "select *, {states.column} from {access.batches(partner)}"
+}
 
 fn add_batch(operator: Operator, edit tx: Tx, new: NewBatch) -> Created<Batch> {
   id = access.add_batch(edit tx, operator, new.name)
   Created(find_batch(edit tx, operator.partner, id))
 }
 
-fn list_batches(reader: Reader, edit tx: Tx, paging: owned.Wanted<100>) -> Page<Batch> {
-  tx.page<Batch>(access.batches(reader.partner), "id", paging.page())
+data Filter is http.Query { state: State? }
+
+fn list_batches(
+  reader: Reader,
+  edit tx: Tx,
+  filter: Filter,
+  paging: owned.Wanted<100>,
+) -> Page<Batch> {
+  var rows = shown_batches(reader.partner)
+  if filter.state is some(state) { rows = rows.where("state = {state}") }
+  tx.page<Batch>(rows, "id", paging.page())
 }
 
 fn show_batch(reader: Reader, edit tx: Tx, batch: Int) -> Batch {
@@ -52,7 +70,7 @@ fn show_batch(reader: Reader, edit tx: Tx, batch: Int) -> Batch {
 }
 
 fn find_batch(edit tx: Tx, partner: PartnerRows, batch: Int) -> Batch {
-  error.found(tx.find<Batch>(access.batches(partner), batch))
+  error.found(tx.find<Batch>(shown_batches(partner), batch))
 }
 
 // The operator names the file that they've reviewed, so that nobody's later edit is sealed unseen.
@@ -64,8 +82,8 @@ fn seal(operator: Operator, edit tx: Tx, batch: Int, reviewed: Reviewed) -> Batc
   claim before exports.fetch(_, _, fetched) { batch_store.lock_open(batch: fetched) returned _ }
   claim before batch_store.seal(_, _, sealed, kept) {
     last exports.fetch(batch: batch) returned found
-      and found.0.report.passed
-      and found.0.report.sha256 == reviewed.sha256
+      and found.report.passed
+      and found.report.sha256 == reviewed.sha256
       and sealed == batch
       and kept == reviewed.sha256
   }
@@ -75,7 +93,7 @@ fn seal(operator: Operator, edit tx: Tx, batch: Int, reviewed: Reviewed) -> Batc
   batch_store.lock_open(edit tx, operator, batch)
 
   // In a change, the export is built afresh and not taken from the cache.
-  (export, _) = exports.fetch(edit tx, operator.partner, batch)
+  export = exports.fetch(edit tx, operator.partner, batch)
   if not export.report.passed { fail exports.check_failed() }
   if export.report.sha256 != reviewed.sha256 {
     fail error.conflict("That isn't the hash of the batch's current file.", code: "file_changed")

@@ -8,6 +8,7 @@ import server/http { Request, Response }
 import server/verbs { Verbs }
 import ./access { PartnerRows, Reader }
 import ./batch_file { Contents, Payment }
+import ./states { State }
 import ./verification { Export, Report, Stored }
 
 // Building the largest batch takes longer than a request is usually given.
@@ -68,52 +69,69 @@ fn Edition.build(self, partner: PartnerRows, edit tx: Tx) -> Export {
   })
 }
 
-data Current is Row { edition: Edition, is_sealed: Bool }
+data Current is Row { edition: Edition, is_sealed: Bool, state: State }
 
-// Returns a batch's export, and whether it's sealed.
-pub fn fetch(edit tx: Tx, partner: PartnerRows, batch: Int) -> (Export, Bool) {
-  current = error.found(tx.find<Current>(access.batches(partner), batch))
-  (cached.get(edit tx, partner, current.edition), current.is_sealed)
+// A batch's export, and how far the batch has got. That's read at each fetch, and never cached.
+pub type Fetched {
+  pub readonly report: Report,
+  pub readonly file: List<u8>?,
+  pub readonly is_sealed: Bool,
+  pub readonly state: State,
+}
+  claim (@file is not none) == @report.passed
+
+pub fn fetch(edit tx: Tx, partner: PartnerRows, batch: Int) -> Fetched {
+  rows = access.batches(partner)
+  current = error.found(tx.one<Current>("select *, {states.column} from {rows} where id = {batch}"))
+  export = cached.get(edit tx, partner, current.edition)
+  Fetched {
+    report: export.report,
+    file: export.file,
+    is_sealed: current.is_sealed,
+    state: current.state,
+  }
 }
 
 // ## The routes
 
-data Shown is Json { batch_id: Int, is_sealed: Bool, report: Report, file: List<u8>? }
+data Shown is Json { batch_id: Int, is_sealed: Bool, state: State, report: Report, file: List<u8>? }
 
 fn show_export(reader: Reader, edit tx: Tx, batch: Int) -> Shown {
   claim if succeeds {
     last fetch(batch: batch) returned found
-      and result.report == found.0.report
-      and result.file == found.0.file
-      and result.is_sealed == found.1
+      and result.report == found.report
+      and result.file == found.file
+      and result.is_sealed == found.is_sealed
+      and result.state == found.state
   }
 
   claim if succeeds { (result.file is not none) == result.report.passed }
 
-  (export, is_sealed) = fetch(edit tx, reader.partner, batch)
-  Shown { batch_id: batch, is_sealed, report: export.report, file: export.file }
+  Fetched { report, file, is_sealed, state } = fetch(edit tx, reader.partner, batch)
+  Shown { batch_id: batch, is_sealed, state, report, file }
 }
 
 fn show_report(reader: Reader, edit tx: Tx, batch: Int) -> Shown {
   claim if succeeds {
     last fetch(batch: batch) returned found
-      and result.report == found.0.report
+      and result.report == found.report
       and result.file is none
-      and result.is_sealed == found.1
+      and result.is_sealed == found.is_sealed
+      and result.state == found.state
   }
 
-  (export, is_sealed) = fetch(edit tx, reader.partner, batch)
-  Shown { batch_id: batch, is_sealed, report: export.report, file: none }
+  Fetched { report, file: _, is_sealed, state } = fetch(edit tx, reader.partner, batch)
+  Shown { batch_id: batch, is_sealed, state, report, file: none }
 }
 
 fn download(reader: Reader, edit tx: Tx, request: Request, batch: Int) -> Response {
   // There's a reply just when the check has passed, and it's made from that export's file.
-  claim succeeds == (last fetch(batch: batch) returned found and found.0.report.passed)
+  claim succeeds == (last fetch(batch: batch) returned found and found.report.passed)
   claim before http.bytes(_, _, body) {
-    last fetch(batch: batch) returned found and found.0.file == some(body)
+    last fetch(batch: batch) returned found and found.file == some(body)
   }
 
-  (export, _) = fetch(edit tx, reader.partner, batch)
+  export = fetch(edit tx, reader.partner, batch)
   file = export.file else fail check_failed()
   var response = http.bytes(200, "application/octet-stream", file)
     .as_attachment("batch-{batch}.vpb")

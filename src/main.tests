@@ -107,7 +107,8 @@ test "a new batch is empty and open, and is found only under its own partner" {
     ann = add_operator(admin, "ann")
     batch = add_batch(ann, bank)
     expect ann.get(batch).body
-      == `{"id":1,"name":"March","payment_count":0,"total_cents":0,"is_sealed":false,"sealed_sha256":null}`
+      == `{"id":1,"name":"March","payment_count":0,"total_cents":0,"is_sealed":false,"sealed_sha256":null,`
+        + `"state":"open","reference":null,"rejected_count":0,"rejected_total_cents":0}`
 
     expect ann.get("{bank}/batches").int_at("items.size") == 1
     expect ann.get("{other}/batches").int_at("items.size") == 0
@@ -916,6 +917,40 @@ test "a request adds all of its payments if there are numbers for them, and othe
     expect count_and_total(admin, batch) == (1 + added, 5 + added)
     expect test_db.rows("select max(number), count(*) from payment")
       == [["{used + added}", "{1 + added}"]]
+  })
+}
+
+// ## States
+
+fn ids_by_page(client: TestClient, query: Str) -> List<List<Int>> {
+  pages(client, "/partners/1/batches", query)
+    .map(page => page.map(item => json.parse(item).at("id").int()))
+}
+
+test "a batch, its report and the list show the state that another program has left it in" {
+  with_batch((admin, _) => {
+    (bank, _) = issue_key(admin, "/partners/1", "bank")
+    for _ in 2..=7 { _ = add_batch(admin, "/partners/1") }
+    _ = add_batch(admin, add_partner(admin, "Other"))
+    tamper("update batch set is_sealed = true where id not in (3, 7)")
+    tamper("update batch set reference = 'run-1' where id in (1, 5)")
+    tamper("update batch set is_settled = true where id = 1")
+    tamper("update batch set is_withdrawn = true where id in (4, 7)")
+
+    for i, state in ["settled", "sealed", "open", "withdrawn", "taken", "sealed", "withdrawn"] {
+      for part in ["", "/report", "/export"] {
+        expect bank.get("/partners/1/batches/{i + 1}{part}").text_at("state") == state
+      }
+    }
+
+    expect ids_by_page(bank, "state=open") == [[3]] and ids_by_page(bank, "state=taken") == [[5]]
+    expect ids_by_page(bank, "state=sealed&limit=1") == [[2], [6]]
+    expect ids_by_page(bank, "state=settled") == [[1]]
+    expect ids_by_page(admin, "state=withdrawn") == [[4, 7]]
+    for all in ["", "state="] { expect ids_by_page(bank, all) == [[1, 2, 3, 4, 5, 6, 7]] }
+    for unknown in ["paid", "Sealed", "1"] {
+      expect bank.get("/partners/1/batches?state={unknown}").status() == 400
+    }
   })
 }
 
