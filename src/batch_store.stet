@@ -67,7 +67,7 @@ pub fn replace_payment(edit tx: Tx, operator: Operator, batch: Int, number: Int,
   )
 }
 
-// Keeps an open batch as it is until the commit, and fails if it's sealed.
+// Keeps an open batch as it is until the commit, and fails if it isn't open.
 pub fn lock_open(edit tx: Tx, operator: Operator, batch: Int) {
   // The group's lock comes first, as in every edit, but other programs don't take that one.
   key = access.editable_tables(operator).key(["{batch}"])
@@ -80,4 +80,9 @@ pub fn seal(edit tx: Tx, operator: Operator, batch: Int, sha256: Text) {
 
   key = access.editable_tables(operator).key(["{batch}"])
   _ = db_group.update(edit tx, key, Head(), head_tables, _ => true, head => head.seal(sha256))
+}
+
+pub fn withdraw(edit tx: Tx, operator: Operator, batch: Int) {
+  key = access.editable_tables(operator).key(["{batch}"])
+  _ = db_group.update(edit tx, key, Head(), head_tables, _ => true, head => head.withdraw())
 }

@@ -14,6 +14,7 @@ import ./states { State }
 
 pub fn add_routes(edit router: http.Router<Text>) {
   router.change("POST /partners/:partner/batches", add_batch)
+  router.change("POST /partners/:partner/batches/:batch/withdraw", withdraw)
   router.with(access.open_to_partners, group => {
     group.query("GET /partners/:partner/batches", list_batches)
     group.query("GET /partners/:partner/batches/:batch", show_batch)
@@ -100,5 +101,11 @@ fn seal(operator: Operator, edit tx: Tx, batch: Int, reviewed: Reviewed) -> Batc
   }
 
   batch_store.seal(edit tx, operator, batch, export.report.sha256)
+  find_batch(edit tx, operator.partner, batch)
+}
+
+// This doesn't run the check, since a batch that fails it may be just the one to call back.
+fn withdraw(operator: Operator, edit tx: Tx, batch: Int) -> Batch {
+  batch_store.withdraw(edit tx, operator, batch)
   find_batch(edit tx, operator.partner, batch)
 }

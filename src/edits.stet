@@ -3,6 +3,7 @@
 import error
 import sql { Row }
 import ./batch_file { Payment }
+import ./states { State }
 
 // A file is built and checked in memory, so a batch has a quota. The database has it too.
 pub const max_payments = 100_000
@@ -15,19 +16,55 @@ pub type Head {
   pub readonly last_number: Int = 0,
   pub readonly is_sealed: Bool = false,
   pub readonly sealed_sha256: Text? = none,
+  pub readonly reference: Text? = none,
+  pub readonly is_settled: Bool = false,
+  pub readonly is_withdrawn: Bool = false,
 }
+  // The database has these as constraints, so every row meets them.
+  claim @reference is none or (@is_sealed and not @is_withdrawn)
+  claim @reference is not none or not @is_settled
+
+  // No step is undone, and nothing follows the last.
+  claim every method {
+    if old @is_settled or old @is_withdrawn { self == old self }
+  }
+
+  claim every method {
+    if old @reference is not none { @reference == old @reference }
+  }
+
+  // Whatever follows the seal leaves the batch's contents alone.
+  claim every method {
+    if old @is_sealed {
+      @is_sealed
+        and @sealed_sha256 == old @sealed_sha256
+        and @payment_count == old @payment_count
+        and @total_cents == old @total_cents
+    }
+  }
 
 pub Head is Row
 pub Head is Equal
 
 pub fn Head.new() -> Head { Head {} }
 
+pub fn Head.state(self) -> State {
+  if @is_withdrawn { return :withdrawn }
+  if @is_settled { return :settled }
+  if @reference is not none { return :taken }
+  if @is_sealed { :sealed } else { :open }
+}
+
+spec fn is_open(head: Head) -> Bool { not head.is_sealed and not head.is_withdrawn }
+
+// An edit is told `sealed` even if the batch has since been taken or settled.
 pub fn Head.check_open(self) {
-  if @is_sealed { fail error.conflict("That batch is sealed.", code: "sealed") }
+  if @is_withdrawn { fail State.withdrawn.refusal() }
+  if @is_sealed { fail State.sealed.refusal() }
 }
 
 pub fn Head.seal(edit self, sha256: Text) {
-  claim fails == (old self).is_sealed
+  claim succeeds == is_open(old self)
   claim if succeeds {
     self == Head { ..old self, is_sealed: true, sealed_sha256: sha256 }
   }
@@ -39,13 +76,22 @@ pub fn Head.seal(edit self, sha256: Text) {
   @sealed_sha256 = sha256
 }
 
+pub fn Head.withdraw(edit self) {
+  claim succeeds == (old @reference is none and not old @is_withdrawn)
+  claim if succeeds { self == Head { ..old self, is_withdrawn: true } }
+  claim if fails { self == old self }
+
+  if @state() is not :open | :sealed { fail @state().refusal() }
+  @is_withdrawn = true
+}
+
 // Counts new payments in, and returns the number that the first of them is to have.
 pub fn Head.add(edit self, payments: [Payment]) -> Int {
   spec wanted_count = old @payment_count + payments.size
   spec wanted_total = old @total_cents + payments.sum(payment => payment.amount_cents)
   spec has_numbers = fits(old @last_number + 1) and fits(old @last_number + payments.size)
   claim succeeds
-    == (not (old self).is_sealed and wanted_count <= 100_000 and fits(wanted_total) and has_numbers)
+    == (is_open(old self) and wanted_count <= 100_000 and fits(wanted_total) and has_numbers)
   claim if succeeds {
     @payment_count == wanted_count and @total_cents == wanted_total
   }
@@ -85,7 +131,7 @@ pub fn Head.replace(edit self, edit payment: Payment?, new: Payment?) {
   claim @total_cents - cents_of(payment) == old @total_cents - cents_of(old payment)
 
   spec wanted_total = old @total_cents - cents_of(old payment) + cents_of(new)
-  claim succeeds == (not (old self).is_sealed and old payment is not none and fits(wanted_total))
+  claim succeeds == (is_open(old self) and old payment is not none and fits(wanted_total))
   claim if succeeds { payment == new }
   claim if fails { self == old self and payment == old payment }
   claim @is_sealed == old @is_sealed and @last_number == old @last_number

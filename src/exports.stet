@@ -78,15 +78,21 @@ pub type Fetched {
   pub readonly is_sealed: Bool,
   pub readonly state: State,
 }
-  claim (@file is not none) == @report.passed
+  claim (@file is not none) == (@report.passed and @state != :withdrawn)
 
 pub fn fetch(edit tx: Tx, partner: PartnerRows, batch: Int) -> Fetched {
+  claim if succeeds {
+    last Tx.one<Current> returned some(row)
+      and result.state == row.state
+      and result.is_sealed == row.is_sealed
+  }
+
   rows = access.batches(partner)
   current = error.found(tx.one<Current>("select *, {states.column} from {rows} where id = {batch}"))
   export = cached.get(edit tx, partner, current.edition)
   Fetched {
     report: export.report,
-    file: export.file,
+    file: if current.state == :withdrawn { none } else { export.file },
     is_sealed: current.is_sealed,
     state: current.state,
   }
@@ -105,7 +111,9 @@ fn show_export(reader: Reader, edit tx: Tx, batch: Int) -> Shown {
       and result.state == found.state
   }
 
-  claim if succeeds { (result.file is not none) == result.report.passed }
+  claim if succeeds {
+    (result.file is not none) == (result.report.passed and result.state != :withdrawn)
+  }
 
   Fetched { report, file, is_sealed, state } = fetch(edit tx, reader.partner, batch)
   Shown { batch_id: batch, is_sealed, state, report, file }
@@ -125,13 +133,18 @@ fn show_report(reader: Reader, edit tx: Tx, batch: Int) -> Shown {
 }
 
 fn download(reader: Reader, edit tx: Tx, request: Request, batch: Int) -> Response {
-  // There's a reply just when the check has passed, and it's made from that export's file.
-  claim succeeds == (last fetch(batch: batch) returned found and found.report.passed)
+  // There's a reply just when the check has passed and the batch isn't withdrawn, and it's made
+  // from that export's file.
+  claim succeeds
+    == (last fetch(batch: batch) returned found
+      and found.report.passed
+      and found.state != :withdrawn)
   claim before http.bytes(_, _, body) {
     last fetch(batch: batch) returned found and found.file == some(body)
   }
 
   export = fetch(edit tx, reader.partner, batch)
+  if export.state == :withdrawn { fail export.state.refusal() }
   file = export.file else fail check_failed()
   var response = http.bytes(200, "application/octet-stream", file)
     .as_attachment("batch-{batch}.vpb")

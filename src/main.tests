@@ -954,6 +954,79 @@ test "a batch, its report and the list show the state that another program has l
   })
 }
 
+// ## Withdrawing
+
+// Leaves payments 1, 3 and 4, whose total is 1200, and returns the hash in the batch's report.
+fn pay_ann_cy_and_di(operator: TestClient, batch: Str) -> Text {
+  sent = [payment("Ann", 500), payment("Bo", 700), payment("Cy", -200), payment("Di", 900)]
+  expect add_payments(operator, batch, sent).status() == 201
+  expect operator.delete("{batch}/payments/2").status() == 204
+  current_hash(operator, batch)
+}
+
+// Gives the scene the admin, the partner, and the path and the hash of such a batch, sealed.
+fn with_sealed_batch(scene: fn(TestClient, TestClient, Str, Str)) {
+  with_batch((admin, batch) => {
+    (bank, _) = issue_key(admin, "/partners/1", "bank")
+    hash = pay_ann_cy_and_di(admin, batch)
+    expect seal(admin, batch, hash).text_at("state") == "sealed"
+    scene(admin, bank, batch, hash)
+  })
+}
+
+fn withdraw(operator: TestClient, batch: Str) -> Reply { operator.post("{batch}/withdraw", "") }
+
+fn expect_edits_refused(operator: TestClient, batch: Str, code: Str) {
+  replies: List<Reply> = [
+    add_payments(operator, batch, [payment("Eve", 1)]),
+    operator.put("{batch}/payments/1", payment("Eve", 1)),
+    operator.delete("{batch}/payments/1"),
+    operator.delete("{batch}/payments/99"),
+    seal(operator, batch, current_hash(operator, batch)),
+  ]
+  for reply in replies { expect refusal(reply) == (409, code) }
+}
+
+test "a withdrawn batch's file isn't offered, even from the cache, and the rest can be read" {
+  with_sealed_batch((admin, bank, batch, hash) => {
+    polling = bank.with_header("if-none-match", bank.get("{batch}/file").header("etag"))
+    (report, listed) =
+      (bank.get("{batch}/report").json_at("report"), pages(admin, "{batch}/payments"))
+    expect withdraw(bank, batch).status() == 401
+
+    withdrawn = withdraw(admin, batch)
+    expect withdrawn.status() == 200 and withdrawn.text_at("state") == "withdrawn"
+    expect withdrawn.json_at("is_sealed") == "true" and withdrawn.text_at("sealed_sha256") == hash
+
+    for client in [polling, bank, admin] {
+      expect refusal(client.get("{batch}/file")) == (409, "withdrawn")
+      both = client.get("{batch}/export")
+      expect both.text_at("state") == "withdrawn" and not both.contains(`"file"`)
+      expect both.json_at("report.passed") == "true" and both.json_at("report") == report
+    }
+
+    expect_edits_refused(admin, batch, "withdrawn")
+    expect refusal(withdraw(admin, batch)) == (409, "withdrawn")
+    expect bank.get("{batch}/report").json_at("report") == report
+    expect pages(admin, "{batch}/payments") == listed
+  })
+}
+
+test "an open batch can be withdrawn, even if it fails its check, and is then final" {
+  with_batch((admin, batch) => {
+    _ = pay_ann_cy_and_di(admin, batch)
+    if each(false, true) { damage("update payment set amount_cents = 6") }
+    expect withdraw(admin, "{batch}9").status() == 404
+
+    withdrawn = withdraw(add_operator(admin, "ann"), batch)
+    expect withdrawn.text_at("state") == "withdrawn" and withdrawn.json_at("is_sealed") == "false"
+    expect_edits_refused(admin, batch, "withdrawn")
+    expect refusal(admin.get("{batch}/file")) == (409, "withdrawn")
+    expect not is_saved("update payment set payee = 'Eve'")
+    expect rename_payees_beside_temporary_batch() fails error.Error { status: 500, .. }
+  })
+}
+
 // ## Partners' keys
 
 fn key_request(label: Str, password: Str) -> Text {
@@ -1067,6 +1140,7 @@ test "every route under a partner that doesn't exist gives 404" {
       admin.put("{lost_batch}/payments/1", payment("Bo", 1)),
       admin.delete("{lost_batch}/payments/1"),
       seal(admin, lost_batch, current_hash(admin, batch)),
+      withdraw(admin, lost_batch),
     ]
     expect replies.map(reply => reply.status()) == List.filled(replies.size, 404)
 
@@ -1098,6 +1172,7 @@ fn set_up_partner(name: Str) -> Customer {
       "POST /partners/:partner/batches",
       "/partners/:partner/batches/:batch/payments/*",
       "/partners/:partner/batches/:batch/seal",
+      "/partners/:partner/batches/:batch/withdraw",
     ],
     leavers: [(spare, admin.new_request("DELETE", spare_path, ""))],
   }

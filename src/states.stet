@@ -1,11 +1,23 @@
 // The states that a batch goes through. No column holds one, since it follows from the steps that
 // the batch's row records, whichever program took them.
+import error
 import sql { Row }
 
 pub type State = open | sealed | taken | settled | withdrawn
 pub State is Row
 
-// Select this from a batch's row to get its State.
+// The reply to a request that a batch in this state can't take.
+pub fn State.refusal(self) -> error.Error {
+  match self {
+    :open => error.conflict("That batch isn't sealed yet.", code: "open")
+    :sealed => error.conflict("That batch is sealed.", code: "sealed")
+    :taken => error.conflict("That batch has been taken.", code: "taken")
+    :settled => error.conflict("That batch has been settled.", code: "settled")
+    :withdrawn => error.conflict("That batch has been withdrawn.", code: "withdrawn")
+  }
+}
+
+// Select this from a batch's row to get its State. Head.state works it out in the same way.
 pub const column: Sql = """
   case
     when is_withdrawn then 'withdrawn'
