@@ -30,7 +30,8 @@ pub fn sign_in(request: http.SignInRequest) -> auth.SignIn<Text> {
   api_keys_sql.by_api_key(request.bearer(), members_sql.account_of)
 }
 
-// A partner's key works only on the routes that have these options, and each takes a Reader.
+// A partner's key works only on the routes that have these options, and each takes a Reader or a
+// Payer.
 pub const open_to_partners = http.Options { caller_kinds: ["_", "device"] }
 
 // Gives access to one partner's rows.
@@ -42,6 +43,13 @@ fn find_partner(edit tx: Tx, id: Int) -> PartnerRows {
   error.found(owned.owner_by_row_in(edit tx, Partners.whole(), "id", id))
 }
 
+// Fails with 404 unless the key is that partner's.
+fn find_own_partner(edit tx: Tx, key_id: Str, id: Int) -> PartnerRows {
+  partner = error.found(owned.owner_by_row_in(edit tx, PartnerKeys.whole(), "key_id", key_id))
+  if partner.id != "{id}" { fail error.not_found() }
+  partner
+}
+
 // An operator, at work for the partner in the path.
 pub check Operator { pub readonly partner: PartnerRows }
 
@@ -49,7 +57,7 @@ pub Operator is verbs.Caller<Text> {
   checks = ["operator"]
 
   fn admit(take by: SignedIn<Text>, given: InPartner, edit tx: Tx) -> Operator {
-    // Whatever a route's options say, a key never gets the means to change a batch.
+    // Whatever a route's options say, a key never gets the means to edit a batch.
     claim if succeeds { api_keys_sql.caller_key_id(by) is none }
 
     if api_keys_sql.caller_key_id(by) is not none { panic("an operator's route took a key") }
@@ -74,10 +82,28 @@ pub Reader is verbs.Caller<Text> {
 
     key_id = api_keys_sql.caller_key_id(by)
       else return Reader { partner: find_partner(edit tx, given.partner) }
+    Reader { partner: find_own_partner(edit tx, key_id, given.partner) }
+  }
+}
 
-    partner = error.found(owned.owner_by_row_in(edit tx, PartnerKeys.whole(), "key_id", key_id))
-    if partner.id != "{given.partner}" { fail error.not_found() }
-    Reader { partner }
+// A system of the partner in the path. An operator gets 403, and another partner's system gets 404.
+pub check Payer { pub readonly partner: PartnerRows }
+
+pub Payer is verbs.Caller<Text> {
+  checks = ["own partner"]
+
+  fn admit(take by: SignedIn<Text>, given: InPartner, edit tx: Tx) -> Payer {
+    // Only a key is let in, and only as the partner that it was looked up to belong to.
+    claim if succeeds {
+      api_keys_sql.caller_key_id(by) is not none
+        and last owned.owner_by_row_in<PartnerKeys, OfPartner> returned some(owner)
+        and owner.id == result.partner.id
+        and owner.id == "{given.partner}"
+    }
+
+    key_id = api_keys_sql.caller_key_id(by)
+      else fail error.forbidden("Only the partner's own key may do that.")
+    Payer { partner: find_own_partner(edit tx, key_id, given.partner) }
   }
 }
 
@@ -109,7 +135,7 @@ pub fn partners_for_operator(_operator: SignedIn<Text>) -> sql.Rows<Partners> {
   Partners.whole().shared().read_only()
 }
 
-// Says whose each key is, in a table that a Reader's `admit` may read.
+// Says whose each key is, in a table that a caller's `admit` may read.
 pub type PartnerKeys {}
 
 PartnerKeys is tables.OfTenant {
@@ -145,8 +171,8 @@ pub fn add_batch(edit tx: Tx, operator: Operator, name: Str) -> Int {
 }
 
 // Other programs wait for this too, since each write to a payment updates its batch's row.
-pub fn lock_batch_row(edit tx: Tx, operator: Operator, batch: Int) {
-  rows = Batches.writable(operator.partner)
+pub fn lock_batch_row(edit tx: Tx, partner: PartnerRows, batch: Int) {
+  rows = Batches.writable(partner)
   _ = error.found(tx.one<Int>("select id from {rows} where id = {batch} for no key update"))
 }
 
@@ -162,7 +188,7 @@ pub fn payments(partner: PartnerRows, batch: Int) -> sql.Rows<Payments> {
   Payments.readable(partner).where("batch_id = {batch}")
 }
 
-// These two are the only ways to change a batch or a payment, and only batch_store.stet may use
+// These are the only ways to change a batch or a payment, and only batch_store.stet may use
 // them.
 pub fn editable_payments(operator: Operator) -> sql.Writable<Payments> {
   Payments.writable(operator.partner)
@@ -170,4 +196,9 @@ pub fn editable_payments(operator: Operator) -> sql.Writable<Payments> {
 
 pub fn editable_tables(operator: Operator) -> db_group.OwnedTables {
   db_group.owned_tables(Batches.writable(operator.partner)).with_table(editable_payments(operator))
+}
+
+// A partner reaches a batch's own row, and never its payments.
+pub fn payers_tables(payer: Payer) -> db_group.OwnedTables {
+  db_group.owned_tables(Batches.writable(payer.partner))
 }

@@ -5,7 +5,7 @@
 import sql { OneOwner, Row }
 import server/db { Tx }
 import server/db_group
-import ./access { Operator, Payments }
+import ./access { Operator, Payer, Payments }
 import ./batch_file { Payment }
 import ./edits { Head }
 
@@ -72,7 +72,7 @@ pub fn lock_open(edit tx: Tx, operator: Operator, batch: Int) {
   // The group's lock comes first, as in every edit, but other programs don't take that one.
   key = access.editable_tables(operator).key(["{batch}"])
   _ = db_group.update(edit tx, key, Head(), head_tables, _ => true, head => head.check_open())
-  access.lock_batch_row(edit tx, operator, batch)
+  access.lock_batch_row(edit tx, operator.partner, batch)
 }
 
 pub fn seal(edit tx: Tx, operator: Operator, batch: Int, sha256: Text) {
@@ -85,4 +85,34 @@ pub fn seal(edit tx: Tx, operator: Operator, batch: Int, sha256: Text) {
 pub fn withdraw(edit tx: Tx, operator: Operator, batch: Int) {
   key = access.editable_tables(operator).key(["{batch}"])
   _ = db_group.update(edit tx, key, Head(), head_tables, _ => true, head => head.withdraw())
+}
+
+// ## The partner's steps
+
+// Keeps a batch as it is until the commit, as lock_open does, and fails unless it can be taken.
+pub fn lock_takeable(edit tx: Tx, payer: Payer, batch: Int, reference: Text) {
+  key = access.payers_tables(payer).key(["{batch}"])
+  _ = db_group.update(
+    edit tx,
+    key,
+    Head(),
+    head_tables,
+    _ => true,
+    head => head.check_takeable(reference),
+  )
+  access.lock_batch_row(edit tx, payer.partner, batch)
+}
+
+pub fn take_for(edit tx: Tx, payer: Payer, batch: Int, reference: Text) {
+  claim before Head.take_for(_, kept) { kept == reference }
+
+  key = access.payers_tables(payer).key(["{batch}"])
+  _ = db_group.update(
+    edit tx,
+    key,
+    Head(),
+    head_tables,
+    _ => true,
+    head => head.take_for(reference),
+  )
 }

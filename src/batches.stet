@@ -29,7 +29,7 @@ type Name = Text where 1 <= it.char_count() <= 100
 
 data NewBatch is Json { name: Name }
 
-data Batch is Row {
+pub data Batch is Row {
   id: Id<Batches>,
   name: Text,
   payment_count: Int,
@@ -42,7 +42,7 @@ data Batch is Row {
   rejected_total_cents: Int,
 }
 
-Batch is Json { writes_null = true }
+pub Batch is Json { writes_null = true }
 
 fn shown_batches(partner: PartnerRows) -> sql.Rows<Batch> {
   "select *, {states.column} from {access.batches(partner)}"
@@ -70,7 +70,7 @@ fn show_batch(reader: Reader, edit tx: Tx, batch: Int) -> Batch {
   find_batch(edit tx, reader.partner, batch)
 }
 
-fn find_batch(edit tx: Tx, partner: PartnerRows, batch: Int) -> Batch {
+pub fn find_batch(edit tx: Tx, partner: PartnerRows, batch: Int) -> Batch {
   error.found(tx.find<Batch>(shown_batches(partner), batch))
 }
 
@@ -95,11 +95,7 @@ fn seal(operator: Operator, edit tx: Tx, batch: Int, reviewed: Reviewed) -> Batc
 
   // In a change, the export is built afresh and not taken from the cache.
   export = exports.fetch(edit tx, operator.partner, batch)
-  if not export.report.passed { fail exports.check_failed() }
-  if export.report.sha256 != reviewed.sha256 {
-    fail error.conflict("That isn't the hash of the batch's current file.", code: "file_changed")
-  }
-
+  export.check_hash(reviewed.sha256)
   batch_store.seal(edit tx, operator, batch, export.report.sha256)
   find_batch(edit tx, operator.partner, batch)
 }

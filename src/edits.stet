@@ -8,6 +8,9 @@ import ./states { State }
 // A file is built and checked in memory, so a batch has a quota. The database has it too.
 pub const max_payments = 100_000
 
+// The partner's name for its run. Postgres can't keep a NUL.
+pub type Reference = Text where 1 <= it.char_count() <= 100 and not it.contains("\u{0}")
+
 // A batch's own row. Its payments are numbered from 1 as they're added, and no number is used
 // twice.
 pub type Head {
@@ -83,6 +86,26 @@ pub fn Head.withdraw(edit self) {
 
   if @state() is not :open | :sealed { fail @state().refusal() }
   @is_withdrawn = true
+}
+
+// Fails unless the batch is taken under this reference, and isn't settled yet.
+fn Head.check_taken_for(self, reference: Str) {
+  if @state() != :taken or @reference != some(reference) { fail @state().refusal() }
+}
+
+// A take under the batch's own reference is a retry.
+pub fn Head.check_takeable(self, reference: Str) {
+  if @state() != :sealed { @check_taken_for(reference) }
+}
+
+pub fn Head.take_for(edit self, reference: Text) {
+  spec is_free = old @reference is none or old @reference == some(reference)
+  claim succeeds == (old @is_sealed and not old @is_withdrawn and not old @is_settled and is_free)
+  claim if succeeds { self == Head { ..old self, reference } }
+  claim if fails { self == old self }
+
+  @check_takeable(reference)
+  @reference = reference
 }
 
 // Counts new payments in, and returns the number that the first of them is to have.

@@ -98,6 +98,16 @@ pub fn fetch(edit tx: Tx, partner: PartnerRows, batch: Int) -> Fetched {
   }
 }
 
+// Fails unless the batch passes its check, and its file is the one that the caller has seen.
+pub fn Fetched.check_hash(self, sha256: Str) {
+  claim succeeds == (@report.passed and @report.sha256 == sha256)
+
+  if not @report.passed { fail check_failed() }
+  if @report.sha256 != sha256 {
+    fail error.conflict("That isn't the hash of the batch's current file.", code: "file_changed")
+  }
+}
+
 // ## The routes
 
 data Shown is Json { batch_id: Int, is_sealed: Bool, state: State, report: Report, file: List<u8>? }
@@ -154,6 +164,6 @@ fn download(reader: Reader, edit tx: Tx, request: Request, batch: Int) -> Respon
   response
 }
 
-pub fn check_failed() -> error.Error {
+fn check_failed() -> error.Error {
   error.conflict("That batch has failed its check. Its report says why.", code: "check_failed")
 }

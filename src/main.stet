@@ -21,12 +21,16 @@ import ./operators
 import ./partner_keys
 import ./partners
 import ./payments
+import ./settlement
 
 // Other programs write the rows too, so no number that's read from one may overflow unnoticed.
 must only panic explicitly
 
 // No route can seal a batch without the checks that `batches.seal` is proved to make.
 claim never uses edits.Head.seal except [batches.seal]
+
+// Nor can one take a batch without those of `settlement.take_batch`.
+claim never uses edits.Head.take_for except [settlement.take_batch]
 
 // An account keeps the role that it was added with.
 claim never uses members.set_role
@@ -42,6 +46,7 @@ fn add_routes(edit router: http.Router<Text>) {
   batches.add_routes(edit router)
   payments.add_routes(edit router)
   exports.add_routes(edit router)
+  settlement.add_routes(edit router)
   router.health("/healthz", () => true)
 }
 

@@ -6,6 +6,7 @@ import keys { FakeKeys }
 import sha256
 import sql
 import tasks
+import time
 import server/access_test { Customer }
 import server/db { Schema }
 import server/scenarios { Reply, TestClient, anonymous, as_user, kill, run_command, start }
@@ -721,12 +722,16 @@ test "of a seal and another program's edit at once, only one is saved" {
 
 // Writes as the database's owner could. The restart then empties the cache.
 fn restart_after_triggers_off(statements: [sql.Statement]) {
+  tamper_with_triggers_off(statements)
+  start([])
+}
+
+fn tamper_with_triggers_off(statements: [sql.Statement]) {
   tamper("alter table payment disable trigger user")
   tamper("alter table batch disable trigger user")
   for statement in statements { tamper(statement) }
   tamper("alter table payment enable trigger user")
   tamper("alter table batch enable trigger user")
-  start([])
 }
 
 fn expect_withheld(client: TestClient, batch: Str, polled_hashes: [Str]) {
@@ -1027,6 +1032,159 @@ test "an open batch can be withdrawn, even if it fails its check, and is then fi
   })
 }
 
+// ## Taking
+
+fn take_batch(client: TestClient, batch: Str, hash: Str, reference: Str = "run-1") -> Reply {
+  client.post(
+    "{batch}/take",
+    json.object().put("sha256", hash).put("reference", reference).finish(),
+  )
+}
+
+test "only its own partner takes a batch, once it's sealed, and under one reference" {
+  with_batch((admin, batch) => {
+    (bank, _) = issue_key(admin, "/partners/1", "bank")
+    (second, _) = issue_key(admin, "/partners/1", "second")
+    (other, _) = issue_key(admin, add_partner(admin, "Other"), "other")
+    hash = pay_ann_cy_and_di(admin, batch)
+    for sent in [hash, "wrong"] {
+      expect refusal(take_batch(bank, batch, sent)) == (409, "open")
+    }
+
+    sealed = seal(admin, batch, hash)
+    expect sealed.text_at("state") == "sealed" and sealed.json_at("reference") == "null"
+    expect sealed.int_at("rejected_count") == 0 and sealed.int_at("rejected_total_cents") == 0
+    expect take_batch(admin, batch, hash).status() == 403
+    expect take_batch(other, batch, hash).status() == 404
+    expect take_batch(other, "/partners/2/batches/1", hash).status() == 404
+    expect refusal(take_batch(bank, batch, "0".repeat(64))) == (409, "file_changed")
+    expect bank.get(batch).body == sealed.body
+
+    taken = take_batch(bank, batch, hash)
+    expect taken.status() == 200
+    expect taken.body
+      == sealed.body.replace(`"sealed","reference":null`, `"taken","reference":"run-1"`)
+    expect take_batch(second, batch, hash).body == taken.body
+    expect refusal(take_batch(bank, batch, "wrong")) == (409, "file_changed")
+
+    for reference in ["run-2", "RUN-1", "run-1 "] {
+      for sent in [hash, "wrong"] {
+        expect refusal(take_batch(bank, batch, sent, reference)) == (409, "taken")
+      }
+    }
+
+    expect refusal(withdraw(admin, batch)) == (409, "taken")
+    expect_edits_refused(admin, batch, "sealed")
+    expect bank.get(batch).body == taken.body
+    expect codec.hex(sha256.sha256(bank.get("{batch}/file").bytes())) == hash
+  })
+}
+
+test "a bad reference gets 400 whatever the batch's state, and a good one counts characters" {
+  with_sealed_batch((admin, bank, batch, hash) => {
+    withdrawn = add_batch(admin, "/partners/1")
+    _ = withdraw(admin, withdrawn)
+    for bad in ["", "x".repeat(101), "a\u{0}b"] {
+      for path in [batch, withdrawn] { expect take_batch(bank, path, hash, bad).status() == 400 }
+    }
+
+    expect take_batch(bank, "{batch}9", hash).status() == 404
+    expect refusal(take_batch(bank, withdrawn, hash)) == (409, "withdrawn")
+    expect take_batch(bank, batch, hash, "😀".repeat(100)).text_at("reference") == "😀".repeat(100)
+  })
+}
+
+test "a take checks the rows afresh, and so does its retry, even under an idempotency key" {
+  with_sealed_batch((admin, bank, batch, hash) => {
+    (retrying, is_retry) = (bank.with_header("idempotency-key", "k"), each(false, true))
+    expect bank.get("{batch}/file").status() == 200  // The file is now cached.
+    if is_retry { expect take_batch(retrying, batch, hash).status() == 200 }
+
+    tamper_with_triggers_off(["update payment set payee = 'Eve' where number = 1"])
+    for sent in [hash, "wrong"] {
+      expect refusal(take_batch(retrying, batch, sent)) == (409, "check_failed")
+    }
+
+    if not is_retry {
+      expect bank.get(batch).text_at("state") == "sealed" and withdraw(admin, batch).status() == 200
+      expect refusal(take_batch(bank, batch, hash)) == (409, "withdrawn")
+    }
+  })
+}
+
+test "a batch that was sealed before the upgrade, or by another program, is taken at its report's hash" {
+  old_rows: List<Sql> = [
+    "insert into partner (name) values ('Bank')",
+    """
+      with started as (
+        insert into batch (partner_id, name, payment_count, total_cents)
+        values (1, 'Sealed', 1, 5), (1, 'Open', 1, 7))
+      insert into payment values (1, 1, 1, 'Ann', 5, '2027-03-01'), (1, 2, 1, 'Bo', 7, '2027-03-01')
+      """,
+    "update batch set is_sealed = true where id = 1",
+  ]
+  steps = database.Migrations.steps
+  test_db.run(main, steps[..21], settings: admin_settings(), inserts: old_rows, () => {
+    (bank, _) = issue_key(log_in("root"), "/partners/1", "bank")
+    expect ids_by_page(bank, "state=sealed") == [[1]] and ids_by_page(bank, "state=open") == [[2]]
+    tamper("update batch set is_sealed = true where id = 2")
+
+    for batch in ["/partners/1/batches/1", "/partners/1/batches/2"] {
+      expect refusal(take_batch(bank, batch, "")) == (409, "file_changed")
+      taken = take_batch(bank, batch, current_hash(bank, batch))
+      expect taken.text_at("state") == "taken" and taken.json_at("sealed_sha256") == "null"
+    }
+  })
+}
+
+test "of two takes and a withdrawal at once, just one is saved" {
+  with_sealed_batch((admin, bank, batch, hash) => {
+    replies = simulate(only: [], () => tasks.map_index(3, i => match i {
+      0 => withdraw(admin, batch)
+      else => take_batch(bank, batch, hash, "run-{i}")
+    }))
+
+    winner = replies.find_where(reply => reply.status() == 200) else panic("none was saved")
+    (shown, state) = (bank.get(batch), if winner == 0 { "withdrawn" } else { "taken" })
+    expect shown.body == replies[winner].body and shown.text_at("state") == state
+    expect shown.json_at("reference") == if winner == 0 { "null" } else { "\"run-{winner}\"" }
+    for i, reply in replies {
+      if i != winner { expect refusal(reply) == (409, state) }
+    }
+  })
+}
+
+// The other program comes one statement later each time, so that it meets each stage of the route.
+test "of a route's step and another program's take at once, just one is saved" {
+  set_time_limit(2m)
+  withdraws = each(false, true)
+  with_server(() => {
+    admin = log_in("root")
+    partner = add_partner(admin, "Bank")
+    (bank, _) = issue_key(admin, partner, "bank")
+    var winners = Set<Bool>()
+    for id in 1..=40 {
+      batch = add_batch(admin, partner)
+      hash = current_hash(admin, batch)
+      _ = seal(admin, batch, hash)
+      saved = tasks.map_index(2, i => if i == 0 {
+        fall_behind(5)
+        reply = if withdraws { withdraw(admin, batch) } else { take_batch(bank, batch, hash) }
+        expect reply.status() == 200 or refusal(reply) == (409, "taken")
+        reply.status() == 200
+      } else {
+        fall_behind(id)
+        is_saved("update batch set reference = 'other' where id = {id} and not is_withdrawn")
+      })
+
+      expect (bank.get(batch).json_at("reference") == `"other"`) != saved[0]
+      winners.add(saved[0])
+    }
+
+    expect winners.size == 2
+  })
+}
+
 // ## Partners' keys
 
 fn key_request(label: Str, password: Str) -> Text {
@@ -1087,15 +1245,34 @@ test "nothing that a partner is sent depends on another's batch" {
 
     batch = "{bank}/batches/2"
     if not is_batch_secret { _ = add_batch(admin, bank) }
+    file = batch_file.encode(batch_file.Contents {
+      batch_id: 2,
+      total_cents: 5,
+      payments: [
+        batch_file.Payment {
+          payee: "Ann",
+          amount_cents: 5,
+          value_date: time.Date.from_day_number(20_878),
+        },
+      ],
+    })
+
+    sealed_hash = codec.hex(sha256.sha256(file))
     _ = worlds.secretly(owner: bank_system, outsiders: [other_system, anonymous()], () => {
       if is_batch_secret { _ = add_batch(admin, bank) }
       _ = add_payments(admin, batch, [payment("Ann", 5)])
-      seal(admin, batch, current_hash(admin, batch))
+      seal(admin, batch, sealed_hash)
     })
 
     admin_id = admin.get("/operators").text_at("items.0.id")
     for path in [bank_key, "/operators/{admin_id}"] {
       expect other_system.delete(path).status() == 401
+    }
+
+    // Another partner's take has the right hash, so only its key can stop it.
+    for path in [batch, "{other}/batches/2"] {
+      expect take_batch(other_system, path, sealed_hash).status() == 404
+      expect take_batch(anonymous(), path, sealed_hash).status() == 401
     }
 
     for part in ["", "/export", "/report", "/file", "/payments"] {
@@ -1157,7 +1334,11 @@ fn set_up_partner(name: Str) -> Customer {
   (spare, spare_path) = issue_key(admin, partner, "{name} spare")
   batch = add_batch(admin, partner, name)
   _ = add_payments(admin, batch, [payment(name, 5), payment(name, 6)])
-  _ = add_batch(admin, partner, name)
+  taken = add_batch(admin, partner, name)
+  _ = add_payments(admin, taken, [payment(name, 5), payment(name, 6)])
+  hash = current_hash(admin, taken)
+  _ = seal(admin, taken, hash)
+  _ = take_batch(system, taken, hash, name)
   _ = system.get(
     "{partner}/batches?after={system.get("{partner}/batches?limit=1").text_at("next")}"
   )

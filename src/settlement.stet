@@ -1,0 +1,41 @@
+// The routes by which a partner takes a sealed batch, and says what became of its payments.
+import json { Json }
+import server/db { Tx }
+import server/http
+import server/verbs { Verbs }
+import ./access { Payer }
+import ./batch_store
+import ./batches { Batch }
+import ./edits { Reference }
+import ./exports
+
+pub fn add_routes(edit router: http.Router<Text>) {
+  router.with(http.Options { ..access.open_to_partners, cpu: exports.building_cpu }, group => {
+    // A 200 tells the partner to pay, so it's never replayed for a batch that's since been settled.
+    group.change("POST /partners/:partner/batches/:batch/take", take_batch, key: :ignored)
+  })
+}
+
+data Taking is Json { sha256: Text, reference: Reference }
+
+fn take_batch(payer: Payer, edit tx: Tx, batch: Int, taking: Taking) -> Batch {
+  // A take or its retry succeeds only if the batch, as read under its lock, passes and has the hash
+  // that the partner sent.
+  claim before exports.fetch(_, _, fetched) { batch_store.lock_takeable(batch: fetched) returned _ }
+  claim before batch_store.take_for(_, _, taken, kept) {
+    last exports.fetch(batch: batch) returned found
+      and found.report.passed
+      and found.report.sha256 == taking.sha256
+      and taken == batch
+      and kept == taking.reference
+  }
+
+  claim if succeeds { batch_store.take_for returned _ }
+
+  batch_store.lock_takeable(edit tx, payer, batch, taking.reference)
+
+  // In a change, the export is built afresh and not taken from the cache.
+  exports.fetch(edit tx, payer.partner, batch).check_hash(taking.sha256)
+  batch_store.take_for(edit tx, payer, batch, taking.reference)
+  batches.find_batch(edit tx, payer.partner, batch)
+}
