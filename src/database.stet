@@ -188,6 +188,10 @@ pub Migrations is db.Schema {
     ),
     db_rules.on_delete("withdrawn_batch_is_kept", "batch", "not old.is_withdrawn"),
     db_rules.drop("sealed_batch_is_final"),
+
+    create_rejection,
+    db_rules.on_update("rejection_is_final", "rejection", "false"),
+    db_rules.on_delete("rejection_is_kept", "rejection", "false"),
   ]
 }
 
@@ -294,3 +298,67 @@ const keep_last_number = db.step(
         where partner_id = batch.partner_id and batch_id = batch.id and number > last_number)
     """,
 ).ignorable()
+
+// A rejection is a copy of the record at that position in a taken batch's file, so it's listed and
+// added up without a join. Adding one updates its batch's row. That waits for other writers, is
+// refused if the batch is settled, and has the commit recount the rejected figures.
+//
+// db_rules.always would do its recount at every edit to an open batch too.
+const create_rejection = db.step(
+  "create_rejection",
+  """
+    select set_config('search_path', current_setting('search_path') || ', pg_temp', true);
+    create table rejection (
+      partner_id bigint not null,
+      batch_id bigint not null,
+      position bigint not null,
+      number bigint not null,
+      payee text not null,
+      amount_cents bigint not null,
+      value_date date not null,
+      reason text not null check (char_length(reason) between 1 and 100),
+      primary key (partner_id, batch_id, position),
+      foreign key (partner_id, batch_id) references batch (partner_id, id));
+    create trigger rejection_truncated before truncate on rejection
+      execute function refuse_truncate();
+
+    create function check_new_rejections() returns trigger language plpgsql
+      set search_path from current as $$
+      declare touched batch;
+      begin
+        for touched in
+          update batch set rejected_count = rejected_count
+          where id in (select batch_id from changed) returning *
+        loop
+          if touched.reference is null or exists (
+            select position, number, payee, amount_cents, value_date
+              from changed where batch_id = touched.id
+            except
+            select row_number() over (order by number), number, payee, amount_cents, value_date
+              from payment where partner_id = touched.partner_id and batch_id = touched.id)
+          then
+            raise 'batch % is not taken, or has no such record to reject', touched.id;
+          end if;
+        end loop;
+        return null;
+      end $$;
+    create trigger rejection_added after insert on rejection referencing new table as changed
+      execute function check_new_rejections();
+
+    create function recount_rejections() returns trigger language plpgsql
+      set search_path from current as $$
+      begin
+        perform from batch where id = new.id and (rejected_count, rejected_total_cents) <> (
+          select count(*), coalesce(sum(amount_cents), 0) from rejection
+          where partner_id = batch.partner_id and batch_id = batch.id);
+        if found then
+          raise 'the rejections of batch % would not add up to its rejected figures', new.id;
+        end if;
+        return null;
+      end $$;
+    create constraint trigger rejections_add_up
+      after insert or update of rejected_count, rejected_total_cents, is_settled on batch
+      initially deferred for each row when (new.reference is not null)
+      execute function recount_rejections()
+    """,
+)

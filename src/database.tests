@@ -211,10 +211,14 @@ type Move =
   | seal
   | take_for_a
   | take_for_b
+  | reject
   | settle
   | withdraw
   | unseal
   | untake
+  | unreject
+  | reword_rejection
+  | truncate_rejections
   | unsettle
   | unwithdraw
   | edit_payment
@@ -229,10 +233,20 @@ fn statement_for_move(move: Move) -> sql.Statement {
     :seal => "update batch set is_sealed = true"
     :take_for_a => "update batch set reference = 'a'"
     :take_for_b => "update batch set reference = 'b'"
+    :reject => """
+      with added as (insert into rejection values (1, 1, 1, 1, 'Bo', 5, '2027-03-01', 'closed'))
+      update batch set rejected_count = 1, rejected_total_cents = 5
+      """
     :settle => "update batch set is_settled = true"
     :withdraw => "update batch set is_withdrawn = true"
     :unseal => "update batch set is_sealed = false"
     :untake => "update batch set reference = null"
+    :unreject => """
+      with gone as (delete from rejection)
+      update batch set rejected_count = 0, rejected_total_cents = 0
+      """
+    :reword_rejection => "update rejection set reason = 'other'"
+    :truncate_rejections => "truncate rejection"
     :unsettle => "update batch set is_settled = false"
     :unwithdraw => "update batch set is_withdrawn = false"
     :edit_payment => "update payment set payee = payee || '!'"
@@ -253,6 +267,8 @@ fn start_over(steps: [Move]) {
   db.transaction(tx => {
     tx.execute("alter table batch disable trigger user")
     tx.execute("alter table payment disable trigger user")
+    tx.execute("alter table rejection disable trigger user")
+    tx.execute("delete from rejection")
     tx.execute("delete from payment")
     tx.execute("delete from batch")
   })
@@ -260,6 +276,7 @@ fn start_over(steps: [Move]) {
   db.transaction(tx => {
     tx.execute("alter table batch enable trigger user")
     tx.execute("alter table payment enable trigger user")
+    tx.execute("alter table rejection enable trigger user")
     tx.execute("""
       insert into batch (id, partner_id, name, payment_count, total_cents) values (1, 1, 'A', 1, 5)
       """)
@@ -269,13 +286,17 @@ fn start_over(steps: [Move]) {
 }
 
 fn stored_rows() -> List<Text> {
-  db.all<Text>("select batch::text from batch union all select payment::text from payment")
+  db.all<Text>("""
+    select batch::text from batch
+    union all select payment::text from payment
+    union all select rejection::text from rejection
+    """)
 }
 
-// A constraint's refusal is a 400, and a trigger's is a 500.
+// A constraint's refusal is a 400 or a 409, and a trigger's is a 500.
 fn changes_rows(statement: sql.Statement) -> Bool {
   before = stored_rows()
-  _ = db.execute(statement) catch error.Error { status: 400 | 500, .. } { 0 }
+  _ = db.execute(statement) catch error.Error { status: 400 | 409 | 500, .. } { 0 }
   stored_rows() != before
 }
 
@@ -293,7 +314,9 @@ test "in each state, another program can make just the moves that lead on from i
   cases: List<(List<Move>, List<Move>)> = [
     ([], when_open),
     ([:seal], [:take_for_a, :take_for_b, :withdraw]),
-    ([:seal, :take_for_a], [:settle]),
+    ([:seal, :take_for_a], [:reject, :settle]),
+    ([:seal, :take_for_a, :reject], [:settle]),
+    ([:seal, :take_for_a, :reject, :settle], []),
     ([:seal, :take_for_a, :settle], []),
     ([:withdraw], []),
     ([:seal, :withdraw], []),
@@ -307,6 +330,43 @@ test "in each state, another program can make just the moves that lead on from i
           == (steps, move, allowed.has(move))
       }
     }
+  })
+}
+
+// Each of these differs from the one true rejection in a single place, or in none.
+test "a rejection is saved only if it's a record of the file, and is counted exactly" {
+  test_db.connect(connection => with db.Pool = db.new_pool(), db.Db = connection {
+    _ = db.execute("insert into partner (name) values ('Bank')")
+    for wrong in 0..=8 {
+      start_over([:seal, :take_for_a])
+      off = List.filled_by(8, i => if i == wrong { 1 } else { 0 })
+      is_saved = changes_rows("""
+        with added as (
+          insert into rejection
+          select 1, 1, {1 + off[0]}, {1 + off[1]}, {["Bo", "Cy"][off[2]]}, {5 + off[3]},
+            date '2027-03-01' + {off[4]}::int, 'closed'
+          where {off[5] == 0})
+        update batch set rejected_count = {1 + off[6]}, rejected_total_cents = {5 + off[3] + off[7]}
+        """)
+      expect (wrong, is_saved) == (wrong, wrong == 8)
+    }
+  })
+}
+
+test "a rejection can't be left uncounted, nor a batch start with some counted" {
+  test_db.connect(connection => with db.Pool = db.new_pool(), db.Db = connection {
+    _ = db.execute("insert into partner (name) values ('Bank')")
+    for steps in 0..=3 {
+      start_over([Move.seal, :take_for_a, :settle][..steps])
+      expect not changes_rows(
+        "insert into rejection values (1, 1, 1, 1, 'Bo', 5, '2027-03-01', 'x')"
+      )
+    }
+
+    expect not changes_rows("""
+      insert into batch (id, partner_id, name, is_sealed, reference, rejected_count)
+      values (2, 1, 'B', true, 'a', 1)
+      """)
   })
 }
 
