@@ -188,8 +188,20 @@ pub fn payments(partner: PartnerRows, batch: Int) -> sql.Rows<Payments> {
   Payments.readable(partner).where("batch_id = {batch}")
 }
 
-// These are the only ways to change a batch or a payment, and only batch_store.stet may use
-// them.
+pub type Rejections {}
+
+Rejections is tables.OfTenant {
+  Tenant = OfPartner
+  name = "rejection"
+  tenant_column = "partner_id"
+}
+
+pub fn rejections(partner: PartnerRows, batch: Int) -> sql.Rows<Rejections> {
+  Rejections.readable(partner).where("batch_id = {batch}")
+}
+
+// These are the only ways to change a batch, a payment or a rejection, and only batch_store.stet
+// may use them.
 pub fn editable_payments(operator: Operator) -> sql.Writable<Payments> {
   Payments.writable(operator.partner)
 }
@@ -198,7 +210,11 @@ pub fn editable_tables(operator: Operator) -> db_group.OwnedTables {
   db_group.owned_tables(Batches.writable(operator.partner)).with_table(editable_payments(operator))
 }
 
-// A partner reaches a batch's own row, and never its payments.
+// A partner can write a batch's own row and its rejections, and never its payments.
 pub fn payers_tables(payer: Payer) -> db_group.OwnedTables {
   db_group.owned_tables(Batches.writable(payer.partner))
+}
+
+pub fn payers_rejections(payer: Payer) -> sql.Writable<Rejections> {
+  Rejections.writable(payer.partner)
 }

@@ -2,12 +2,14 @@
 //
 // A batch may be large, so an edit loads only its head and the one payment that the edit names.
 
+import error
 import sql { OneOwner, Row }
 import server/db { Tx }
 import server/db_group
-import ./access { Operator, Payer, Payments }
+import ./access { Operator, Payer, Payments, Rejections }
 import ./batch_file { Payment }
 import ./edits { Head }
+import ./rejections { Named }
 
 data Edited { head: Head, payment: Payment? }
 
@@ -115,4 +117,64 @@ pub fn take_for(edit tx: Tx, payer: Payer, batch: Int, reference: Text) {
     _ => true,
     head => head.take_for(reference),
   )
+}
+
+// Like lock_takeable, for a batch that has to be taken already. Returns its count of payments.
+fn lock_taken(edit tx: Tx, payer: Payer, batch: Int, reference: Text) -> Int {
+  key = access.payers_tables(payer).key(["{batch}"])
+  (_, locked) = db_group.update(
+    edit tx,
+    key,
+    Head(),
+    head_tables,
+    _ => true,
+    head => head.check_taken_for(reference),
+  )
+  access.lock_batch_row(edit tx, payer.partner, batch)
+  locked.payment_count
+}
+
+data Record is Row { position: Int, number: Int, payment: Payment }
+data Rejection is Row { batch_id: Int, record: Record, reason: Text }
+
+// Rejects all of the named payments that haven't been yet, or none.
+pub fn reject(edit tx: Tx, payer: Payer, batch: Int, reference: Text, named: [Named]) {
+  count = lock_taken(edit tx, payer, batch, reference)
+  positions: List<Int> = named.map(one => one.position)
+  earlier = tx.all<Int>("""
+    select position from {access.rejections(payer.partner, batch)} where position = any({positions})
+    """)
+  reasons = rejections.first_reasons(named, Set.of(earlier))
+
+  records = tx.all<Record>("""
+    select * from (
+      select row_number() over (order by number) as position, number, payee, amount_cents, value_date
+      from {access.payments(payer.partner, batch)}) record
+    where position = any({reasons.keys()}) and position <= {count}
+    """)
+  if records.size != reasons.size {
+    fail error.conflict(
+      "That batch's file has no record at that position.",
+      code: "no_such_position",
+    )
+  }
+
+  key = access.payers_tables(payer).key(["{batch}"])
+  payments = records.map(record => record.payment)
+  _ = db_group.update(
+    edit tx,
+    key,
+    Head(),
+    head_tables,
+    _ => true,
+    head => head.reject(reference, payments),
+  )
+
+  rows = records.map(record => Rejection {
+    batch_id: batch,
+    record,
+    reason: reasons.get(record.position) else panic("only positions that have a reason were read"),
+  })
+
+  _ = tx.insert_all(access.payers_rejections(payer), rows)
 }

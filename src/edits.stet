@@ -8,8 +8,8 @@ import ./states { State }
 // A file is built and checked in memory, so a batch has a quota. The database has it too.
 pub const max_payments = 100_000
 
-// The partner's name for its run. Postgres can't keep a NUL.
-pub type Reference = Text where 1 <= it.char_count() <= 100 and not it.contains("\u{0}")
+// The partner's name for its run, or its reason for a rejection. Postgres can't keep a NUL.
+pub type Label = Text where 1 <= it.char_count() <= 100 and not it.contains("\u{0}")
 
 // A batch's own row. Its payments are numbered from 1 as they're added, and no number is used
 // twice.
@@ -20,6 +20,8 @@ pub type Head {
   pub readonly is_sealed: Bool = false,
   pub readonly sealed_sha256: Text? = none,
   pub readonly reference: Text? = none,
+  pub readonly rejected_count: Int = 0,
+  pub readonly rejected_total_cents: Int = 0,
   pub readonly is_settled: Bool = false,
   pub readonly is_withdrawn: Bool = false,
 }
@@ -88,8 +90,12 @@ pub fn Head.withdraw(edit self) {
   @is_withdrawn = true
 }
 
+spec fn is_taken_for(head: Head, reference: Str) -> Bool {
+  head.reference == some(reference) and not head.is_settled
+}
+
 // Fails unless the batch is taken under this reference, and isn't settled yet.
-fn Head.check_taken_for(self, reference: Str) {
+pub fn Head.check_taken_for(self, reference: Str) {
   if @state() != :taken or @reference != some(reference) { fail @state().refusal() }
 }
 
@@ -106,6 +112,30 @@ pub fn Head.take_for(edit self, reference: Text) {
 
   @check_takeable(reference)
   @reference = reference
+}
+
+// Counts payments as rejected. None of them may have been counted before.
+pub fn Head.reject(edit self, reference: Str, payments: [Payment]) {
+  spec wanted_total = old @rejected_total_cents + payments.sum(payment => payment.amount_cents)
+  claim succeeds
+    == (is_taken_for(old self, reference)
+      and fits(wanted_total)
+      and fits(old @total_cents - wanted_total))
+  claim if succeeds {
+    @rejected_count == old @rejected_count + payments.size
+      and @rejected_total_cents == wanted_total
+      and not @is_settled
+  }
+
+  claim if fails { self == old self }
+
+  @check_taken_for(reference)
+  total = batch_file.exact_total(payments) + @rejected_total_cents
+
+  // The settlement has to name what remains, so that has to fit too.
+  _ = checked_total(@total_cents - total)
+  @rejected_total_cents = checked_total(total)
+  @rejected_count += payments.size
 }
 
 // Counts new payments in, and returns the number that the first of them is to have.

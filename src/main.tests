@@ -1185,6 +1185,117 @@ test "of a route's step and another program's take at once, just one is saved" {
   })
 }
 
+// ## Rejecting
+
+fn reject(client: TestClient, batch: Str, named: [(Int, Str)], reference: Str = "run-1") -> Reply {
+  items = named.map(
+    ((position, reason)) => json.object().put("position", position).put("reason", reason).finish()
+  )
+  client.post(
+    "{batch}/rejections",
+    "\{\"reference\":{json.quote(reference)},\"rejections\":[{items.join(",")}]}",
+  )
+}
+
+fn rejected_figures(shown: Reply) -> (Int, Int) {
+  (shown.int_at("rejected_count"), shown.int_at("rejected_total_cents"))
+}
+
+fn rejected_as(position: Int, number: Int, sent: Str, reason: Str) -> Text {
+  fields = sent[1..sent.size - 1]
+  "\{\"position\":{position},\"number\":{number},{fields},\"reason\":{json.quote(reason)}}"
+}
+
+test "a payment is rejected by its place in the file, counts once and keeps its first reason" {
+  with_sealed_batch((admin, bank, batch, hash) => {
+    expect refusal(reject(bank, batch, [(9, "closed")])) == (409, "sealed")
+    expect pages(bank, "{batch}/rejections") == [[]]
+    _ = take_batch(bank, batch, hash)
+
+    expect refusal(reject(bank, batch, [(3, "closed"), (4, "closed")])) == (409, "no_such_position")
+    expect refusal(reject(bank, batch, [(Int.max_value(), "closed")])) == (409, "no_such_position")
+    for position in [1, 4] {
+      expect refusal(reject(bank, batch, [(position, "closed")], "run-2")) == (409, "taken")
+    }
+
+    expect reject(admin, batch, [(1, "closed")]).status() == 403
+    expect rejected_figures(bank.get(batch)) == (0, 0) and pages(bank, "{batch}/rejections") == [[]]
+
+    expect rejected_figures(reject(bank, batch, [(3, "closed"), (2, "no mandate"), (3, "again")]))
+      == (2, 700)
+    again = reject(bank, batch, [(2, "other")])
+    expect again.status() == 200 and rejected_figures(again) == (2, 700)
+    expect take_batch(bank, batch, hash).body == again.body
+
+    cy = rejected_as(2, 3, payment("Cy", -200), "no mandate")
+    di = rejected_as(3, 4, payment("Di", 900), "closed")
+    expect pages(bank, "{batch}/rejections") == [[cy, di]]
+    expect pages(admin, "{batch}/rejections", "limit=1") == [[cy], [di]]
+    expect count_and_total(bank, batch) == (3, 1200) and current_hash(bank, batch) == hash
+  })
+}
+
+test "a bad rejection gets 400 whatever the batch's state, and a missing batch gets 404" {
+  with_sealed_batch((_, bank, batch, hash) => {
+    if each(false, true) { _ = take_batch(bank, batch, hash) }
+    bad_ones: List<(Int, Str)> = [
+      (0, "x"),
+      (-1, "x"),
+      (1, ""),
+      (1, "x".repeat(101)),
+      (1, "a\u{0}b"),
+    ]
+    for bad in bad_ones {
+      expect reject(bank, batch, [(1, "closed"), bad]).status() == 400
+    }
+
+    for size in [0, 1_001] {
+      expect reject(bank, batch, List.filled(size, (1, "x"))).status() == 400
+    }
+
+    expect reject(bank, batch, [(1, "closed")], "").status() == 400
+    expect reject(bank, "{batch}9", [(1, "closed")]).status() == 404
+    expect bank.get("{batch}9/rejections").status() == 404
+    expect rejected_figures(bank.get(batch)) == (0, 0)
+  })
+}
+
+// Gives the scene the partner, and the path of a batch of these amounts that it has taken.
+fn with_taken_amounts(amounts: [Int], scene: fn(TestClient, Str)) {
+  with_batch((admin, batch) => {
+    (bank, _) = issue_key(admin, "/partners/1", "bank")
+    for some_amounts in amounts.chunks(1_000) {
+      _ = add_payments(admin, batch, some_amounts.map(amount => payment("Ann", amount)))
+    }
+
+    hash = current_hash(admin, batch)
+    _ = seal(admin, batch, hash)
+    expect take_batch(bank, batch, hash).status() == 200
+    scene(bank, batch)
+  })
+}
+
+test "a rejection is refused if the rejected or the remaining total wouldn't fit" {
+  with_taken_amounts([Int.max_value(), -Int.max_value(), 5], (bank, batch) => {
+    expect refusal(reject(bank, batch, [(1, "x"), (3, "x")])) == (409, "total_too_large")
+    expect refusal(reject(bank, batch, [(2, "x")])) == (409, "total_too_large")
+    expect refusal(reject(bank, batch, [(2, "x"), (4, "x")])) == (409, "no_such_position")
+    expect pages(bank, "{batch}/rejections") == [[]]
+    expect rejected_figures(reject(bank, batch, [(1, "x"), (2, "x")])) == (2, 0)
+  })
+}
+
+test "rejections that overlap and come at once count each payment once" {
+  with_taken_amounts([1, 10, 100, 1_000], (bank, batch) => {
+    statuses = simulate(only: [], () => tasks.map_index(3, i => {
+      reject(bank, batch, [(i + 1, "x"), (i + 2, "x"), (1, "x")]).status()
+    }))
+
+    expect statuses == [200, 200, 200] and rejected_figures(bank.get(batch)) == (4, 1_111)
+    expect bank.get("{batch}/rejections").int_at("items.size") == 4
+  })
+}
+
 // ## Partners' keys
 
 fn key_request(label: Str, password: Str) -> Text {
@@ -1221,7 +1332,7 @@ test "a partner fetches what an operator does, before and after the seal, and ca
 test "a partner can't fetch another's batch, even once it's cached" {
   with_batch((admin, batch) => {
     (other, _) = issue_key(admin, add_partner(admin, "Other"), "other")
-    for part in ["", "/export", "/report", "/file"] {
+    for part in ["", "/export", "/report", "/file", "/rejections"] {
       expect admin.get("{batch}{part}").status() == 200
       expect other.get("{batch}{part}").status() == 404
       expect other.get("/partners/2/batches/1{part}").status() == 404
@@ -1273,9 +1384,11 @@ test "nothing that a partner is sent depends on another's batch" {
     for path in [batch, "{other}/batches/2"] {
       expect take_batch(other_system, path, sealed_hash).status() == 404
       expect take_batch(anonymous(), path, sealed_hash).status() == 401
+      expect reject(other_system, path, [(1, "closed")]).status() == 404
+      expect reject(anonymous(), path, [(1, "closed")]).status() == 401
     }
 
-    for part in ["", "/export", "/report", "/file", "/payments"] {
+    for part in ["", "/export", "/report", "/file", "/payments", "/rejections"] {
       worlds.also_get(["{batch}{part}", "{other}/batches/2{part}"])
     }
   })
@@ -1321,7 +1434,7 @@ test "every route under a partner that doesn't exist gives 404" {
     ]
     expect replies.map(reply => reply.status()) == List.filled(replies.size, 404)
 
-    for part in ["", "/payments", "/export", "/report", "/file"] {
+    for part in ["", "/payments", "/export", "/report", "/file", "/rejections"] {
       expect admin.get("{lost_batch}{part}").status() == 404
     }
   })
@@ -1339,6 +1452,9 @@ fn set_up_partner(name: Str) -> Customer {
   hash = current_hash(admin, taken)
   _ = seal(admin, taken, hash)
   _ = take_batch(system, taken, hash, name)
+  _ = reject(system, taken, [(1, name), (2, name)], name)
+  next = system.get("{taken}/rejections?limit=1").text_at("next")
+  _ = system.get("{taken}/rejections?after={next}")
   _ = system.get(
     "{partner}/batches?after={system.get("{partner}/batches?limit=1").text_at("next")}"
   )

@@ -1,22 +1,35 @@
 // The routes by which a partner takes a sealed batch, and says what became of its payments.
 import json { Json }
-import server/db { Tx }
+import sql { Row }
+import time { Date }
+import server/db { Page, Tx }
 import server/http
+import server/owned
 import server/verbs { Verbs }
-import ./access { Payer }
+import ./access { Payer, Reader }
 import ./batch_store
 import ./batches { Batch }
-import ./edits { Reference }
+import ./edits { Label }
 import ./exports
+import ./rejections { Named }
 
 pub fn add_routes(edit router: http.Router<Text>) {
   router.with(http.Options { ..access.open_to_partners, cpu: exports.building_cpu }, group => {
     // A 200 tells the partner to pay, so it's never replayed for a batch that's since been settled.
     group.change("POST /partners/:partner/batches/:batch/take", take_batch, key: :ignored)
   })
+
+  // A reason's 100 characters can take 12 bytes each as JSON's escapes.
+  router.with(http.Options { ..access.open_to_partners, max_body: 2 << 20 }, group => {
+    group.change("POST /partners/:partner/batches/:batch/rejections", reject)
+  })
+
+  router.with(access.open_to_partners, group => {
+    group.query("GET /partners/:partner/batches/:batch/rejections", list_rejections)
+  })
 }
 
-data Taking is Json { sha256: Text, reference: Reference }
+data Taking is Json { sha256: Text, reference: Label }
 
 fn take_batch(payer: Payer, edit tx: Tx, batch: Int, taking: Taking) -> Batch {
   // A take or its retry succeeds only if the batch, as read under its lock, passes and has the hash
@@ -38,4 +51,31 @@ fn take_batch(payer: Payer, edit tx: Tx, batch: Int, taking: Taking) -> Batch {
   exports.fetch(edit tx, payer.partner, batch).check_hash(taking.sha256)
   batch_store.take_for(edit tx, payer, batch, taking.reference)
   batches.find_batch(edit tx, payer.partner, batch)
+}
+
+type SentRejections = List<Named> where 1 <= it.size <= 1_000
+data Rejecting is Json { reference: Label, rejections: SentRejections }
+
+fn reject(payer: Payer, edit tx: Tx, batch: Int, sent: Rejecting) -> Batch {
+  batch_store.reject(edit tx, payer, batch, sent.reference, sent.rejections)
+  batches.find_batch(edit tx, payer.partner, batch)
+}
+
+data Listed is Json, Row {
+  position: Int,
+  number: Int,
+  payee: Text,
+  amount_cents: Int,
+  value_date: Date,
+  reason: Text,
+}
+
+fn list_rejections(
+  reader: Reader,
+  edit tx: Tx,
+  batch: Int,
+  paging: owned.Wanted<1_000>,
+) -> Page<Listed> {
+  _ = batches.find_batch(edit tx, reader.partner, batch)
+  tx.page<Listed>(access.rejections(reader.partner, batch), "position", paging.page())
 }
