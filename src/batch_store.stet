@@ -178,3 +178,27 @@ pub fn reject(edit tx: Tx, payer: Payer, batch: Int, reference: Text, named: [Na
 
   _ = tx.insert_all(access.payers_rejections(payer), rows)
 }
+
+pub fn settle(
+  edit tx: Tx,
+  payer: Payer,
+  batch: Int,
+  reference: Text,
+  paid_count: Int,
+  paid_total_cents: Int,
+) {
+  claim before Head.settle(_, named, count, total) {
+    named == reference and count == paid_count and total == paid_total_cents
+  }
+
+  _ = lock_taken(edit tx, payer, batch, reference)
+  key = access.payers_tables(payer).key(["{batch}"])
+  _ = db_group.update(
+    edit tx,
+    key,
+    Head(),
+    head_tables,
+    _ => true,
+    head => head.settle(reference, paid_count, paid_total_cents),
+  )
+}

@@ -138,6 +138,25 @@ pub fn Head.reject(edit self, reference: Str, payments: [Payment]) {
   @rejected_count += payments.size
 }
 
+pub fn Head.settle(edit self, reference: Str, paid_count: Int, paid_total_cents: Int) {
+  spec adds_up = paid_count + old @rejected_count == old @payment_count
+    and paid_total_cents + old @rejected_total_cents == old @total_cents
+  claim succeeds == (is_taken_for(old self, reference) and adds_up)
+  claim if succeeds { self == Head { ..old self, is_settled: true } }
+  claim if fails { self == old self }
+
+  @check_taken_for(reference)
+  if @payment_count.checked_sub(@rejected_count) != some(paid_count)
+      or @total_cents.checked_sub(@rejected_total_cents) != some(paid_total_cents) {
+    fail error.conflict(
+      "Those aren't the batch's count and total less the rejected ones.",
+      code: "totals_differ",
+    )
+  }
+
+  @is_settled = true
+}
+
 // Counts new payments in, and returns the number that the first of them is to have.
 pub fn Head.add(edit self, payments: [Payment]) -> Int {
   spec wanted_count = old @payment_count + payments.size

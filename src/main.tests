@@ -1296,6 +1296,151 @@ test "rejections that overlap and come at once count each payment once" {
   })
 }
 
+// ## Settling
+
+fn settle(
+  client: TestClient,
+  batch: Str,
+  count: Int,
+  cents: Int,
+  reference: Str = "run-1",
+) -> Reply {
+  sent = json.object()
+    .put("reference", reference)
+    .put("paid_count", count)
+    .put("paid_total_cents", cents)
+  client.post("{batch}/settle", sent.finish())
+}
+
+test "a batch settles at just what wasn't rejected, and is then final" {
+  with_sealed_batch((admin, bank, batch, hash) => {
+    (report, retrying) =
+      (bank.get("{batch}/report").json_at("report"), bank.with_header("idempotency-key", "k"))
+    expect refusal(settle(bank, batch, 3, 1200)) == (409, "sealed")
+    _ = take_batch(retrying, batch, hash)
+    _ = reject(bank, batch, [(3, "closed"), (2, "no mandate")])
+    rejected = pages(bank, "{batch}/rejections")
+
+    for (count, cents) in [(3, 1200), (1, 501), (2, 500), (Int.min_value(), Int.max_value())] {
+      expect refusal(settle(bank, batch, count, cents)) == (409, "totals_differ")
+    }
+
+    for cents in [500, 501] {
+      expect refusal(settle(bank, batch, 1, cents, "run-2")) == (409, "taken")
+    }
+
+    expect settle(admin, batch, 1, 500).status() == 403
+    expect settle(bank, batch, 1, 500, "").status() == 400
+    expect settle(bank, "{batch}9", 1, 500).status() == 404
+
+    settled = settle(bank, batch, 1, 500)
+    expect settled.status() == 200 and settled.text_at("state") == "settled"
+    for _ in 0..2 {
+      replies: List<Reply> = [
+        take_batch(retrying, batch, hash),
+        take_batch(bank, batch, hash, "run-2"),
+        reject(bank, batch, [(1, "late")]),
+        settle(bank, batch, 1, 500),
+        withdraw(admin, batch),
+      ]
+      for reply in replies { expect refusal(reply) == (409, "settled") }
+      expect_edits_refused(admin, batch, "sealed")
+
+      expect bank.get(batch).body == settled.body and count_and_total(bank, batch) == (3, 1200)
+      expect pages(bank, "{batch}/rejections") == rejected
+      expect bank.get("{batch}/report").json_at("report") == report
+      expect codec.hex(sha256.sha256(bank.get("{batch}/file").bytes())) == hash
+      kill()
+      start([])
+    }
+  })
+}
+
+test "a batch settles when its largest amounts are rejected and cancel" {
+  with_taken_amounts([Int.max_value(), -Int.max_value(), 5], (bank, batch) => {
+    _ = reject(bank, batch, [(1, "x"), (2, "x")])
+    expect settle(bank, batch, 1, 5).text_at("state") == "settled"
+  })
+}
+
+test "a batch that's empty or wholly rejected settles at nothing" {
+  amounts: List<Int> = if each(false, true) { [5] } else { [] }
+  with_taken_amounts(amounts, (bank, batch) => {
+    expect reject(bank, batch, [(1, "x")]).status() == if amounts.is_empty() { 409 } else { 200 }
+    expect settle(bank, batch, 0, 0).text_at("state") == "settled"
+  })
+}
+
+test "of a settlement and a rejection at once, only one is saved" {
+  with_taken_amounts([5, 7], (bank, batch) => {
+    replies = simulate(only: [], () => tasks.map_index(2, i => match i {
+      0 => settle(bank, batch, 2, 12)
+      else => reject(bank, batch, [(1, "closed")])
+    }))
+
+    shown = bank.get(batch)
+    if replies[0].status() == 200 {
+      expect refusal(replies[1]) == (409, "settled") and rejected_figures(shown) == (0, 0)
+    } else {
+      expect refusal(replies[0]) == (409, "totals_differ") and rejected_figures(shown) == (1, 5)
+      expect shown.text_at("state") == "taken"
+    }
+  })
+}
+
+test "nor are both saved if the rejection is another program's" {
+  set_time_limit(2m)
+  with_server(() => {
+    admin = log_in("root")
+    partner = add_partner(admin, "Bank")
+    (bank, _) = issue_key(admin, partner, "bank")
+    var winners = Set<Bool>()
+    for id in 1..=40 {
+      batch = add_batch(admin, partner)
+      _ = add_payments(admin, batch, [payment("Ann", 5)])
+      tamper("update batch set is_sealed = true, reference = 'run-1' where id = {id}")
+      saved = tasks.map_index(2, i => if i == 0 {
+        fall_behind(5)
+        reply = settle(bank, batch, 1, 5)
+        expect reply.status() == 200 or refusal(reply) == (409, "totals_differ")
+        reply.status() == 200
+      } else {
+        fall_behind(id)
+        is_saved("""
+          with added as (insert into rejection values (1, {id}, 1, 1, 'Ann', 5, '2027-03-01', 'x'))
+          update batch set rejected_count = 1, rejected_total_cents = 5 where id = {id}
+          """)
+      })
+
+      expect saved[0] != saved[1]
+      winners.add(saved[0])
+    }
+
+    expect winners.size == 2
+  })
+}
+
+test "the list pages through just the batches that the routes have left sealed" {
+  with_server(() => {
+    admin = log_in("root")
+    partner = add_partner(admin, "Bank")
+    (bank, _) = issue_key(admin, partner, "bank")
+    for id in 1..=6 {
+      batch = add_batch(admin, partner)
+      hash = pay_ann_cy_and_di(admin, batch)
+      if id != 3 { _ = seal(admin, batch, hash) }
+      if id == 4 { _ = withdraw(admin, batch) }
+      if id is 1 | 5 { _ = take_batch(bank, batch, hash) }
+      if id == 1 { _ = settle(bank, batch, 3, 1200) }
+    }
+
+    expect ids_by_page(bank, "state=sealed&limit=1") == [[2], [6]]
+    listed = bank.get("{partner}/batches")
+    expect List.filled_by(listed.int_at("items.size"), i => listed.text_at("items.{i}.state"))
+      == ["settled", "sealed", "open", "withdrawn", "taken", "sealed"]
+  })
+}
+
 // ## Partners' keys
 
 fn key_request(label: Str, password: Str) -> Text {
@@ -1386,6 +1531,8 @@ test "nothing that a partner is sent depends on another's batch" {
       expect take_batch(anonymous(), path, sealed_hash).status() == 401
       expect reject(other_system, path, [(1, "closed")]).status() == 404
       expect reject(anonymous(), path, [(1, "closed")]).status() == 401
+      expect settle(other_system, path, 1, 5).status() == 404
+      expect settle(anonymous(), path, 1, 5).status() == 401
     }
 
     for part in ["", "/export", "/report", "/file", "/payments", "/rejections"] {
@@ -1455,6 +1602,7 @@ fn set_up_partner(name: Str) -> Customer {
   _ = reject(system, taken, [(1, name), (2, name)], name)
   next = system.get("{taken}/rejections?limit=1").text_at("next")
   _ = system.get("{taken}/rejections?after={next}")
+  _ = settle(system, taken, 0, 0, name)
   _ = system.get(
     "{partner}/batches?after={system.get("{partner}/batches?limit=1").text_at("next")}"
   )

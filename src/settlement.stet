@@ -26,6 +26,7 @@ pub fn add_routes(edit router: http.Router<Text>) {
 
   router.with(access.open_to_partners, group => {
     group.query("GET /partners/:partner/batches/:batch/rejections", list_rejections)
+    group.change("POST /partners/:partner/batches/:batch/settle", settle)
   })
 }
 
@@ -78,4 +79,11 @@ fn list_rejections(
 ) -> Page<Listed> {
   _ = batches.find_batch(edit tx, reader.partner, batch)
   tx.page<Listed>(access.rejections(reader.partner, batch), "position", paging.page())
+}
+
+data Settling is Json { reference: Label, paid_count: Int, paid_total_cents: Int }
+
+fn settle(payer: Payer, edit tx: Tx, batch: Int, sent: Settling) -> Batch {
+  batch_store.settle(edit tx, payer, batch, sent.reference, sent.paid_count, sent.paid_total_cents)
+  batches.find_batch(edit tx, payer.partner, batch)
 }
