@@ -75,6 +75,33 @@ def run(server):
     assert call(key, "GET", batch)["sealed_sha256"] == report["sha256"]
     assert timed("sealed file", lambda: call(key, "GET", f"{batch}/file")) == file
 
+    # Every payment is rejected, from the end, with the text that's longest as JSON.
+    longest = "\U0001F600" * 100
+    taking = {"sha256": report["sha256"], "reference": longest}
+    timed("take", lambda: call(key, "POST", f"{batch}/take", taking))
+
+    def reject(positions, expect=200):
+        named = [{"position": position, "reason": longest} for position in positions]
+        sent = {"reference": longest, "rejections": named}
+        return call(key, "POST", f"{batch}/rejections", sent, expect)
+
+    reject(range(1, MAX_PER_REQUEST + 2), 400)
+    assert reject([MAX_PAYMENTS + 1], 409)["code"] == "no_such_position"
+    pieces = [range(i + 1, i + MAX_PER_REQUEST + 1) for i in reversed(starts)]
+    *_, shown = timed("reject", lambda: [reject(piece) for piece in pieces])
+    assert (shown["rejected_count"], shown["rejected_total_cents"]) == (MAX_PAYMENTS, total)
+    assert timed("reject again", lambda: reject(pieces[0])) == shown
+
+    listed = timed("list rejections", lambda: server.pages(key, f"{batch}/rejections"))
+    assert [len(page) for page in listed] == [1000] * 100
+    rejected = [{"position": each["number"], **each, "reason": longest} for each in numbered]
+    assert [item for page in listed for item in page] == rejected
+
+    settling = {"reference": longest, "paid_count": 0, "paid_total_cents": 0}
+    settled = timed("settle", lambda: call(key, "POST", f"{batch}/settle", settling))
+    assert settled == {**shown, "state": "settled"}
+    assert call(key, "GET", f"{batch}/file") == file
+
 
 with servers(1) as (server,):
     run(server)

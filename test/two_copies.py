@@ -91,6 +91,61 @@ def a_seal_or_a_correction_wins(sealer, editor):
     assert records(sealer, batch) == records(editor, batch) == [expected]
 
 
+def sealed_batch(server, payments):
+    batch = new_batch(server, payments)
+    sha256 = current_hash(server, batch)
+    server.call(admin, "POST", f"{batch}/seal", {"sha256": sha256})
+    return batch, sha256
+
+
+def one_take_or_the_withdrawal_wins(copies, turn):
+    batch, sha256 = sealed_batch(copies[0], [payment("Ann")])
+    references = ["run-1", "run-2", "run-3", "run-4"]
+    references.insert(turn % 5, None)
+
+    def ask(i):
+        if references[i] is None:
+            return copies[i % 2].send(admin, "POST", f"{batch}/withdraw")
+        taking = {"sha256": sha256, "reference": references[i]}
+        return copies[i % 2].send(key, "POST", f"{batch}/take", taking)
+
+    with ThreadPoolExecutor(5) as pool:
+        replies = list(pool.map(ask, range(5)))
+
+    (winner,) = [i for i, (status, _) in enumerate(replies) if status == 200]
+    state = "taken" if references[winner] else "withdrawn"
+    refusals = [(status, body["code"]) for status, body in replies if status != 200]
+    assert refusals == [(409, state)] * 4
+    for server in copies:
+        shown = server.call(key, "GET", batch)
+        assert (shown["state"], shown["reference"]) == (state, references[winner])
+
+
+def a_withdrawal_ends_the_other_copys_file(withdrawer, reader):
+    batch, sha256 = sealed_batch(withdrawer, [payment("Ann")])
+    assert records(reader, batch) == [payment("Ann")]
+    withdrawer.call(admin, "POST", f"{batch}/withdraw")
+    for headers in [None, {"if-none-match": f'"{sha256}"'}]:
+        refused = reader.call(key, "GET", f"{batch}/file", expect=409, headers=headers)
+        assert refused["code"] == "withdrawn"
+    assert "file" not in reader.call(key, "GET", f"{batch}/export")
+
+
+def a_settlement_or_a_rejection_wins(settler, rejecter):
+    batch, sha256 = sealed_batch(settler, [payment("Ann")])
+    settler.call(key, "POST", f"{batch}/take", {"sha256": sha256, "reference": "run-1"})
+    paid = {"reference": "run-1", "paid_count": 1, "paid_total_cents": 5}
+    named = {"reference": "run-1", "rejections": [{"position": 1, "reason": "closed"}]}
+    with ThreadPoolExecutor(2) as pool:
+        settlement = pool.submit(settler.send, key, "POST", f"{batch}/settle", paid)
+        rejection = pool.submit(rejecter.send, key, "POST", f"{batch}/rejections", named)
+
+    left = {(200, 409): ("settled", 0), (409, 200): ("taken", 1)}
+    shown = settler.call(key, "GET", batch)
+    expected = left[settlement.result()[0], rejection.result()[0]]
+    assert (shown["state"], shown["rejected_count"]) == expected
+
+
 def a_retry_at_the_other_copy_adds_nothing(copies):
     batch = new_batch(copies[0], [payment("Ann")])
     for server in copies:
@@ -112,6 +167,10 @@ with servers(2) as (first, second):
     for _ in range(30):
         a_seal_or_a_correction_wins(first, second)
     a_retry_at_the_other_copy_adds_nothing([first, second])
+    for turn in range(30):
+        one_take_or_the_withdrawal_wins([first, second], turn)
+        a_settlement_or_a_rejection_wins(first, second)
+    a_withdrawal_ends_the_other_copys_file(first, second)
 
     first.call(admin, "DELETE", f"/partners/1/keys/{issued['id']}", expect=204)
     second.call(key, "GET", "/partners/1/batches/1/file", expect=401)
