@@ -91,89 +91,64 @@ pub fn withdraw(edit tx: Tx, operator: Operator, batch: Int) {
 
 // ## The partner's steps
 
+// Returns the head as it's then stored.
+fn update_head(
+  edit tx: Tx,
+  payer: Payer,
+  batch: Int,
+  change: pure fn(edit Head) fails error.Error,
+) -> Head {
+  key = access.payers_tables(payer).key(["{batch}"])
+  db_group.update(edit tx, key, Head(), head_tables, _ => true, head => change(edit head)).1
+}
+
 // Keeps a batch as it is until the commit, as lock_open does, and fails unless it can be taken.
 pub fn lock_takeable(edit tx: Tx, payer: Payer, batch: Int, reference: Text) {
-  key = access.payers_tables(payer).key(["{batch}"])
-  _ = db_group.update(
-    edit tx,
-    key,
-    Head(),
-    head_tables,
-    _ => true,
-    head => head.check_takeable(reference),
-  )
+  _ = update_head(edit tx, payer, batch, head => head.check_takeable(reference))
   access.lock_batch_row(edit tx, payer.partner, batch)
 }
 
 pub fn take_for(edit tx: Tx, payer: Payer, batch: Int, reference: Text) {
   claim before Head.take_for(_, kept) { kept == reference }
 
-  key = access.payers_tables(payer).key(["{batch}"])
-  _ = db_group.update(
-    edit tx,
-    key,
-    Head(),
-    head_tables,
-    _ => true,
-    head => head.take_for(reference),
-  )
+  _ = update_head(edit tx, payer, batch, head => head.take_for(reference))
 }
 
 // Like lock_takeable, for a batch that has to be taken already. Returns its count of payments.
 fn lock_taken(edit tx: Tx, payer: Payer, batch: Int, reference: Text) -> Int {
-  key = access.payers_tables(payer).key(["{batch}"])
-  (_, locked) = db_group.update(
-    edit tx,
-    key,
-    Head(),
-    head_tables,
-    _ => true,
-    head => head.check_taken_for(reference),
-  )
+  locked = update_head(edit tx, payer, batch, head => head.check_taken_for(reference))
   access.lock_batch_row(edit tx, payer.partner, batch)
   locked.payment_count
 }
 
-data Record is Row { position: Int, number: Int, payment: Payment }
-data Rejection is Row { batch_id: Int, record: Record, reason: Text }
+data Rejection is Row { batch_id: Int, position: Int, number: Int, payment: Payment, reason: Text }
 
 // Rejects all of the named payments that haven't been yet, or none.
 pub fn reject(edit tx: Tx, payer: Payer, batch: Int, reference: Text, named: [Named]) {
   count = lock_taken(edit tx, payer, batch, reference)
+  stored = access.payments(payer.partner, batch)
   positions: List<Int> = named.map(one => one.position)
   earlier = tx.all<Int>("""
     select position from {access.rejections(payer.partner, batch)} where position = any({positions})
     """)
-  reasons = rejections.first_reasons(named, Set.of(earlier))
 
-  records = tx.all<Record>("""
-    select * from (
-      select row_number() over (order by number) as position, number, payee, amount_cents, value_date
-      from {access.payments(payer.partner, batch)}) record
-    where position = any({reasons.keys()}) and position <= {count}
+  // Positions are looked up here, since Postgres may compare each with every row.
+  numbers = tx.all<Int>("select number from {stored} order by number")
+  new = rejections.first_named(named, Set.of(earlier), min(count, numbers.size))
+    .sorted_by(one => one.position)
+  wanted = new.map(one => numbers.get(one.position - 1) else panic("each position is in the file"))
+  payments = tx.all<Payment>("""
+    select payee, amount_cents, value_date from {stored} where number = any({wanted}) order by number
     """)
-  if records.size != reasons.size {
-    fail error.conflict(
-      "That batch's file has no record at that position.",
-      code: "no_such_position",
-    )
-  }
+  if payments.size != new.size { panic("a taken batch's payments never change") }
 
-  key = access.payers_tables(payer).key(["{batch}"])
-  payments = records.map(record => record.payment)
-  _ = db_group.update(
-    edit tx,
-    key,
-    Head(),
-    head_tables,
-    _ => true,
-    head => head.reject(reference, payments),
-  )
-
-  rows = records.map(record => Rejection {
+  _ = update_head(edit tx, payer, batch, head => head.reject(reference, payments))
+  rows = List.filled_by(new.size, i => Rejection {
     batch_id: batch,
-    record,
-    reason: reasons.get(record.position) else panic("only positions that have a reason were read"),
+    position: new[i].position,
+    number: wanted[i],
+    payment: payments[i],
+    reason: new[i].reason,
   })
 
   _ = tx.insert_all(access.payers_rejections(payer), rows)
@@ -192,13 +167,10 @@ pub fn settle(
   }
 
   _ = lock_taken(edit tx, payer, batch, reference)
-  key = access.payers_tables(payer).key(["{batch}"])
-  _ = db_group.update(
+  _ = update_head(
     edit tx,
-    key,
-    Head(),
-    head_tables,
-    _ => true,
+    payer,
+    batch,
     head => head.settle(reference, paid_count, paid_total_cents),
   )
 }

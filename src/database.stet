@@ -303,7 +303,9 @@ const keep_last_number = db.step(
 // added up without a join. Adding one updates its batch's row. That waits for other writers, is
 // refused if the batch is settled, and has the commit recount the rejected figures.
 //
-// db_rules.always would do its recount at every edit to an open batch too.
+// db_rules.always would do its recount at every edit to an open batch too. And the check is planned
+// afresh each time, since a plan from when there were few payments would read them all for each
+// row.
 const create_rejection = db.step(
   "create_rejection",
   """
@@ -323,19 +325,22 @@ const create_rejection = db.step(
       execute function refuse_truncate();
 
     create function check_new_rejections() returns trigger language plpgsql
-      set search_path from current as $$
-      declare touched batch;
+      set search_path from current set plan_cache_mode = force_custom_plan as $$
+      declare touched batch; numbers bigint[];
       begin
         for touched in
           update batch set rejected_count = rejected_count
           where id in (select batch_id from changed) returning *
         loop
+          numbers = array(
+            select number from payment
+            where partner_id = touched.partner_id and batch_id = touched.id order by number);
           if touched.reference is null or exists (
-            select position, number, payee, amount_cents, value_date
-              from changed where batch_id = touched.id
-            except
-            select row_number() over (order by number), number, payee, amount_cents, value_date
-              from payment where partner_id = touched.partner_id and batch_id = touched.id)
+            select from changed
+            where batch_id = touched.id and (number, payee, amount_cents, value_date) is distinct from (
+              select (number, payee, amount_cents, value_date) from payment
+              where partner_id = touched.partner_id and batch_id = touched.id
+                and number = numbers[changed.position]))
           then
             raise 'batch % is not taken, or has no such record to reject', touched.id;
           end if;

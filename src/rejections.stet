@@ -1,4 +1,5 @@
 // Which payments a partner's request rejects, and why.
+import error
 import json { Json }
 import ./edits { Label }
 
@@ -8,27 +9,46 @@ pub type Position = Int where it >= 1
 pub data Named { position: Position, reason: Label }
 pub Named is Json
 
-// Returns the reason for each position that's named, unless it's among those rejected `earlier`.
-pub fn first_reasons(named: [Named], earlier: Set<Int>) -> Map<Int, Text> {
-  // A payment is never rejected twice, and none is rejected or passed over against the request.
-  claim every position: Int {
-    result.has(position)
-      == (not earlier.has(position) and named.any(one => one.position == position))
-  }
+// Returns the first mention of each position that isn't among those rejected `earlier`, in a file
+// of `count` records.
+pub fn first_named(named: [Named], earlier: Set<Int>, count: Int) -> List<Named> {
+  claim succeeds == every one in named { one.position <= count }
 
-  claim every i in 0..named.size {
-    if not earlier.has(named[i].position)
-        and every j in 0..i { named[j].position != named[i].position } {
-      result.get(named[i].position) == some(named[i].reason)
+  // No payment is rejected twice.
+  claim if succeeds {
+    every i in 0..result.size {
+      not earlier.has(result[i].position)
+        and every j in 0..i { result[j].position != result[i].position }
     }
   }
 
-  var reasons = Map<Int, Text>()
+  // None is rejected that wasn't named, and each that's new keeps its first reason.
+  claim if succeeds {
+    every one in result { named.has(one) }
+  }
+
+  claim if succeeds {
+    every i in 0..named.size {
+      if not earlier.has(named[i].position)
+          and every j in 0..i { named[j].position != named[i].position } {
+        result.has(named[i])
+      }
+    }
+  }
+
+  if named.any(one => one.position > count) {
+    fail error.conflict(
+      "That batch's file has no record at that position.",
+      code: "no_such_position",
+    )
+  }
+
+  var new = List<Named>()
   for one in named {
-    if not earlier.has(one.position) and not reasons.has(one.position) {
-      reasons[one.position] = one.reason
+    if not earlier.has(one.position) and not new.any(other => other.position == one.position) {
+      new.push(one)
     }
   }
 
-  reasons
+  new
 }
