@@ -125,6 +125,17 @@ data Rejection is Row { batch_id: Int, position: Int, number: Int, payment: Paym
 
 // Rejects all of the named payments that haven't been yet, or none.
 pub fn reject(edit tx: Tx, payer: Payer, batch: Int, reference: Text, named: [Named]) {
+  // The rows that are inserted are the payments that were counted, and in this batch.
+  claim before Tx.insert_all<Rejections, OneOwner, Rejection>(_, _, saved) {
+    last Head.reject(_, _, counted) returned _
+      and saved.size == counted.size
+      and every i in 0..saved.size {
+        saved[i].payment == counted[i] and saved[i].batch_id == batch
+      }
+  }
+
+  claim if succeeds { Tx.insert_all<Rejections, OneOwner, Rejection> returned _ }
+
   count = lock_taken(edit tx, payer, batch, reference)
   stored = access.payments(payer.partner, batch)
   positions: List<Int> = named.map(one => one.position)

@@ -135,7 +135,8 @@ pub fn Head.reject(edit self, reference: Str, payments: [Payment]) {
   // The settlement has to name what remains, so that has to fit too.
   _ = checked_total(@total_cents - total)
   @rejected_total_cents = checked_total(total)
-  @rejected_count += payments.size
+  @rejected_count = @rejected_count.checked_add(payments.size)
+    else panic("the database holds the rejected count to its rows")
 }
 
 pub fn Head.settle(edit self, reference: Str, paid_count: Int, paid_total_cents: Int) {

@@ -84,6 +84,13 @@ fn list_rejections(
 data Settling is Json { reference: Label, paid_count: Int, paid_total_cents: Int }
 
 fn settle(payer: Payer, edit tx: Tx, batch: Int, sent: Settling) -> Batch {
+  // The figures that are checked are the ones that the partner sent.
+  claim if succeeds {
+    batch_store.settle(
+      _, _, batch, sent.reference, sent.paid_count, sent.paid_total_cents,
+    ) returned _
+  }
+
   batch_store.settle(edit tx, payer, batch, sent.reference, sent.paid_count, sent.paid_total_cents)
   batches.find_batch(edit tx, payer.partner, batch)
 }
