@@ -117,7 +117,7 @@ Nothing follows the last record. Add up the amounts in more than 64 bits, or wit
 - Adding, correcting or removing payments moves the count and the total by exactly as much, and is refused for a sealed or withdrawn batch. Adding is also refused if the payments can't all be numbered (src/edits.stet). The rows that are sent for insertion are the payments to be added, in order and with consecutive numbers (src/batch_store.stet). Copying a request's fields into payments is only tested. So are locking, the first number that's used, and saving, apart from the check at the commit below.
 - Given a batch's row, no edit or step changes its reference once it has one, leaves it both taken and withdrawn, changes it once it's settled or withdrawn, or changes its count, total or hash once it's sealed. A take succeeds just if the row is sealed, or taken under that reference, and a withdrawal just if it's open or sealed (src/edits.stet). Locking, loading and saving the row, and which code a refusal has, are only tested.
 - The one route that takes does so only if the batch, fetched after it was locked, passes its check and has the hash that the partner sent (src/settlement.stet). That this fetch bypasses the cache is only tested.
-- Of a request's rejections, just the first mention of each position that wasn't rejected earlier is kept, and the request is refused if one is past the end (src/rejections.stet). The rejected figures move by exactly the payments that are sent for insertion, and only under the batch's reference, before it's settled, and if both totals still fit (src/edits.stet, src/batch_store.stet). Finding the earlier rejections and the payment at each position is only tested, apart from the database's checks below.
+- Of a request's rejections, just the first mention of each position that wasn't rejected earlier is kept, and the request is refused if one is past the end (src/rejections.stet). The rejected figures move by exactly the payments that are sent for insertion, and only under the batch's reference, before it's settled, and if both totals still fit (src/edits.stet, src/batch_store.stet). Finding the earlier rejections and the payment at each position, and saving each one's position and reason, are only tested, apart from the database's checks below.
 - A settlement succeeds just if the row is taken under that reference, and the partner's figures and the rejected ones add up exactly to its count and total (src/edits.stet, src/settlement.stet).
 - A partner's key is let in only as the partner that a lookup returned, and only if that's the one in the path. Only a key is let in to take, reject or settle (src/access.stet). The lookup, and that each query keeps to that partner's rows, are only tested.
 - No sum or index in this program's own code can overflow or be out of range, apart from stepping a batch's count of payments (src/main.stet). That each new payment's number fits is checked again as its row is made. That a rejected position has its payment, and that the rejected count fits, are checked on every call.
