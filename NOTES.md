@@ -1,7 +1,7 @@
 # Notes
 
 ## Open questions
-- Which code should a second seal of a taken or settled batch get? The ticket gives `sealed` for edits, and the batch's state for its new routes. A seal gets `sealed`, as it did before.
+- What should a rename do about a batch that's sealed, taken, settled or withdrawn? The ticket says "all of that partner's batches", but rule 6 forbids changing those. A rename passes over them, and its reply doesn't mention them, so a sealed batch can still be paid under the old name. Refusing the whole request instead would mean that nobody who had once been paid could ever be renamed.
 
 ## Rules that must always hold
 1. An amount is read back as it was written, whatever 64-bit number it is.
@@ -20,6 +20,8 @@
 14. A settled batch's paid and rejected payments add up exactly to its count and total, and never change.
 15. A withdrawn batch's file is never offered.
 16. No program can undo a seal, a take, a rejection, a settlement or a withdrawal.
+17. A rename changes nothing of a payment but its payee, and nothing of another partner's.
+18. A rename happens whole or not at all, and its reply counts exactly what it changed.
 
 ## Other rules
 - A partner may still fetch a batch once it's sealed, taken or settled, with any of its keys.
@@ -33,12 +35,14 @@
 - An amount may be zero or negative. An edit is refused if the batch's total would no longer fit in a signed 64-bit number (409 `total_too_large`).
 - A value date is in the years 1 to 9999. It may be in the past, or before the previous payment's.
 - Payments are in the order that they were added. A correction keeps its payment's place and number, and a removed payment's number isn't used again. Of two corrections to one payment, the later wins.
+- A rename covers the payments that have the old name at one moment, in the batches that are then open, even one that fails its check. An edit or a seal that's sent at the same time comes wholly before it or wholly after.
 - A partner sees a batch as soon as it's started, and can download it until it's withdrawn. Only a take gives it the right to pay.
 - A reference is compared exactly, with its case and spaces, and may be used for several batches. Neither it nor a reason may have a NUL (400).
 - A take ignores `Idempotency-Key`, so a retry is always checked afresh, and gets 409 `settled` once the batch is. The other steps honor the header, as edits do.
 - Taking a batch that has no `sealed_sha256` doesn't give it one.
 - An operator's take, rejection or settlement gets 403 even if there's no such partner or batch. `no_such_position` comes before `total_too_large`.
 - An edit to a withdrawn batch gets 409 `withdrawn` even if there's no such payment, as one to a sealed batch gets `sealed`. A download gets `withdrawn` even if the check fails too.
+- A second seal of a taken or settled batch gets 409 `sealed`, as an edit does, and not its state's code.
 - An empty `state=` lists every batch.
 - Another program may take a step, if the batch's state allows it. To reject payments, it copies them into `rejection` with their positions, and moves the rejected count and total to match in the same transaction.
 - An empty batch has a file, and can be sealed. No batch can be unsealed. No route deletes one or moves it to another partner, though another program may while it's open.
