@@ -73,6 +73,7 @@ Send a session's token or a partner's key as a bearer token. An admin is an oper
 | `POST BATCH/payments` | Operator | Adds `{payments: […]}` at the end, all or none, and returns their first and last numbers |
 | `GET BATCH/payments` | Operator | Lists the payments in order |
 | `PUT BATCH/payments/:number`, `DELETE BATCH/payments/:number` | Operator | Corrects or removes a payment |
+| `POST /partners/:partner/rename-payee` | Operator | Takes `{old_payee, new_payee}`, which have to differ, and renames the payments whose payee is exactly the old one, in all of the partner's **open** batches, or in none. Returns `{payment_count, batch_ids}` for what it changed, lowest id first |
 | `GET BATCH/report` | Operator or partner | Returns `{batch_id, is_sealed, state, report}` |
 | `GET BATCH/export` | Operator or partner | The same, with the `file` in base64 if the check passed and the batch isn't withdrawn |
 | `GET BATCH/file` | Operator or partner | Downloads the file, or gets 409 `withdrawn` or `check_failed`. Its ETag is its SHA-256, so a poll with `If-None-Match` gets 304 |
@@ -86,7 +87,9 @@ Send a session's token or a partner's key as a bearer token. An admin is an oper
 
 A withdrawal, a take, a rejection and a settlement each return the batch, or change nothing. In the wrong state they get 409 with the state as their code, and under another reference 409 `taken`. That comes after 400 and 404, and before the other refusals. An operator gets 403 on a partner's three. A reference or a reason is 1 to 100 characters. `is_sealed` stays true once it's set, and edits to a taken or settled batch get 409 `sealed`.
 
-A list of partners, batches, payments or rejections takes `limit`, and `after` with the last page's `next`. Send an `Idempotency-Key` header with new payments, and a retry won't add them twice. Amounts are JSON numbers of up to 64 bits, which JavaScript's `JSON.parse` rounds above 2^53.
+A rename merges no payments, and isn't remembered for later ones. **A batch that's sealed, taken, settled or withdrawn keeps the old name,** and isn't in the reply. If a sealed one mustn't be paid under that name, withdraw it and start another.
+
+A list of partners, batches, payments or rejections takes `limit`, and `after` with the last page's `next`. Send an `Idempotency-Key` header with new payments or a rename, and a retry gets the first reply and changes nothing. Amounts are JSON numbers of up to 64 bits, which JavaScript's `JSON.parse` rounds above 2^53.
 
 A report has `passed`, the stored and the decoded count and total, the file's size and SHA-256, and a list of `problems`: `unreadable`, `header_differs`, `records_differ`, `count_differs`, `total_differs` or `seal_differs`.
 

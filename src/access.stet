@@ -176,6 +176,12 @@ pub fn lock_batch_row(edit tx: Tx, partner: PartnerRows, batch: Int) {
   _ = error.found(tx.one<Int>("select id from {rows} where id = {batch} for no key update"))
 }
 
+// Like lock_batch_row, but passes over a batch that's gone.
+pub fn lock_batch_rows(edit tx: Tx, partner: PartnerRows, ids: [Int]) {
+  rows = Batches.writable(partner)
+  _ = tx.all<Int>("select id from {rows} where id = any({ids}) order by id for no key update")
+}
+
 pub type Payments {}
 
 Payments is tables.OfTenant {

@@ -7,7 +7,7 @@ import sql { OneOwner, Row }
 import server/db { Tx }
 import server/db_group
 import ./access { Operator, Payer, Payments, Rejections }
-import ./batch_file { Payment }
+import ./batch_file { Payee, Payment }
 import ./edits { Head }
 import ./rejections { Named }
 
@@ -87,6 +87,65 @@ pub fn seal(edit tx: Tx, operator: Operator, batch: Int, sha256: Text) {
 pub fn withdraw(edit tx: Tx, operator: Operator, batch: Int) {
   key = access.editable_tables(operator).key(["{batch}"])
   _ = db_group.update(edit tx, key, Head(), head_tables, _ => true, head => head.withdraw())
+}
+
+// ## Renaming a payee
+
+// Renames in the partner's open batches, since no other may change. Returns how many payments that
+// was, and their batches' ids in order.
+pub fn rename_payee(edit tx: Tx, operator: Operator, from: Payee, to: Payee) -> (Int, List<Int>) {
+  batches = lock_open_paying(edit tx, operator, from)
+
+  // No count or total moves, so the heads stay as they are, and no payment has to be loaded.
+  count = tx.execute_and_count("""
+    update {access.editable_payments(operator)} set payee = {to}
+    where batch_id = any({batches}) and payee = {from}
+    """)
+  (count, batches)
+}
+
+// Keeps the open batches that pay this payee as they are until the commit, and returns their ids.
+fn lock_open_paying(edit tx: Tx, operator: Operator, payee: Payee) -> List<Int> {
+  // While it waits for the locks, a batch may be sealed, or may gain or lose the payee. So it looks
+  // again, until it finds just the batches that it has locked.
+  var locked = List<Int>()
+  loop {
+    found = find_open_paying(edit tx, operator, payee)
+    if found == locked { return found }
+    lock_all(edit tx, operator, found)
+    locked = found
+  }
+}
+
+fn find_open_paying(edit tx: Tx, operator: Operator, payee: Payee) -> List<Int> {
+  tx.all<Int>("""
+    select id from {access.batches(operator.partner)}
+    where not is_sealed and not is_withdrawn and exists (
+      select 1 from {access.editable_payments(operator)} where batch_id = batch.id and payee = {payee})
+    order by id
+    """)
+}
+
+// Another program may have deleted a batch since it was found.
+fn optional_head_tables(edit head: Head?, edit tables: db_group.Tables) {
+  tables.row("batch (partner_id, id)", edit head)
+}
+
+// Takes the same two locks on each batch as lock_open does, whatever its state.
+fn lock_all(edit tx: Tx, operator: Operator, batches: [Int]) {
+  tables = access.editable_tables(operator)
+  no_head: Head? = none
+  _ = db_group.update_each(
+    edit tx,
+    batches,
+    no_head,
+    (head, groups, batch) => {
+      groups.add(tables.key(["{batch}"]), edit head, optional_head_tables, _ => true)
+    },
+    (_, _) => {},
+  )
+
+  access.lock_batch_rows(edit tx, operator.partner, batches)
 }
 
 // ## The partner's steps

@@ -1441,6 +1441,176 @@ test "the list pages through just the batches that the routes have left sealed" 
   })
 }
 
+// ## Renaming a payee
+
+fn rename(client: TestClient, from: Str, to: Str, partner: Str = "/partners/1") -> Reply {
+  sent = json.object().put("old_payee", from).put("new_payee", to)
+  client.post("{partner}/rename-payee", sent.finish())
+}
+
+fn renamed(count: Int, batch_ids: [Int]) -> Text {
+  json.object().put("payment_count", count).put("batch_ids", batch_ids).finish()
+}
+
+// Gives the scene the admin, and the paths of the first two of a partner's three batches. A fourth
+// is another partner's.
+fn with_payees(scene: fn(TestClient, Str, Str)) {
+  with_batch((admin, a) => {
+    (b, c) = (add_batch(admin, "/partners/1"), add_batch(admin, "/partners/1"))
+    _ = add_payments(admin, c, [
+      payment("Ann", 900),
+      payment("ann", 1),
+      payment("Ann ", 2),
+      payment("Anna", 3),
+    ])
+    _ = add_payments(admin, b, [payment("Bo", 100)])
+    _ = add_payments(admin, a, [payment("Ann", 500), payment("Bo", 700), payment("Ann", -200)])
+    _ = add_payments(admin, add_batch(admin, add_partner(admin, "Other")), [payment("Ann", 50)])
+    scene(admin, a, b)
+  })
+}
+
+// Returns the stored payees, with a comma after each payment and a bar after each batch.
+fn payees() -> Text {
+  test_db.rows(
+    "select string_agg(payee, ',' order by number) from payment group by batch_id order by batch_id"
+  )
+    .map(row => row[0] else panic("a payee is never null"))
+    .join("|")
+}
+
+const first_payees = "Ann,Bo,Ann|Bo|Ann,ann,Ann ,Anna|Ann"
+
+fn all_but_payees() -> List<List<Text?>> {
+  test_db.rows("select to_jsonb(batch) - 'payments_version' from batch order by id")
+    + test_db.rows("select to_jsonb(payment) - 'payee' from payment order by batch_id, number")
+}
+
+test "a rename changes just the payees that match exactly, and just their batches' files" {
+  with_payees((admin, a, b) => {
+    (a_file, b_file, kept) = (admin.get("{a}/file"), admin.get("{b}/file"), all_but_payees())
+    reply = rename(add_operator(admin, "ann"), "Ann", "Ann Ltd")
+    expect reply.status() == 200 and reply.body == `{"payment_count":3,"batch_ids":[1,3]}`
+    expect payees() == "Ann Ltd,Bo,Ann Ltd|Bo|Ann Ltd,ann,Ann ,Anna|Ann"
+    expect all_but_payees() == kept and count_and_total(admin, a) == (3, 1000)
+    expect pages(admin, "{a}/payments") == [
+      [
+        listed_as(1, payment("Ann Ltd", 500)),
+        listed_as(2, payment("Bo", 700)),
+        listed_as(3, payment("Ann Ltd", -200)),
+      ],
+    ]
+
+    download = admin.with_header("if-none-match", a_file.header("etag")).get("{a}/file")
+    expect download.status() == 200 and download.bytes().size == a_file.bytes().size + 8
+    expect admin.get("{a}/report").json_at("report.passed") == "true"
+    expect current_hash(admin, a) == codec.hex(sha256.sha256(download.bytes()))
+    expect admin.with_header("if-none-match", b_file.header("etag")).get("{b}/file").status() == 304
+
+    for unused in ["Ann", "A%", "Ann_", "Ltd", "%", "' or ''='"] {
+      expect rename(admin, unused, "Zed").body == `{"payment_count":0,"batch_ids":[]}`
+    }
+
+    expect rename(admin, "Ann", "Ann Ltd").body == renamed(0, [])
+    expect rename(admin, "Bo", "Ann Ltd").body == renamed(2, [1, 2])
+    expect all_but_payees() == kept
+    expect add_payments(admin, a, [payment("Ann", 1)]).int_at("first_number") == 4
+    expect payees() == "Ann Ltd,Ann Ltd,Ann Ltd,Ann|Ann Ltd|Ann Ltd,ann,Ann ,Anna|Ann"
+  })
+}
+
+test "a rename takes an operator and two valid names that differ, even if nothing matches" {
+  with_payees((admin, _, _) => {
+    for bad in ["", "é".repeat(51), "a\u{0}b"] {
+      expect rename(admin, bad, "Zed").status() == 400
+      for from in ["Ann", "Nobody"] { expect rename(admin, from, bad).status() == 400 }
+    }
+
+    for name in ["Ann", "Nobody"] { expect rename(admin, name, name).status() == 400 }
+    expect admin.post("/partners/1/rename-payee", `{"old_payee":"Ann"}`).status() == 400
+
+    (bank, _) = issue_key(admin, "/partners/1", "bank")
+    for client in [bank, anonymous()] { expect rename(client, "Ann", "Zed").status() == 401 }
+    expect rename(admin, "Ann", "Zed", "/partners/9").status() == 404
+    expect payees() == first_payees
+
+    expect rename(admin, "Ann", "é".repeat(50)).body == renamed(3, [1, 3])
+    expect rename(admin, "ann", "ANN").body == renamed(1, [3])
+  })
+}
+
+test "a rename's retry gets the first reply, and renames nothing that's been added since" {
+  with_payees((admin, _, b) => {
+    retrying = admin.with_header("idempotency-key", "k")
+    (from, first) = each(("Ann", renamed(3, [1, 3])), ("Cy", renamed(0, [])))
+    _ = simulate(only: [:lost_reply], () => rename(retrying, from, "Ann Ltd"))
+    expect rename(retrying, from, "Ann Ltd").body == first
+
+    _ = add_payments(admin, b, [payment(from, 1)])
+    expect rename(retrying, from, "Ann Ltd").body == first
+    expect refusal(rename(retrying, from, "Zed")) == (409, "key_reused")
+    expect records(admin, b) == ["Bo 100 2027-03-01", "{from} 1 2027-03-01"]
+  })
+}
+
+test "a rename passes over every batch that isn't open, and doesn't count it" {
+  with_server(() => {
+    admin = log_in("root")
+    partner = add_partner(admin, "Bank")
+    (bank, _) = issue_key(admin, partner, "bank")
+    for id in 1..=6 {
+      batch = add_batch(admin, partner)
+      hash = pay_ann_and_bo(admin, batch)
+      if id <= 4 { _ = seal(admin, batch, hash) }
+      if id <= 2 { _ = take_batch(bank, batch, hash) }
+      if id <= 2 { _ = reject(bank, batch, [(1, "misspelled")]) }
+      if id == 1 { _ = settle(bank, batch, 1, 7) }
+      if id is 4 | 5 { _ = withdraw(admin, batch) }
+    }
+
+    listed = bank.get("{partner}/batches")
+    expect List.filled_by(6, i => listed.text_at("items.{i}.state"))
+      == ["settled", "taken", "sealed", "withdrawn", "withdrawn", "open"]
+
+    for expected in [renamed(1, [6]), renamed(0, [])] {
+      expect rename(admin, "Ann", "Anne").body == expected
+      expect payees() == "Ann,Bo|Ann,Bo|Ann,Bo|Ann,Bo|Ann,Bo|Anne,Bo"
+      expect bank.get("{partner}/batches").body == listed.body
+    }
+
+    expect test_db.rows("select payee from rejection") == [["Ann"], ["Ann"]]
+  })
+}
+
+test "a seal at the hash from before a rename is refused" {
+  with_payees((admin, a, _) => {
+    reviewed = current_hash(admin, a)
+    _ = rename(admin, "Ann", "Eve")
+    expect refusal(seal(admin, a, reviewed)) == (409, "file_changed")
+  })
+}
+
+test "a rename reaches an open batch that fails its check, and doesn't mend it" {
+  with_payees((admin, a, _) => {
+    damage("update batch set total_cents = 6 where id = 1")
+    expect rename(admin, "Ann", "Eve").body == renamed(3, [1, 3])
+    expect refusal(admin.get("{a}/file")) == (409, "check_failed")
+  })
+}
+
+test "a rename that the database refuses in one batch is saved in none" {
+  with_payees((admin, _, _) => {
+    tamper("""
+      create function refuse() returns trigger language plpgsql as $$ begin raise 'no'; end $$
+      """)
+    tamper("""
+      create trigger refuse after update on payment for each row when (new.batch_id = 3)
+        execute function refuse()
+      """)
+    expect rename(admin, "Ann", "Eve").status() == 500 and payees() == first_payees
+  })
+}
+
 // ## Partners' keys
 
 fn key_request(label: Str, password: Str) -> Text {
@@ -1578,6 +1748,7 @@ test "every route under a partner that doesn't exist gives 404" {
       admin.delete("{lost_batch}/payments/1"),
       seal(admin, lost_batch, current_hash(admin, batch)),
       withdraw(admin, lost_batch),
+      rename(admin, "Ann", "Bo", "/partners/9"),
     ]
     expect replies.map(reply => reply.status()) == List.filled(replies.size, 404)
 
@@ -1614,6 +1785,7 @@ fn set_up_partner(name: Str) -> Customer {
       "/logout",
       "/partners",
       "/partners/:partner/keys/*",
+      "/partners/:partner/rename-payee",
       "POST /partners/:partner/batches",
       "/partners/:partner/batches/:batch/payments/*",
       "/partners/:partner/batches/:batch/seal",

@@ -1,4 +1,4 @@
-// The routes by which operators add, correct and remove a batch's payments.
+// The routes by which operators add, correct and remove a batch's payments, and rename a payee.
 import error
 import json { Json }
 import sql { Row }
@@ -19,6 +19,7 @@ pub fn add_routes(edit router: http.Router<Text>) {
   router.query("GET /partners/:partner/batches/:batch/payments", list_payments)
   router.change("PUT /partners/:partner/batches/:batch/payments/:number", correct_payment)
   router.change("DELETE /partners/:partner/batches/:batch/payments/:number", remove_payment)
+  router.change("POST /partners/:partner/rename-payee", rename_payee)
 }
 
 // Postgres has no year 0.
@@ -46,6 +47,17 @@ fn correct_payment(operator: Operator, edit tx: Tx, batch: Int, number: Int, sen
 
 fn remove_payment(operator: Operator, edit tx: Tx, batch: Int, number: Int) {
   batch_store.replace_payment(edit tx, operator, batch, number, none)
+}
+
+data Renaming is Json { old_payee: Payee, new_payee: Payee }
+  where old_payee != new_payee, "the two names have to differ"
+
+data Renamed is Json { payment_count: Int, batch_ids: List<Int> }
+
+fn rename_payee(operator: Operator, edit tx: Tx, sent: Renaming) -> Renamed {
+  (payment_count, batch_ids) =
+    batch_store.rename_payee(edit tx, operator, sent.old_payee, sent.new_payee)
+  Renamed { payment_count, batch_ids }
 }
 
 data Listed is Json, Row { number: Int, payee: Text, amount_cents: Int, value_date: Date }
