@@ -1471,11 +1471,13 @@ fn with_payees(scene: fn(TestClient, Str, Str)) {
 }
 
 // Returns the stored payees, with a comma after each payment and a bar after each batch.
-fn payees() -> Text {
-  test_db.rows(
-    "select string_agg(payee, ',' order by number) from payment group by batch_id order by batch_id"
-  )
-    .map(row => row[0] else panic("a payee is never null"))
+fn payees(from_batch: Int = 1) -> Text {
+  rows = test_db.rows("""
+    select batch_id, string_agg(payee, ',' order by number) from payment group by 1 order by 1
+    """)
+  rows
+    .filter(row => row[0]?.to_int() is some(id) and id >= from_batch)
+    .map(row => row[1] else panic("a payee is never null"))
     .join("|")
 }
 
@@ -1608,6 +1610,105 @@ test "a rename that the database refuses in one batch is saved in none" {
         execute function refuse()
       """)
     expect rename(admin, "Ann", "Eve").status() == 500 and payees() == first_payees
+  })
+}
+
+test "of two renames of one payee at once, one gets every payment and the other none" {
+  with_payees((admin, _, _) => {
+    names = ["X", "Y"]
+    replies = simulate(only: [], () => tasks.map_index(2, i => rename(admin, "Ann", names[i]).body))
+    winner = if replies[0] == renamed(0, []) { 1 } else { 0 }
+    expect replies[winner] == renamed(3, [1, 3]) and replies[1 - winner] == renamed(0, [])
+
+    name = names[winner]
+    expect payees() == "{name},Bo,{name}|Bo|{name},ann,Ann ,Anna|Ann"
+  })
+}
+
+// Each is something that may happen to two batches, of Ann and Bo and of Bo, while Ann is renamed.
+type Rival =
+  | rename_bo_to_ann
+  | correct
+  | remove
+  | seal
+  | withdraw
+  | other_program_seals
+  | other_program_deletes
+
+// Another program seals a batch, and takes a while to commit.
+fn seal_slowly(batch_id: Int) -> Bool {
+  with db.Pool = db.new_pool(), db.Db = test_db.of_scene() {
+    db.transaction(tx => {
+      count = tx.execute_and_count("update batch set is_sealed = true where id = {batch_id}")
+      for _ in 0..10 { _ = tx.one<Int>("select 1") }
+      count == 1
+    })
+  }
+}
+
+// Returns whether it was saved.
+fn Rival.act(self, admin: TestClient, partner: Str, batch_id: Int, hash: Str) -> Bool {
+  batch = "{partner}/batches/{batch_id}"
+  reply = match self {
+    :rename_bo_to_ann => rename(admin, "Bo", "Ann", partner)
+    :correct => admin.put("{batch}/payments/1", payment("Cy", 5, "2027-03-02"))
+    :remove => admin.delete("{batch}/payments/1")
+    :seal => seal(admin, batch, hash)
+    :withdraw => withdraw(admin, batch)
+    :other_program_seals => return seal_slowly(batch_id)
+    :other_program_deletes => return is_saved("""
+      with gone as (delete from payment where batch_id = {batch_id})
+      delete from batch where id = {batch_id}
+      """)
+  }
+
+  expect reply.status() < 300 or refusal(reply) == (409, "file_changed")
+  reply.status() < 300
+}
+
+// Returns the payees that are left if the rename comes wholly first, and if it comes wholly last.
+table Rival.payees_left(self) -> (Str, Str) {
+  :rename_bo_to_ann                          => ("X,Ann|Ann", "X,X|X")
+  :correct                                   => ("Cy,Bo|Bo", "Cy,Bo|Bo")
+  :remove                                    => ("Bo|Bo", "Bo|Bo")
+  :seal or :withdraw or :other_program_seals => ("X,Bo|Bo", "Ann,Bo|Bo")
+  :other_program_deletes                     => ("Bo", "Bo")
+}
+
+// The rival comes one statement later each time, so that it meets each stage of the rename.
+test "whatever happens during a rename comes wholly before it or wholly after" {
+  set_time_limit(5m)
+  rival = each(Rival.all)
+  with_server(() => {
+    admin = log_in("root")
+    var orders = Set<Bool>()
+    for turn in 1..=40 {
+      (partner, a, b) = (add_partner(admin, "Bank {turn}"), 2 * turn - 1, 2 * turn)
+      hash = pay_ann_and_bo(admin, add_batch(admin, partner))
+      _ = add_payments(admin, add_batch(admin, partner), [payment("Bo", 1)])
+      (reply, is_rival_saved) = tasks.all(
+        () => {
+          fall_behind(20)
+          rename(admin, "Ann", "X", partner).body
+        },
+        () => {
+          fall_behind(turn)
+          rival.act(admin, partner, a, hash)
+        },
+      )
+
+      is_first = reply == renamed(1, [a])
+      (if_first, if_last) = rival.payees_left()
+      expect payees(from_batch: a) == if is_first { if_first } else { if_last }
+      expect is_rival_saved == not (is_first and rival == :seal)
+      if not is_first {
+        expect reply == if rival == :rename_bo_to_ann { renamed(3, [a, b]) } else { renamed(0, []) }
+      }
+
+      orders.add(is_first)
+    }
+
+    expect orders.size == 2
   })
 }
 
