@@ -2028,13 +2028,22 @@ type Day = first | middle | last
 data Drawn { amount: Amount, day: Day, is_ann: Bool }
 type Number = Int where 1 <= it <= 3
 type MoreDrawn = List<Drawn> where it.size <= 2
-type Action = add(Drawn, MoreDrawn) | correct(Number, Drawn) | remove(Number) | seal | restart
+
+type Action =
+  | add(Drawn, MoreDrawn)
+  | correct(Number, Drawn)
+  | remove(Number)
+  | rename(to_ann: Bool)
+  | seal
+  | restart
+
 type Actions = List<Action> where it.size <= 10
 
-fn Drawn.payee(self) -> Str {
-  if @is_ann { "Ann" } else { "Zoë" }
+fn payee_named(is_ann: Bool) -> Str {
+  if is_ann { "Ann" } else { "Zoë" }
 }
 
+fn Drawn.payee(self) -> Str { payee_named(@is_ann) }
 fn Drawn.cents(self) -> Int { [0, 5, -5, Int.max_value(), Int.min_value()][Int(@amount)] }
 fn Drawn.date(self) -> Str { ["0001-01-01", "2027-03-01", "9999-12-31"][Int(@day)] }
 fn Drawn.sent(self) -> Text { payment(@payee(), @cents(), @date()) }
@@ -2057,6 +2066,14 @@ fn Model.total(self) -> Int? {
 }
 
 fn Model.has(self, number: Int) -> Bool { @places.get(number - 1) is some(some(_)) }
+
+// Gives one of the two names to the payments that have the other, and returns how many did.
+fn Model.rename(edit self, to_ann: Bool) -> Int {
+  if @state != "open" { return 0 }
+  count = @kept().count(drawn => drawn.is_ann != to_ann)
+  @places = @places.map(place => place.map(drawn => Drawn { ..drawn, is_ann: to_ann }))
+  count
+}
 
 // Returns the status that the action should get.
 fn Model.apply(edit self, action: Action) -> Int {
@@ -2248,6 +2265,13 @@ fn compare_with_model(actions: [Action], steps: [Step] = []) {
         :correct(number, drawn) => admin.put("{batch}/payments/{number}", drawn.sent())
         :remove(number) => admin.delete("{batch}/payments/{number}")
         :seal => seal(admin, batch, current_hash(admin, batch))
+        :rename(to_ann) => {
+          count = model.rename(to_ann)
+          expect rename(admin, payee_named(not to_ann), payee_named(to_ann)).body
+            == if count == 0 { renamed(0, []) } else { renamed(count, [1]) }
+          expect_shown(model, admin, bank, batch)
+          continue
+        }
         :restart => {
           kill()
           start([])
