@@ -154,6 +154,48 @@ def a_retry_at_the_other_copy_adds_nothing(copies):
     assert records(copies[0], batch) == [payment("Ann"), payment("Bo")]
 
 
+def id_of(batch):
+    return int(batch.split("/")[-1])
+
+
+def rename(server, old_payee, new_payee):
+    sent = {"old_payee": old_payee, "new_payee": new_payee}
+    return server.call(admin, "POST", "/partners/1/rename-payee", sent)
+
+
+def one_rename_gets_every_payment(copies, turn):
+    ann, names = f"Ann of turn {turn}", ["X", "Y"]
+    a = new_batch(copies[0], [payment(ann, 500), payment("Bo", 700), payment(ann, -200)])
+    b = new_batch(copies[0], [payment("Bo", 100)])
+    c = new_batch(copies[0], [payment(ann, 900), payment(ann.lower(), 1)])
+    hashes = [[current_hash(server, batch) for batch in (a, b, c)] for server in copies]
+
+    with ThreadPoolExecutor(2) as pool:
+        replies = list(pool.map(lambda i: rename(copies[i], ann, names[i]), range(2)))
+
+    winner = replies.index({"payment_count": 3, "batch_ids": [id_of(a), id_of(c)]})
+    assert replies[1 - winner] == {"payment_count": 0, "batch_ids": []}
+    name = names[winner]
+    for server, (_, b_hash, _) in zip(copies, hashes):
+        assert records(server, a) == [payment(name, 500), payment("Bo", 700), payment(name, -200)]
+        assert records(server, c) == [payment(name, 900), payment(ann.lower(), 1)]
+        server.call(key, "GET", f"{b}/file", expect=304, headers={"if-none-match": f'"{b_hash}"'})
+
+
+def a_seal_or_a_rename_wins(sealer, renamer, turn):
+    di = f"Di of turn {turn}"
+    raced, other = new_batch(sealer, [payment(di)]), new_batch(sealer, [payment(di)])
+    reviewed = {"sha256": current_hash(renamer, raced)}
+    with ThreadPoolExecutor(2) as pool:
+        seal = pool.submit(sealer.send, admin, "POST", f"{raced}/seal", reviewed)
+        renaming = pool.submit(rename, renamer, di, "Z")
+
+    payee, changed = {200: (di, [other]), 409: ("Z", [raced, other])}[seal.result()[0]]
+    ids = [id_of(batch) for batch in changed]
+    assert renaming.result() == {"payment_count": len(ids), "batch_ids": ids}
+    assert records(sealer, raced) == [payment(payee)] and records(sealer, other) == [payment("Z")]
+
+
 with servers(2) as (first, second):
     second.log_in()
     admin = first.log_in()
@@ -170,6 +212,8 @@ with servers(2) as (first, second):
     for turn in range(30):
         one_take_or_the_withdrawal_wins([first, second], turn)
         a_settlement_or_a_rejection_wins(first, second)
+        one_rename_gets_every_payment([first, second], turn)
+        a_seal_or_a_rename_wins(first, second, turn)
     a_withdrawal_ends_the_other_copys_file(first, second)
 
     first.call(admin, "DELETE", f"/partners/1/keys/{issued['id']}", expect=204)
