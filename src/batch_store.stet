@@ -94,6 +94,8 @@ pub fn withdraw(edit tx: Tx, operator: Operator, batch: Int) {
 // Renames in the partner's open batches, since no other may change. Returns how many payments that
 // was, and their batches' ids in order.
 pub fn rename_payee(edit tx: Tx, operator: Operator, from: Payee, to: Payee) -> (Int, List<Int>) {
+  // A partner's renames take turns, since two could each hold a batch that the other comes to need.
+  tx.lock(operator.partner)
   batches = lock_open_paying(edit tx, operator, from)
 
   // No count or total moves, so the heads stay as they are, and no payment has to be loaded.

@@ -1632,16 +1632,17 @@ type Rival =
   | remove
   | seal
   | withdraw
+  | other_program_renames_bo
   | other_program_seals
   | other_program_deletes
 
-// Another program seals a batch, and takes a while to commit.
-fn seal_slowly(batch_id: Int) -> Bool {
+// Writes as another program that takes a while to commit. Returns whether it changed any row.
+fn tamper_slowly(statement: sql.Statement) -> Bool {
   with db.Pool = db.new_pool(), db.Db = test_db.of_scene() {
     db.transaction(tx => {
-      count = tx.execute_and_count("update batch set is_sealed = true where id = {batch_id}")
+      count = tx.execute_and_count(statement)
       for _ in 0..10 { _ = tx.one<Int>("select 1") }
-      count == 1
+      count > 0
     })
   }
 }
@@ -1655,7 +1656,12 @@ fn Rival.act(self, admin: TestClient, partner: Str, batch_id: Int, hash: Str) ->
     :remove => admin.delete("{batch}/payments/1")
     :seal => seal(admin, batch, hash)
     :withdraw => withdraw(admin, batch)
-    :other_program_seals => return seal_slowly(batch_id)
+    :other_program_renames_bo => return tamper_slowly("""
+      update payment set payee = 'Ann' where payee = 'Bo' and batch_id >= {batch_id}
+      """)
+    :other_program_seals => return tamper_slowly("""
+      update batch set is_sealed = true where id = {batch_id}
+      """)
     :other_program_deletes => return is_saved("""
       with gone as (delete from payment where batch_id = {batch_id})
       delete from batch where id = {batch_id}
@@ -1668,11 +1674,11 @@ fn Rival.act(self, admin: TestClient, partner: Str, batch_id: Int, hash: Str) ->
 
 // Returns the payees that are left if the rename comes wholly first, and if it comes wholly last.
 table Rival.payees_left(self) -> (Str, Str) {
-  :rename_bo_to_ann                          => ("X,Ann|Ann", "X,X|X")
-  :correct                                   => ("Cy,Bo|Bo", "Cy,Bo|Bo")
-  :remove                                    => ("Bo|Bo", "Bo|Bo")
-  :seal or :withdraw or :other_program_seals => ("X,Bo|Bo", "Ann,Bo|Bo")
-  :other_program_deletes                     => ("Bo", "Bo")
+  :rename_bo_to_ann or :other_program_renames_bo => ("X,Ann|Ann", "X,X|X")
+  :correct                                       => ("Cy,Bo|Bo", "Cy,Bo|Bo")
+  :remove                                        => ("Bo|Bo", "Bo|Bo")
+  :seal or :withdraw or :other_program_seals     => ("X,Bo|Bo", "Ann,Bo|Bo")
+  :other_program_deletes                         => ("Bo", "Bo")
 }
 
 // The rival comes one statement later each time, so that it meets each stage of the rename.
@@ -1702,7 +1708,8 @@ test "whatever happens during a rename comes wholly before it or wholly after" {
       expect payees(from_batch: a) == if is_first { if_first } else { if_last }
       expect is_rival_saved == not (is_first and rival == :seal)
       if not is_first {
-        expect reply == if rival == :rename_bo_to_ann { renamed(3, [a, b]) } else { renamed(0, []) }
+        is_bo_renamed = rival is :rename_bo_to_ann | :other_program_renames_bo
+        expect reply == if is_bo_renamed { renamed(3, [a, b]) } else { renamed(0, []) }
       }
 
       orders.add(is_first)
