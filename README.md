@@ -87,7 +87,7 @@ Send a session's token or a partner's key as a bearer token. An admin is an oper
 
 A withdrawal, a take, a rejection and a settlement each return the batch, or change nothing. In the wrong state they get 409 with the state as their code, and under another reference 409 `taken`. That comes after 400 and 404, and before the other refusals. An operator gets 403 on a partner's three. A reference or a reason is 1 to 100 characters. `is_sealed` stays true once it's set, and edits to a taken or settled batch get 409 `sealed`.
 
-A rename merges no payments, and isn't remembered for later ones. **A batch that's sealed, taken, settled or withdrawn keeps the old name,** and isn't in the reply. If a sealed one mustn't be paid under that name, withdraw it and start another.
+A rename merges no payments, and isn't remembered for later ones. **A batch that's sealed, taken, settled or withdrawn keeps the old name,** and isn't in the reply. If a sealed one mustn't be paid under that name, withdraw it and start another. Edits to the batches that it changes wait for it, and a full batch takes about a second. Like any request it has 30 seconds, and is rolled back if it can't finish.
 
 A list of partners, batches, payments or rejections takes `limit`, and `after` with the last page's `next`. Send an `Idempotency-Key` header with new payments or a rename, and a retry gets the first reply and changes nothing. Amounts are JSON numbers of up to 64 bits, which JavaScript's `JSON.parse` rounds above 2^53.
 
@@ -118,6 +118,7 @@ Nothing follows the last record. Add up the amounts in more than 64 bits, or wit
 - The report and export routes return the export that was fetched for that batch. A download succeeds, and an export has a file, only if that export passed its check and the batch wasn't read as withdrawn (src/exports.stet). Reading the state from the database, finding the current export in the cache, and the download's bytes and ETag, are only tested.
 - The one route that seals does so only if the batch, fetched after it was locked, passes its check and has the hash that the operator sent, and that's the hash that it sends to be kept (src/batches.stet). That the lock keeps every edit out, and saving the hash, are only tested.
 - Adding, correcting or removing payments moves the count and the total by exactly as much, and is refused for a sealed or withdrawn batch. Adding is also refused if the payments can't all be numbered (src/edits.stet). The rows that are sent for insertion are the payments to be added, in order and with consecutive numbers (src/batch_store.stet). Copying a request's fields into payments is only tested. So are locking, the first number that's used, and saving, apart from the check at the commit below.
+- The batches that are chosen for a rename are those that its latest search found, and the same ones that it locked (src/batch_store.stet). The search, the locks, the renaming itself and its reply are only tested.
 - Given a batch's row, no edit or step changes its reference once it has one, leaves it both taken and withdrawn, changes it once it's settled or withdrawn, or changes its count, total or hash once it's sealed. A take succeeds just if the row is sealed, or taken under that reference, and a withdrawal just if it's open or sealed (src/edits.stet). Locking, loading and saving the row, and which code a refusal has, are only tested.
 - The one route that takes does so only if the batch, fetched after it was locked, passes its check and has the hash that the partner sent (src/settlement.stet). That this fetch bypasses the cache is only tested.
 - Of a request's rejections, just the first mention of each position that wasn't rejected earlier is kept, and the request is refused if one is past the end (src/rejections.stet). The rejected figures move by exactly the payments that are sent for insertion, and only under the batch's reference, before it's settled, and if both totals still fit (src/edits.stet, src/batch_store.stet). Finding the earlier rejections and the payment at each position, and saving each one's position and reason, are only tested, apart from the database's checks below.
@@ -139,9 +140,10 @@ The database's checks are triggers (src/database.stet), and so is what tells the
 **Only tested:**
 - That the bytes are in the format above, by hand and by a separate decoder.
 - That valid edits and steps are accepted, and that the state, the file, the report and the pages of payments and rejections then match a plain list.
+- That a rename changes just the matching payees of that partner's open batches, whole or not at all, and counts exactly those.
 - That the list of batches has just those in the state that's asked for.
 - That the cache is used, and is never stale, even after another program's edit.
 - That the triggers refuse what they should, and nothing else, and that an older database upgrades.
 - That a partner reaches only its own batches and edits none, and that its replies don't depend on another's batch, apart from the ids of later batches (NOTES.md).
-- Edits, fetches, seals and the later steps that happen at once, and retries. test/two_copies.py does these across two copies of the built server.
-- A full batch, which test/largest_batch.py runs through the built server, up to rejecting all of it and settling it.
+- Edits, renames, fetches, seals and the later steps that happen at once, and retries. test/two_copies.py does these across two copies of the built server.
+- A full batch, which test/largest_batch.py runs through the built server, up to rejecting all of it and settling it. test/largest_rename.py renames all of one.

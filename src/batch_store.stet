@@ -108,6 +108,15 @@ pub fn rename_payee(edit tx: Tx, operator: Operator, from: Payee, to: Payee) -> 
 
 // Keeps the open batches that pay this payee as they are until the commit, and returns their ids.
 fn lock_open_paying(edit tx: Tx, operator: Operator, payee: Payee) -> List<Int> {
+  // The batches are those of the latest search, and the last that were locked.
+  claim if succeeds {
+    last find_open_paying(payee: payee) returned latest and latest == result
+  }
+
+  claim if succeeds and not result.is_empty() {
+    last lock_all(_, _, held) returned _ and held == result
+  }
+
   // While it waits for the locks, a batch may be sealed, or may gain or lose the payee. So it looks
   // again, until it finds just the batches that it has locked.
   var locked = List<Int>()
