@@ -108,24 +108,33 @@ An *unsigned* number is a varint: seven bits in each byte, lowest first, with th
 Nothing follows the last record. Add up the amounts in more than 64 bits, or with wrapping, since only the whole sum is sure to fit.
 
 ## What's proved, and what isn't
-**Proved,** for every input:
-- Any signed 64-bit number is read back as it was written (src/varint.stet).
+The proofs cover this program's own code, for every input. **They stop at the database:** what a query finds, what's saved, the locks and the cache are only tested, apart from the checks at run time below. Nothing that a rename does to payments is proved.
+
+**Proved of files and reports** (src/varint.stet, src/batch_file.stet, src/verification.stet, src/exports.stet):
+- Any signed 64-bit number is read back as it was written.
 - A varint that's written takes at most ten bytes, and never ends with a zero continuation byte.
-- Decoding a batch's file gives the payments that were encoded, in order, with the same dates, amounts and payees, and the same total (src/batch_file.stet).
-- The check passes exactly when the payments agree with the batch's stored count and total, and their file has its `sealed_sha256`, if it has one. An export has a file only if it passes, and that file's records are those payments and add up to that total (src/verification.stet). Reading the payments from the database, in order, is only tested.
-- An export that's built for a batch with a `sealed_sha256` has no file but one with that hash, and a batch that passed still does once it's sealed at its report's hash (src/verification.stet, src/exports.stet). Reading that hash from the database is only tested.
-- A report's counts and totals are the stored ones and the payments' own, and it lists just the problems that the batch has. Its size and SHA-256 are those of the export's file. An export is the same after it's written as JSON and read back, as the cache does (src/verification.stet).
-- The report and export routes return the export that was fetched for that batch. A download succeeds, and an export has a file, only if that export passed its check and the batch wasn't read as withdrawn (src/exports.stet). Reading the state from the database, finding the current export in the cache, and the download's bytes and ETag, are only tested.
-- The one route that seals does so only if the batch, fetched after it was locked, passes its check and has the hash that the operator sent, and that's the hash that it sends to be kept (src/batches.stet). That the lock keeps every edit out, and saving the hash, are only tested.
-- Adding, correcting or removing payments moves the count and the total by exactly as much, and is refused for a sealed or withdrawn batch. Adding is also refused if the payments can't all be numbered (src/edits.stet). The rows that are sent for insertion are the payments to be added, in order and with consecutive numbers (src/batch_store.stet). Copying a request's fields into payments is only tested. So are locking, the first number that's used, and saving, apart from the check at the commit below.
-- The batches that are chosen for a rename are those that its latest search found, and the same ones that it locked (src/batch_store.stet). The search, the locks, the renaming itself and its reply are only tested.
-- Given a batch's row, no edit or step changes its reference once it has one, leaves it both taken and withdrawn, changes it once it's settled or withdrawn, or changes its count, total or hash once it's sealed. A take succeeds just if the row is sealed, or taken under that reference, and a withdrawal just if it's open or sealed (src/edits.stet). Locking, loading and saving the row, and which code a refusal has, are only tested.
-- The one route that takes does so only if the batch, fetched after it was locked, passes its check and has the hash that the partner sent (src/settlement.stet). That this fetch bypasses the cache is only tested.
-- Of a request's rejections, just the first mention of each position that wasn't rejected earlier is kept, and the request is refused if one is past the end (src/rejections.stet). The rejected figures move by exactly the payments that are sent for insertion, and only under the batch's reference, before it's settled, and if both totals still fit (src/edits.stet, src/batch_store.stet). Finding the earlier rejections and the payment at each position, and saving each one's position and reason, are only tested, apart from the database's checks below.
-- A settlement succeeds just if the row is taken under that reference, and the partner's figures and the rejected ones add up exactly to its count and total (src/edits.stet, src/settlement.stet).
-- A partner's key is let in only as the partner that a lookup returned, and only if that's the one in the path. Only a key is let in to take, reject or settle (src/access.stet). The lookup, and that each query keeps to that partner's rows, are only tested.
-- No sum or index in this program's own code can overflow or be out of range, apart from stepping a batch's count of payments (src/main.stet). That each new payment's number fits is checked again as its row is made. That a rejected position has its payment, and that the rejected count fits, are checked on every call.
-- No code calls the library's function that changes a role, and no route calls those that add an admin (src/main.stet). That an account is added with the right role, and who can remove whom, are only tested.
+- Decoding a batch's file gives the payments that were encoded, in order, with the same dates, amounts and payees, and the same total.
+- The check passes exactly when the payments agree with the batch's stored count and total, and their file has the batch's `sealed_sha256`, if it has one. So sealing a batch at its report's hash never makes it fail.
+- A file that passes holds just those payments, and they add up to that total.
+- A report gives the stored count and total, the payments' own, and the file's size and SHA-256. It lists just the problems that the batch has.
+- A report and its file lose nothing by being written as JSON and read back, as the cache does.
+- A download or an export gives a file only if its report passed and the batch isn't withdrawn. That the report is the batch's current one, and the download's bytes and ETag, are only tested.
+
+**Proved of the rules for changing a batch** (src/edits.stet, src/rejections.stet, src/batch_store.stet). That each route applies its rule, to just what was sent, is only tested, and so is which code a refusal has.
+- Adding, correcting or removing payments moves the count and the total by exactly as much, and is refused unless the batch is open.
+- New payments get consecutive numbers, in order, and are refused if they can't all be numbered.
+- A sealed batch's count, total and hash never change, and nothing changes a settled or withdrawn batch.
+- A take succeeds just if the batch is sealed, or is already taken under that reference. Its reference then never changes.
+- A withdrawal succeeds just if the batch is open or sealed, so none is both taken and withdrawn.
+- A position is rejected once at most, with its first reason, and one past the end of the file is refused.
+- A rejection moves the rejected count and total by exactly its payments. It's refused unless the batch is taken under that reference, and the rejected and the remaining totals both fit in 64 bits.
+- A settlement succeeds just if the batch is taken under that reference, and the paid and the rejected figures add up exactly to its count and total.
+
+**Proved of the routes** (src/batches.stet, src/settlement.stet, src/access.stet, src/main.stet):
+- A seal or a take goes ahead only if the batch's report, fetched after it's locked, passes and has the hash that was sent. No other route seals or takes. That this report is made afresh, and that a seal saves its hash, are only tested.
+- A partner's key is let in only if its partner is the one in the path, and only a key may take, reject or settle. Finding a key's partner, and that each query keeps to that partner's rows, are only tested.
+- No code calls the library's function that changes a role, and no route calls those that add an admin. That an account is added with the right role, and who can remove whom, are only tested.
+- No sum can overflow and no index can be out of range, apart from taking one off a batch's count of payments. Three things are checked on every call instead: that a new payment's number fits, that a rejected position has its payment, and that the rejected count fits.
 
 **Checked at run time:**
 - Each file is decoded and compared with the stored rows as it's built, and again as its batch is sealed and at each take.
