@@ -1441,6 +1441,120 @@ test "the list pages through just the batches that the routes have left sealed" 
   })
 }
 
+// ## Another program's settings
+
+// Like `is_saved`, for a program that then blanks the setting where server/db_rules keeps its
+// notes.
+fn is_saved_without_notes(statement: sql.Statement) -> Bool {
+  with db.Pool = db.new_pool(), db.Db = test_db.of_scene() {
+    db.transaction(tx => {
+      tx.execute(statement)
+      tx.execute("set local stet.notes = ' '")
+    }) catch error.Error { status: 500, .. } {
+      return false
+    }
+  }
+
+  true
+}
+
+// Returns the hash in the batch's report.
+fn pay_500_and_700(operator: TestClient, batch: Str) -> Text {
+  expect add_payments(operator, batch, [payment("Ann", 500), payment("Bo", 700)]).status() == 201
+  current_hash(operator, batch)
+}
+
+fn expect_settled_for_good(bank: TestClient, batch: Str) {
+  expect not is_saved_without_notes("update batch set is_settled = false, reference = null")
+  shown = bank.get(batch)
+  expect shown.text_at("state") == "settled" and shown.text_at("reference") == "run-1"
+  expect refusal(take_batch(bank, batch, current_hash(bank, batch), "run-2")) == (409, "settled")
+}
+
+test "a program that blanks a setting can't undo a settlement" {
+  with_batch((admin, batch) => {
+    (bank, _) = issue_key(admin, "/partners/1", "bank")
+    hash = pay_500_and_700(admin, batch)
+    _ = seal(admin, batch, hash)
+    _ = take_batch(bank, batch, hash)
+    _ = settle(bank, batch, 2, 1200)
+    expect_settled_for_good(bank, batch)
+  })
+}
+
+test "a settlement from before the upgrade is as safe from that setting" {
+  old_rows: List<Sql> = [
+    "insert into partner (name) values ('Bank')",
+    """
+      with started as (
+        insert into batch (partner_id, name, payment_count, total_cents) values (1, 'A', 2, 1200))
+      insert into payment
+      values (1, 1, 1, 'Ann', 500, '2027-03-01'), (1, 1, 2, 'Bo', 700, '2027-03-01')
+      """,
+    "update batch set is_sealed = true, reference = 'run-1', is_settled = true",
+  ]
+  steps = database.Migrations.steps
+  test_db.run(main, steps[..30], settings: admin_settings(), inserts: old_rows, () => {
+    (bank, _) = issue_key(log_in("root"), "/partners/1", "bank")
+    expect_settled_for_good(bank, "/partners/1/batches/1")
+  })
+}
+
+fn all_rows() -> List<List<Text?>> {
+  test_db.rows("""
+    select batch::text from batch
+    union all select payment::text from payment
+    union all select rejection::text from rejection
+    order by 1
+    """)
+}
+
+test "that setting undoes no other step and overfills no batch, and an open one can still be edited" {
+  set_time_limit(2m)
+  with_server(() => {
+    admin = log_in("root")
+    partner = add_partner(admin, "Bank")
+    (bank, _) = issue_key(admin, partner, "bank")
+
+    // They're left withdrawn, sealed, taken, taken with a rejection, and open.
+    for id in 1..=5 {
+      batch = add_batch(admin, partner)
+      hash = pay_500_and_700(admin, batch)
+      if id <= 4 { _ = seal(admin, batch, hash) }
+      if id == 1 { _ = withdraw(admin, batch) }
+      if id is 3 | 4 { _ = take_batch(bank, batch, hash) }
+      if id == 4 { _ = reject(bank, batch, [(1, "closed")]) }
+    }
+
+    forbidden: List<sql.Statement> = [
+      "update batch set is_withdrawn = false where id = 1",
+      "update batch set reference = null where id = 3",
+      "update batch set is_sealed = false, sealed_sha256 = null where id = 2",
+      "update payment set payee = 'Eve' where batch_id = 2",
+      "with gone as (delete from payment where batch_id = 2) delete from batch where id = 2",
+      """
+        with gone as (delete from rejection)
+        update batch set rejected_count = 0, rejected_total_cents = 0 where id = 4
+        """,
+      """
+        with added as (
+          insert into payment select 1, 5, n, 'Cy', 0, '2027-03-01' from generate_series(3, 100001) n)
+        update batch set payment_count = 100001 where id = 5
+        """,
+    ]
+    before = all_rows()
+    for i, statement in forbidden {
+      expect (i, is_saved_without_notes(statement)) == (i, false)
+      expect all_rows() == before
+    }
+
+    expect is_saved_without_notes(
+      "update payment set payee = 'Eve' where (batch_id, number) = (5, 1)"
+    )
+    expect records(bank, "{partner}/batches/5") == ["Eve 500 2027-03-01", "Bo 700 2027-03-01"]
+  })
+}
+
 // ## Renaming a payee
 
 fn rename(client: TestClient, from: Str, to: Str, partner: Str = "/partners/1") -> Reply {
