@@ -217,15 +217,18 @@ type Move =
   | unseal
   | untake
   | unreject
+  | uncount_rejections
   | reword_rejection
   | truncate_rejections
   | unsettle
   | unwithdraw
   | edit_payment
   | add_payment
+  | add_uncounted
   | rename
   | set_hash
   | set_last_number
+  | set_version
   | delete_batch
 
 fn statement_for_move(move: Move) -> sql.Statement {
@@ -245,6 +248,7 @@ fn statement_for_move(move: Move) -> sql.Statement {
       with gone as (delete from rejection)
       update batch set rejected_count = 0, rejected_total_cents = 0
       """
+    :uncount_rejections => "update batch set rejected_count = 0, rejected_total_cents = 0"
     :reword_rejection => "update rejection set reason = 'other'"
     :truncate_rejections => "truncate rejection"
     :unsettle => "update batch set is_settled = false"
@@ -255,9 +259,11 @@ fn statement_for_move(move: Move) -> sql.Statement {
         insert into payment select 1, 1, last_number + 1, 'Eve', 0, '2027-03-01' from batch)
       update batch set payment_count = payment_count + 1
       """
+    :add_uncounted => "insert into payment values (1, 1, 2, 'Eve', 0, '2027-03-01')"
     :rename => "update batch set name = name || '!'"
     :set_hash => "update batch set sealed_sha256 = 'ab'"
     :set_last_number => "update batch set last_number = last_number + 1"
+    :set_version => "update batch set payments_version = md5('')::uuid"
     :delete_batch => "with gone as (delete from payment) delete from batch"
   }
 }
@@ -293,15 +299,66 @@ fn stored_rows() -> List<Text> {
     """)
 }
 
+// What any role can do to its own session.
+type Meddling = nothing | blank_settings | flip_settings | reset_settings | check_early | use_decoys
+
+fn statement_for_meddling(meddling: Meddling) -> sql.Statement {
+  match meddling {
+    :nothing => "do $$ begin end $$"
+
+    // Postgres doesn't list the settings that a function makes up, so this looks in their code.
+    :blank_settings => """
+      do $$ begin
+        perform set_config(named[1], ' ', true)
+        from pg_proc, regexp_matches(prosrc, 'current_setting[(]''([a-z_]+[.][^'']+)', 'g') named
+        where pronamespace = 'public'::regnamespace;
+      end $$
+      """
+
+    // Those that are left out would stop any write, or only slow it.
+    :flip_settings => """
+      do $$ begin
+        perform set_config(name, (boot_val = 'off')::text, true) from pg_settings
+        where context = 'user' and vartype = 'bool'
+          and name !~ 'transaction|exit_on_error|conforming_strings|debug|trace|jit';
+      end $$
+      """
+    :reset_settings => "do $$ begin reset all; end $$"
+    :check_early => "set constraints all immediate"
+    :use_decoys => "set local search_path = public, app, pg_catalog"
+  }
+}
+
+// The role's own schema gets a function that renews no version, and comparisons that find no
+// difference. Postgres prefers these to its own, since their types fit exactly.
+fn add_decoys() {
+  _ = db.execute("""
+    do $$ begin
+      create schema app authorization current_user;
+      create function app.gen_random_uuid() returns uuid return (select payments_version from batch);
+      create function app.differ(numeric, integer) returns boolean return false;
+      create function app.differ(bigint, numeric) returns boolean return false;
+      create operator app.<> (function = app.differ, leftarg = numeric, rightarg = integer);
+      create operator app.<> (function = app.differ, leftarg = bigint, rightarg = numeric);
+    end $$
+    """)
+}
+
 // A constraint's refusal is a 400 or a 409, and a trigger's is a 500.
-fn changes_rows(statement: sql.Statement) -> Bool {
+fn changes_rows(statement: sql.Statement, meddling: Meddling = :nothing) -> Bool {
   before = stored_rows()
-  _ = db.execute(statement) catch error.Error { status: 400 | 409 | 500, .. } { 0 }
+  db.transaction(tx => {
+    if meddling != :check_early { tx.execute(statement_for_meddling(meddling)) }
+    tx.execute(statement)
+    tx.execute(statement_for_meddling(meddling))
+  }) catch error.Error { status: 400 | 409 | 500, .. } {}
+
   stored_rows() != before
 }
 
-test "in each state, another program can make just the moves that lead on from it" {
-  set_time_limit(2m)
+test "in each state, and whatever its settings, a program can make just the moves that lead on" {
+  set_time_limit(5m)
+  meddling = each(Meddling.all)
   when_open: List<Move> = [
     :seal,
     :withdraw,
@@ -309,6 +366,7 @@ test "in each state, another program can make just the moves that lead on from i
     :add_payment,
     :rename,
     :set_last_number,
+    :set_version,
     :delete_batch,
   ]
   cases: List<(List<Move>, List<Move>)> = [
@@ -323,11 +381,13 @@ test "in each state, another program can make just the moves that lead on from i
   ]
   test_db.connect(connection => with db.Pool = db.new_pool(), db.Db = connection {
     _ = db.execute("insert into partner (name) values ('Bank')")
+    if meddling == :use_decoys { add_decoys() }
     for (steps, allowed) in cases {
+      start_over(steps)
       for move in Move.all {
-        start_over(steps)
-        expect (steps, move, changes_rows(statement_for_move(move)))
-          == (steps, move, allowed.has(move))
+        is_saved = changes_rows(statement_for_move(move), meddling)
+        expect "{steps} {move} {is_saved}" == "{steps} {move} {allowed.has(move)}"
+        if is_saved { start_over(steps) }
       }
     }
   })
