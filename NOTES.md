@@ -19,7 +19,7 @@
 13. A batch is taken under one reference at most, and is never both taken and withdrawn, whatever happens at once.
 14. A settled batch's paid and rejected payments add up exactly to its count and total, and never change.
 15. A withdrawn batch's file is never offered.
-16. No program can undo a seal, a take, a rejection, a settlement or a withdrawal.
+16. No program that leaves the triggers on can undo a seal, a take, a rejection, a settlement or a withdrawal, or change a sealed or withdrawn batch, whatever settings it changes.
 17. A rename changes nothing of a payment but its payee, and nothing of another partner's.
 18. A rename happens whole or not at all, and its reply counts exactly what it changed.
 

@@ -144,7 +144,7 @@ The proofs cover this program's own code, for every input. **They stop at the da
 - It refuses to grow a batch past 100,000 payments, and keeps a batch's next number above all that it has had.
 - Each call that works on batches as an operator is checked not to come from a partner's key, whatever its route's options say (src/access.stet).
 
-The database's checks are triggers (src/database.stet), and so is what tells the cache of a change. They cover every route and every other program, but not one that turns triggers off, alters the tables or writes to `movement` itself. After such a change, restart each copy of the server, so that it checks its files again. Until then, a copy may go on giving the file that it has cached. The check finds any change to the file of a batch that has a `sealed_sha256`. In any other it finds a wrong count or total, but not a changed payee or date, or amounts that still add up. A rejection doesn't run the check, and uses the payments as they're then stored.
+The database's checks are triggers (src/database.stet), and so is what tells the cache of a change. They cover every route and every other program, whatever settings an ordinary role gives its session. They don't cover one that turns triggers off, alters the tables or creates things in their schema. One that writes to `movement` itself can leave an open batch not adding up. After such a change, restart each copy of the server, so that it checks its files again. Until then, a copy may go on giving the file that it has cached. The check finds any change to the file of a batch that has a `sealed_sha256`. In any other it finds a wrong count or total, but not a changed payee or date, or amounts that still add up. A rejection doesn't run the check, and uses the payments as they're then stored.
 
 **Only tested:**
 - That the bytes are in the format above, by hand and by a separate decoder.
@@ -152,7 +152,7 @@ The database's checks are triggers (src/database.stet), and so is what tells the
 - That a rename changes just the matching payees of that partner's open batches, whole or not at all, and counts exactly those.
 - That the list of batches has just those in the state that's asked for.
 - That the cache is used, and is never stale, even after another program's edit.
-- That the triggers refuse what they should, and nothing else, and that an older database upgrades.
+- That the triggers refuse what they should, and nothing else, whatever a session's settings, and that an older database upgrades.
 - That a partner reaches only its own batches and edits none, and that its replies don't depend on another's batch, apart from the ids of later batches (NOTES.md).
 - Edits, renames, fetches, seals and the later steps that happen at once, and retries. test/two_copies.py does these across two copies of the built server.
 - A full batch, which test/largest_batch.py runs through the built server, up to rejecting all of it and settling it. test/largest_rename.py renames all of one.

@@ -192,6 +192,42 @@ pub Migrations is db.Schema {
     create_rejection,
     db_rules.on_update("rejection_is_final", "rejection", "false"),
     db_rules.on_delete("rejection_is_kept", "rejection", "false"),
+
+    // Any role can get past db_rules, which keeps a broken rule in a setting until the commit. So
+    // these triggers take over from all of the rules above.
+    guard_batches,
+    db.step(
+      "guard_rejections",
+      """
+        create trigger rejection_is_final after update or delete on rejection for each row
+          execute function refuse_write()
+        """,
+    ).ignorable(),
+    db_rules.drop("batch_starts_within_quota").ignorable(),
+    db_rules.drop("batch_stays_within_quota").ignorable(),
+    db_rules.drop("sealed_batch_is_kept").ignorable(),
+    db_rules.drop("withdrawn_batch_is_kept").ignorable(),
+    db_rules.drop("sealed_contents_are_final").ignorable(),
+    db_rules.drop("ended_batch_is_final").ignorable(),
+    db_rules.drop("reference_is_final").ignorable(),
+    db_rules.drop("rejection_is_final").ignorable(),
+    db_rules.drop("rejection_is_kept").ignorable(),
+
+    // A writer's own schema could have an operator or a function that's found before Postgres's.
+    db.step(
+      "narrow_search_paths",
+      """
+        select set_config('search_path', quote_ident(current_schema()) || ', pg_temp', true);
+        alter function renew_payments_version() set search_path from current;
+        alter function choose_payments_version() set search_path from current;
+        alter function move_payments() set search_path from current;
+        alter function move_batch() set search_path from current;
+        alter function check_movements() set search_path from current;
+        alter function raise_last_number() set search_path from current;
+        alter function check_new_rejections() set search_path from current;
+        alter function recount_rejections() set search_path from current
+        """,
+    ).ignorable(),
   ]
 }
 
@@ -367,3 +403,45 @@ const create_rejection = db.step(
       execute function recount_rejections()
     """,
 )
+
+// Each trigger says when a write is refused. Each write to a payment updates its batch's version,
+// so these cover payments too. The quota is edits.max_payments, and a batch that's already over it
+// may shrink.
+const guard_batches = db.step(
+  "guard_batches",
+  """
+    create function refuse_write() returns trigger language plpgsql as $$
+      begin
+        raise 'that would break the rule %', tg_name;
+      end $$;
+
+    create trigger batch_starts_within_quota after insert on batch for each row
+      when (new.payment_count > 100000)
+      execute function refuse_write();
+    create trigger batch_stays_within_quota after update on batch for each row
+      when (new.payment_count > 100000 and new.payment_count > old.payment_count)
+      execute function refuse_write();
+
+    create trigger sealed_contents_are_final after update on batch for each row
+      when (old.is_sealed and (
+        not new.is_sealed
+        or new.id <> old.id
+        or new.partner_id <> old.partner_id
+        or new.name <> old.name
+        or new.payment_count <> old.payment_count
+        or new.total_cents <> old.total_cents
+        or new.last_number <> old.last_number
+        or new.payments_version <> old.payments_version
+        or new.sealed_sha256 is distinct from old.sealed_sha256))
+      execute function refuse_write();
+    create trigger reference_is_final after update on batch for each row
+      when (old.reference is not null and new.reference is distinct from old.reference)
+      execute function refuse_write();
+    create trigger ended_batch_is_final after update on batch for each row
+      when (old.is_settled or old.is_withdrawn)
+      execute function refuse_write();
+    create trigger closed_batch_is_kept after delete on batch for each row
+      when (old.is_sealed or old.is_withdrawn)
+      execute function refuse_write()
+    """,
+).ignorable()

@@ -304,24 +304,20 @@ type Meddling = nothing | blank_settings | flip_settings | reset_settings | chec
 
 fn statement_for_meddling(meddling: Meddling) -> sql.Statement {
   match meddling {
-    :nothing => "do $$ begin end $$"
+    :nothing => "select 1"
 
     // Postgres doesn't list the settings that a function makes up, so this looks in their code.
     :blank_settings => """
-      do $$ begin
-        perform set_config(named[1], ' ', true)
-        from pg_proc, regexp_matches(prosrc, 'current_setting[(]''([a-z_]+[.][^'']+)', 'g') named
-        where pronamespace = 'public'::regnamespace;
-      end $$
+      select set_config(named[1], ' ', true)
+      from pg_proc, regexp_matches(prosrc, 'current_setting[(]''([a-z_]+[.][^'']+)', 'g') named
+      where pronamespace = 'public'::regnamespace
       """
 
     // Those that are left out would stop any write, or only slow it.
     :flip_settings => """
-      do $$ begin
-        perform set_config(name, (boot_val = 'off')::text, true) from pg_settings
-        where context = 'user' and vartype = 'bool'
-          and name !~ 'transaction|exit_on_error|conforming_strings|debug|trace|jit';
-      end $$
+      select set_config(name, (boot_val = 'off')::text, true) from pg_settings
+      where context = 'user' and vartype = 'bool'
+        and name !~ 'transaction|exit_on_error|conforming_strings|debug|trace|jit'
       """
     :reset_settings => "do $$ begin reset all; end $$"
     :check_early => "set constraints all immediate"
