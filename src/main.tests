@@ -1833,6 +1833,65 @@ test "whatever happens during a rename comes wholly before it or wholly after" {
   })
 }
 
+// ## Renaming for a busy partner
+
+// Far more writes than there's time for during a rename.
+const endless = 100
+
+// Starts a batch with Ann and Bo, whose value date is that many days on.
+fn new_batch_statement(days: Int) -> sql.Statement {
+  """
+    with started as (
+      insert into batch (partner_id, name, payment_count) values (1, 'Imported', 2) returning id)
+    insert into payment
+    select 1, id, number, payee, 0, date '2027-03-01' + {days}::int
+    from started, (values (1, 'Ann'), (2, 'Bo')) paid (number, payee)
+    """
+}
+
+// Another program writes as fast as it can, until Zed has a payment. Returns false if it gave up.
+fn write_until_renamed(statement_for: fn(Int) -> sql.Statement) -> Bool {
+  with db.Pool = db.new_pool(), db.Db = test_db.of_scene() {
+    for turn in 1..=endless {
+      if db.one<Int>("select 1 from payment where payee = 'Zed' limit 1") is not none {
+        return true
+      }
+
+      _ = db.execute(statement_for(turn))
+    }
+  }
+
+  false
+}
+
+// Returns the reply of the rename that left the payments to Zed.
+fn renamed_to_zed() -> Text {
+  ids = test_db.rows("select batch_id from payment where payee = 'Zed' order by batch_id")
+    .map(row => row[0]?.to_int() else panic("an id is a number"))
+  renamed(ids.size, Set.of(ids).keys())
+}
+
+test "a rename and a withdrawal behind it don't wait for an import to end" {
+  set_time_limit(2m)
+  with_batch((admin, first) => {
+    _ = pay_ann_and_bo(admin, first)
+    for _ in 0..2 { tamper(new_batch_statement(0)) }
+    (is_in_time, reply, withdrawn) = tasks.all(
+      () => write_until_renamed(new_batch_statement),
+      () => rename(admin, "Ann", "Zed").body,
+      () => {
+        fall_behind(20)
+        withdraw(admin, first).status()
+      },
+    )
+
+    expect is_in_time and withdrawn == 200
+    tamper(new_batch_statement(0))
+    expect reply == renamed_to_zed()
+    expect payees().starts_with("Zed,Bo|Zed,Bo|Zed,Bo|") and payees().ends_with("|Ann,Bo")
+  })
+}
+
 // ## Partners' keys
 
 fn key_request(label: Str, password: Str) -> Text {
