@@ -1892,6 +1892,60 @@ test "a rename and a withdrawal behind it don't wait for an import to end" {
   })
 }
 
+// Each is a way to go on paying Ann, when the first batch pays her and the rest are empty.
+type Traffic = to_new_batches | to_empty_batches | to_first_batch | to_first_and_new | sealing_each
+
+fn added_ann_statement(batch: Int, days: Int) -> sql.Statement {
+  """
+    with added as (
+      insert into payment values (1, {batch}, {days + 2}, 'Ann', 0, date '2027-03-01' + {days}::int))
+    update batch set payment_count = payment_count + 1 where id = {batch}
+    """
+}
+
+// A payment's value date says which turn added it.
+fn Traffic.statement(self, turn: Int) -> sql.Statement {
+  match self {
+    :to_new_batches => new_batch_statement(turn)
+    :to_empty_batches => added_ann_statement(turn + 1, turn)
+    :to_first_and_new if turn % 5 != 0 => new_batch_statement(turn)
+    :to_first_batch | :to_first_and_new => added_ann_statement(1, turn)
+    :sealing_each => """
+      with sealed as (update batch set is_sealed = true where name = 'Imported' and not is_sealed),
+        started as (
+          insert into batch (partner_id, name, payment_count) values (1, 'Imported', 1) returning id)
+      insert into payment select 1, id, 1, 'Ann', 0, date '2027-03-01' + {turn}::int from started
+      """
+  }
+}
+
+test "however payments keep coming, a rename ends first, and gets just those up to one moment" {
+  set_time_limit(5m)
+  (traffic, delay) = (each(Traffic.all), each(0..3))
+  with_batch((admin, first) => {
+    _ = pay_ann_and_bo(admin, first)
+    tamper(
+      "insert into batch (partner_id, name) select 1, 'Empty' from generate_series(1, {endless})"
+    )
+    (is_in_time, reply) = tasks.all(
+      () => write_until_renamed(turn => traffic.statement(turn)),
+      () => {
+        fall_behind(delay)
+        rename(admin, "Ann", "Zed").body
+      },
+    )
+
+    expect is_in_time and reply == renamed_to_zed()
+    expect payees().starts_with("Zed,Bo")
+    missed = test_db.rows("""
+      select batch_id from payment join batch on id = batch_id
+      where payee = 'Ann' and not is_sealed
+        and value_date <= (select max(value_date) from payment where payee = 'Zed')
+      """)
+    expect missed == []
+  })
+}
+
 // ## Partners' keys
 
 fn key_request(label: Str, password: Str) -> Text {
