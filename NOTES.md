@@ -21,7 +21,7 @@
 15. A withdrawn batch's file is never offered.
 16. No program that leaves the triggers on can undo a seal, a take, a rejection, a settlement or a withdrawal, or change a sealed or withdrawn batch, whatever settings it changes.
 17. A rename changes nothing of a payment but its payee, and nothing of another partner's.
-18. A rename happens whole or not at all, and its reply counts exactly what it changed.
+18. A rename happens whole or not at all, covers the payments that have the old name at one moment, and counts exactly what it changed.
 
 ## Other rules
 - A partner may still fetch a batch once it's sealed, taken or settled, with any of its keys.
@@ -35,7 +35,8 @@
 - An amount may be zero or negative. An edit is refused if the batch's total would no longer fit in a signed 64-bit number (409 `total_too_large`).
 - A value date is in the years 1 to 9999. It may be in the past, or before the previous payment's.
 - Payments are in the order that they were added. A correction keeps its payment's place and number, and a removed payment's number isn't used again. Of two corrections to one payment, the later wins.
-- A rename covers the payments that have the old name at one moment, in the batches that are then open, even one that fails its check. An edit or a seal that's sent at the same time comes wholly before it or wholly after.
+- A rename covers the batches that are open at its moment, even one that fails its check. An edit or a seal that's sent at the same time comes wholly before it or wholly after.
+- A rename doesn't wait for an import to end. If the batches that it finds change before it can lock them, ten times running, then the partner's new batches wait until it's done.
 - A partner sees a batch as soon as it's started, and can download it until it's withdrawn. Only a take gives it the right to pay.
 - A reference is compared exactly, with its case and spaces, and may be used for several batches. Neither it nor a reason may have a NUL (400).
 - A take ignores `Idempotency-Key`, so a retry is always checked afresh, and gets 409 `settled` once the batch is. The other steps honor the header, as edits do.

@@ -135,6 +135,11 @@ pub fn partners_for_operator(_operator: SignedIn<Text>) -> sql.Rows<Partners> {
   Partners.whole().shared().read_only()
 }
 
+// Until the commit, no program can give the partner another batch, since its foreign key waits.
+pub fn lock_partner_row(edit tx: Tx, partner: PartnerRows) {
+  _ = tx.all<Int>("select id from {Partners.writable(partner)} for update")
+}
+
 // Says whose each key is, in a table that a caller's `admit` may read.
 pub type PartnerKeys {}
 

@@ -6,7 +6,7 @@ import error
 import sql { OneOwner, Row }
 import server/db { Tx }
 import server/db_group
-import ./access { Operator, Payer, Payments, Rejections }
+import ./access { Batches, Operator, Payer, Payments, Rejections }
 import ./batch_file { Payee, Payment }
 import ./edits { Head }
 import ./rejections { Named }
@@ -103,56 +103,108 @@ pub fn rename_payee(edit tx: Tx, operator: Operator, from: Payee, to: Payee) -> 
     update {access.editable_payments(operator)} set payee = {to}
     where batch_id = any({batches}) and payee = {from}
     """)
-  (count, batches)
+  (count, batches.sorted())
 }
 
-// Keeps the open batches that pay this payee as they are until the commit, and returns their ids.
+// A batch gets a new version whenever one of its payments is written, and never an old one.
+data Version is Row { id: Int, payments_version: Text }
+data Searched is Row { version: Version, is_paying: Bool }
+
+// After this many searches, a rename stops new batches from being started until it's done.
+const patient_searches = 10
+
+// Keeps the open batches that pay this payee at one moment as they are until the commit, and
+// returns their ids. That moment is its last search's, so what other batches gain later can wait.
 fn lock_open_paying(edit tx: Tx, operator: Operator, payee: Payee) -> List<Int> {
-  // The batches are those of the latest search, and the last that were locked.
+  // Each batch that the last search found was then locked, and hadn't changed.
   claim if succeeds {
-    last find_open_paying(payee: payee) returned latest and latest == result
+    last search_open(payee: payee) returned latest
+      and last lock_unchanged(_, _, wanted) returned held
+      and wanted == latest.filter(one => one.is_paying).map(one => one.version)
+      and held.size == wanted.size
   }
 
-  claim if succeeds and not result.is_empty() {
-    last lock_all(_, _, held) returned _ and held == result
+  // The batches are just those that were locked unchanged.
+  claim if succeeds {
+    every lock_unchanged returned held {
+      every id in held { result.has(id) }
+    }
   }
 
-  // While it waits for the locks, a batch may be sealed, or may gain or lose the payee. So it looks
-  // again, until it finds just the batches that it has locked.
-  var locked = List<Int>()
+  claim if succeeds {
+    every id in result {
+      any lock_unchanged returned held { held.has(id) }
+    }
+  }
+
+  var kept = List<Int>(), searched = List<Text>(), searches = 0
   loop {
-    found = find_open_paying(edit tx, operator, payee)
-    if found == locked { return found }
-    lock_all(edit tx, operator, found)
-    locked = found
+    found = search_open(edit tx, operator, payee, searched)
+    paying = found.filter(one => one.is_paying).map(one => one.version)
+    unchanged = lock_unchanged(edit tx, operator, paying)
+    kept.extend(unchanged)
+    if unchanged.size == paying.size { return kept }
+
+    // One was edited or closed before it was locked, so the rename has to come after that. Each
+    // batch can do that only once, so the searches end if no more batches are started.
+    searched.append(found.map(one => one.version.payments_version))
+    searches += 1
+    if searches == patient_searches { access.lock_partner_row(edit tx, operator.partner) }
   }
 }
 
-fn find_open_paying(edit tx: Tx, operator: Operator, payee: Payee) -> List<Int> {
-  tx.all<Int>("""
-    select id from {access.batches(operator.partner)}
-    where not is_sealed and not is_withdrawn and exists (
-      select 1 from {access.editable_payments(operator)} where batch_id = batch.id and payee = {payee})
+fn open_batches(operator: Operator) -> sql.Rows<Batches> {
+  access.batches(operator.partner).where("not is_sealed and not is_withdrawn")
+}
+
+// Looks for the payee in each open batch, unless its version has been searched already.
+fn search_open(edit tx: Tx, operator: Operator, payee: Payee, searched: [Text]) -> List<Searched> {
+  tx.all<Searched>("""
+    select id, payments_version, exists (
+        select 1 from {access.editable_payments(operator)} where batch_id = batch.id and payee = {payee}
+      ) as is_paying
+    from {open_batches(operator)}
+    where payments_version not in (select unnest({searched}::uuid[]))
     order by id
     """)
 }
 
-// Another program may have deleted a batch since it was found.
-fn optional_head_tables(edit head: Head?, edit tables: db_group.Tables) {
-  tables.row("batch (partner_id, id)", edit head)
+// Locks these batches, and returns the ids of those that are still open and at the same version.
+fn lock_unchanged(edit tx: Tx, operator: Operator, versions: [Version]) -> List<Int> {
+  claim before Tx.all<Version> {
+    lock_all(_, _, versions.map(version => version.id)) returned _
+  }
+
+  claim if succeeds {
+    last Tx.all<Version> returned rows
+      and result == versions.filter(version => Set.of(rows).has(version)).map(version => version.id)
+  }
+
+  ids = versions.map(version => version.id)
+  lock_all(edit tx, operator, ids)
+  current = Set.of(tx.all<Version>("""
+    select id, payments_version from {open_batches(operator)} where id = any({ids})
+    """))
+  versions.filter(version => current.has(version)).map(version => version.id)
+}
+
+// A group fails if what it has loaded changes under it, so this loads nothing that another program
+// may be editing. That program may also have deleted the batch since it was found.
+data Bare is Row { id: Int }
+
+fn bare_tables(edit bare: Bare?, edit tables: db_group.Tables) {
+  tables.row("batch (partner_id, id)", edit bare)
 }
 
 // Takes the same two locks on each batch as lock_open does, whatever its state.
 fn lock_all(edit tx: Tx, operator: Operator, batches: [Int]) {
   tables = access.editable_tables(operator)
-  no_head: Head? = none
+  missing: Bare? = none
   _ = db_group.update_each(
     edit tx,
     batches,
-    no_head,
-    (head, groups, batch) => {
-      groups.add(tables.key(["{batch}"]), edit head, optional_head_tables, _ => true)
-    },
+    missing,
+    (bare, groups, batch) => groups.add(tables.key(["{batch}"]), edit bare, bare_tables, _ => true),
     (_, _) => {},
   )
 

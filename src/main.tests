@@ -1850,14 +1850,15 @@ fn new_batch_statement(days: Int) -> sql.Statement {
 }
 
 // Another program writes as fast as it can, until Zed has a payment. Returns false if it gave up.
-fn write_until_renamed(statement_for: fn(Int) -> sql.Statement) -> Bool {
+fn write_until_renamed(statements_for: fn(Int) -> List<sql.Statement>) -> Bool {
   with db.Pool = db.new_pool(), db.Db = test_db.of_scene() {
     for turn in 1..=endless {
       if db.one<Int>("select 1 from payment where payee = 'Zed' limit 1") is not none {
         return true
       }
 
-      _ = db.execute(statement_for(turn))
+      statements = statements_for(turn)
+      db.transaction(tx => for statement in statements { tx.execute(statement) })
     }
   }
 
@@ -1877,7 +1878,7 @@ test "a rename and a withdrawal behind it don't wait for an import to end" {
     _ = pay_ann_and_bo(admin, first)
     for _ in 0..2 { tamper(new_batch_statement(0)) }
     (is_in_time, reply, withdrawn) = tasks.all(
-      () => write_until_renamed(new_batch_statement),
+      () => write_until_renamed(turn => [new_batch_statement(turn)]),
       () => rename(admin, "Ann", "Zed").body,
       () => {
         fall_behind(20)
@@ -1904,18 +1905,19 @@ fn added_ann_statement(batch: Int, days: Int) -> sql.Statement {
 }
 
 // A payment's value date says which turn added it.
-fn Traffic.statement(self, turn: Int) -> sql.Statement {
+fn Traffic.statements(self, turn: Int) -> List<sql.Statement> {
   match self {
-    :to_new_batches => new_batch_statement(turn)
-    :to_empty_batches => added_ann_statement(turn + 1, turn)
-    :to_first_and_new if turn % 5 != 0 => new_batch_statement(turn)
-    :to_first_batch | :to_first_and_new => added_ann_statement(1, turn)
-    :sealing_each => """
-      with sealed as (update batch set is_sealed = true where name = 'Imported' and not is_sealed),
-        started as (
-          insert into batch (partner_id, name, payment_count) values (1, 'Imported', 1) returning id)
-      insert into payment select 1, id, 1, 'Ann', 0, date '2027-03-01' + {turn}::int from started
+    :to_new_batches => [new_batch_statement(turn)]
+    :to_empty_batches => [added_ann_statement(turn + 1, turn)]
+    :to_first_and_new if turn % 5 != 0 => [new_batch_statement(turn)]
+    :to_first_batch | :to_first_and_new => [added_ann_statement(1, turn)]
+    :sealing_each => [
+      new_batch_statement(turn),
       """
+        update batch set is_sealed = true
+        where name = 'Imported' and not is_sealed and id < (select max(id) from batch)
+        """,
+    ]
   }
 }
 
@@ -1928,7 +1930,7 @@ test "however payments keep coming, a rename ends first, and gets just those up 
       "insert into batch (partner_id, name) select 1, 'Empty' from generate_series(1, {endless})"
     )
     (is_in_time, reply) = tasks.all(
-      () => write_until_renamed(turn => traffic.statement(turn)),
+      () => write_until_renamed(turn => traffic.statements(turn)),
       () => {
         fall_behind(delay)
         rename(admin, "Ann", "Zed").body

@@ -74,6 +74,24 @@ def servers(count):
             server.process.wait(timeout=60)
 
 
+def sql(statement):
+    """Runs a statement as another program, and returns what it prints."""
+    command = ["psql", "-XAtqc", statement, os.environ["DATABASE_URL"]]
+    return subprocess.run(command, check=True, stdout=subprocess.PIPE, text=True).stdout.strip()
+
+
+def add_full_batches(partner, count, payee):
+    """This is quicker than the routes. `payee` is SQL, and `n` is the payment's number."""
+    for _ in range(count):
+        sql(f"""
+            with started as (
+              insert into batch (partner_id, name, payment_count, total_cents)
+              values ({partner}, 'Full', 100000, 100000) returning id)
+            insert into payment
+            select {partner}, id, n, {payee}, 1, '2027-03-01'
+            from started, generate_series(1, 100000) n""")
+
+
 def decode(file):
     assert file[:4] == b"VPB1"
     at = 4
