@@ -1948,6 +1948,60 @@ test "however payments keep coming, a rename ends first, and gets just those up 
   })
 }
 
+// ## Renaming after a long history
+
+// Another program gives the partner batches of this name, whose payments go round that many payees.
+fn fill_batches(partner: Int, name: Str, count: Int, size: Int, payee_count: Int) {
+  tamper("""
+    with started as (
+      insert into batch (partner_id, name, payment_count)
+      select {partner}, {name}, {size} from generate_series(1, {count}::int) returning id, name)
+    insert into payment
+    select {partner}, id, n, name || ' ' || n % {payee_count}, 0, '2027-03-01'
+    from started, generate_series(1, {size}::int) n order by id, n
+    """)
+}
+
+// A statement takes none of a test's time, so this has Postgres count the payments that it reads.
+fn rename_and_count_reads(admin: TestClient, from: Str, to: Str) -> (Text, Int) {
+  tamper("""
+    do $$ begin
+      create table if not exists reads (count bigint);
+      delete from reads;
+      create or replace function count_reads() returns trigger language plpgsql as '
+        begin
+          insert into reads
+            select seq_tup_read + idx_tup_fetch from pg_stat_xact_user_tables where relname = ''payment'';
+          return null;
+        end';
+      create or replace trigger count_reads after update on payment execute function count_reads();
+    end $$
+    """)
+  start([])  // A new session counts from nothing.
+  reply = rename(admin, from, to).body
+  (reply, test_db.rows("select count from reads")[0][0]?.to_int() else panic("it's a number"))
+}
+
+test "a rename of a few payments doesn't read the partner's history" {
+  set_time_limit(2m)
+  with_server(() => {
+    admin = log_in("root")
+    _ = add_partner(admin, "Bank")
+    fill_batches(1, "Supplier", 10, 2_000, 20)
+    tamper("update batch set is_sealed = true")
+    tamper("analyze")
+    fill_batches(1, "Acme", 100, 1, 1)
+
+    (reply, reads) = rename_and_count_reads(admin, "Acme 0", "Acme Ltd")
+    expect reply == renamed(100, List.filled_by(100, i => 11 + i)) and reads <= 200
+    (empty_reply, more_reads) = rename_and_count_reads(admin, "Supplier 7", "Zed")
+    expect empty_reply == renamed(0, []) and more_reads <= 200
+
+    tamper("analyze")
+    expect rename_and_count_reads(admin, "Acme Ltd", "Acme").1 <= 200
+  })
+}
+
 // ## Partners' keys
 
 fn key_request(label: Str, password: Str) -> Text {
