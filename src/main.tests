@@ -2002,6 +2002,37 @@ test "a rename of a few payments doesn't read the partner's history" {
   })
 }
 
+// When Postgres last looked at the tables, to plan its searches.
+type Analyzed = at_no_time | before_history | after_history | just_now
+
+test "whatever the history, a rename reads only the open batches' payments, twice at most" {
+  set_time_limit(5m)
+  (analyzed, history_count, payee_count) = (each(Analyzed.all), each(1, 10), each(1, 20))
+  with_server(() => {
+    admin = log_in("root")
+    for name in ["Bank", "Other"] { _ = add_partner(admin, name) }
+    if analyzed == :before_history {
+      fill_batches(2, "Supplier", history_count, 2_000, payee_count)
+      tamper("analyze")
+    }
+
+    fill_batches(1, "Supplier", history_count, 2_000, payee_count)
+    tamper(
+      "update batch set is_sealed = id % 2 = 1, is_withdrawn = id % 2 = 0 where partner_id = 1"
+    )
+    if analyzed == :after_history { tamper("analyze") }
+    fill_batches(1, "Acme", 100, 2, 2)
+    fill_batches(1, "Supplier", 50, 1, 1)
+    if analyzed == :just_now { tamper("analyze") }
+
+    for (payee, count) in [("Acme 0", 100), ("Supplier 0", 50), ("Supplier 7", 0)] {
+      (reply, reads) = rename_and_count_reads(admin, payee, "Zed")
+      expect json.parse(reply).at("payment_count").int() == count
+      expect reads <= 2 * 250
+    }
+  })
+}
+
 // ## Partners' keys
 
 fn key_request(label: Str, password: Str) -> Text {
