@@ -96,12 +96,19 @@ pub fn withdraw(edit tx: Tx, operator: Operator, batch: Int) {
 pub fn rename_payee(edit tx: Tx, operator: Operator, from: Payee, to: Payee) -> (Int, List<Int>) {
   // A partner's renames take turns, since two could each hold a batch that the other comes to need.
   tx.lock(operator.partner)
+
+  // Postgres takes the open batches to be like the history, and would scan all of that for a few
+  // payments. Its guess at the cost would also have it compile the search, which takes longer.
+  tx.execute("set local enable_seqscan = off")
+  tx.execute("set local jit = off")
   batches = lock_open_paying(edit tx, operator, from)
 
   // No count or total moves, so the heads stay as they are, and no payment has to be loaded.
+  // Postgres may not use the list to search the index, but it always uses the range.
   count = tx.execute_and_count("""
     update {access.editable_payments(operator)} set payee = {to}
-    where batch_id = any({batches}) and payee = {from}
+    where batch_id = any({batches}) and batch_id between {batches.min()} and {batches.max()}
+      and payee = {from}
     """)
   (count, batches.sorted())
 }
@@ -157,12 +164,15 @@ fn open_batches(operator: Operator) -> sql.Rows<Batches> {
   access.batches(operator.partner).where("not is_sealed and not is_withdrawn")
 }
 
-// Looks for the payee in each open batch, unless its version has been searched already.
+// Looks for the payee in each open batch, unless its version has been searched already. Postgres
+// could answer an `exists` by reading all of the partner's payments, but has to run this subquery
+// for one batch at a time.
 fn search_open(edit tx: Tx, operator: Operator, payee: Payee, searched: [Text]) -> List<Searched> {
   tx.all<Searched>("""
-    select id, payments_version, exists (
-        select 1 from {access.editable_payments(operator)} where batch_id = batch.id and payee = {payee}
-      ) as is_paying
+    select id, payments_version, (
+        select 1 from {access.editable_payments(operator)}
+        where batch_id = batch.id and payee = {payee} limit 1
+      ) is not null as is_paying
     from {open_batches(operator)}
     where payments_version not in (select unnest({searched}::uuid[]))
     order by id
