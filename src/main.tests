@@ -1441,6 +1441,59 @@ test "the list pages through just the batches that the routes have left sealed" 
   })
 }
 
+// ## A step on a damaged batch
+
+// Gives the scene the admin, the partner, and the path and the hash of a batch of Ann 500 and Bo
+// 700, after the first `steps` of a seal and a take. Its file is cached.
+fn with_small_batch(steps: Int, scene: fn(TestClient, TestClient, Str, Str)) {
+  with_batch((admin, batch) => {
+    (bank, _) = issue_key(admin, "/partners/1", "bank")
+    hash = pay_500_and_700(admin, batch)
+    if steps >= 1 { expect seal(admin, batch, hash).status() == 200 }
+    if steps >= 2 { expect take_batch(bank, batch, hash).status() == 200 }
+    expect bank.get("{batch}/file").status() == 200
+    scene(admin, bank, batch, hash)
+  })
+}
+
+// Changes the first payment with the triggers off.
+fn forge_first(payee: Str, amount_cents: Int) {
+  tamper_with_triggers_off([
+    "update payment set payee = {payee}, amount_cents = {amount_cents} where number = 1",
+  ])
+}
+
+test "a damaged batch can't be rejected from or settled until it's put back" {
+  with_small_batch(2, (_, bank, batch, _) => {
+    (retrying, taken) = (bank.with_header("idempotency-key", "k"), bank.get(batch).body)
+    forge_first("Eve", 9000)
+    expect refusal(reject(retrying, batch, [(1, "closed")])) == (409, "check_failed")
+    expect refusal(reject(bank, batch, [(3, "closed")])) == (409, "check_failed")
+    for cents in [1200, 1] {
+      expect refusal(settle(bank, batch, 2, cents)) == (409, "check_failed")
+    }
+
+    expect refusal(reject(bank, batch, [(1, "closed")], "run-2")) == (409, "taken")
+    expect refusal(settle(bank, batch, 2, 1200, "run-2")) == (409, "taken")
+    expect bank.get(batch).body == taken and pages(bank, "{batch}/rejections") == [[]]
+
+    forge_first("Ann", 500)
+    expect rejected_figures(reject(retrying, batch, [(1, "closed")])) == (1, 500)
+    expect settle(bank, batch, 1, 700).text_at("state") == "settled"
+
+    forge_first("Eve", 9000)
+    expect refusal(reject(bank, batch, [(2, "closed")])) == (409, "settled")
+    expect refusal(settle(bank, batch, 1, 700)) == (409, "settled")
+  })
+}
+
+test "a damaged batch gets check_failed before total_too_large" {
+  with_taken_amounts([Int.max_value(), -Int.max_value(), 5], (bank, batch) => {
+    forge_first("Eve", Int.max_value())
+    expect refusal(reject(bank, batch, [(2, "x")])) == (409, "check_failed")
+  })
+}
+
 // ## Another program's settings
 
 // Like `is_saved`, for a program that then blanks the setting where server/db_rules keeps its
