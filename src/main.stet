@@ -29,8 +29,10 @@ must only panic explicitly
 // No route can seal a batch without the checks that `batches.seal` is proved to make.
 claim never uses edits.Head.seal except [batches.seal]
 
-// Nor can one take a batch without those of `settlement.take_batch`.
+// Nor can one take a batch, reject its payments or settle it without the checks of those routes.
 claim never uses edits.Head.take_for except [settlement.take_batch]
+claim never uses edits.Head.reject except [settlement.reject]
+claim never uses edits.Head.settle except [settlement.settle]
 
 // An account keeps the role that it was added with.
 claim never uses members.set_role

@@ -1494,6 +1494,39 @@ test "a damaged batch gets check_failed before total_too_large" {
   })
 }
 
+// The forgery comes one statement later each time, so that it meets each stage of the rejection.
+test "a rejection never records a payment that's forged while it runs" {
+  set_time_limit(2m)
+  with_server(() => {
+    admin = log_in("root")
+    partner = add_partner(admin, "Bank")
+    (bank, _) = issue_key(admin, partner, "bank")
+    var outcomes = Set<Bool>()
+    for id in 1..=40 {
+      batch = add_batch(admin, partner)
+      _ = add_payments(admin, batch, [payment("Ann", 500)])
+      tamper("update batch set is_sealed = true, reference = 'run-1' where id = {id}")
+      tamper("alter table payment disable trigger user")
+      (is_rejected, _) = tasks.all(
+        () => {
+          fall_behind(5)
+          reject(bank, batch, [(1, "closed")]).status() == 200
+        },
+        () => {
+          fall_behind(id)
+          tamper("update payment set amount_cents = 9000 where batch_id = {id}")
+        },
+      )
+
+      tamper("alter table payment enable trigger user")
+      expect rejected_figures(bank.get(batch)) == if is_rejected { (1, 500) } else { (0, 0) }
+      outcomes.add(is_rejected)
+    }
+
+    expect outcomes.size == 2
+  })
+}
+
 // ## Another program's settings
 
 // Like `is_saved`, for a program that then blanks the setting where server/db_rules keeps its

@@ -58,6 +58,12 @@ type SentRejections = List<Named> where 1 <= it.size <= 1_000
 data Rejecting is Json { reference: Label, rejections: SentRejections }
 
 fn reject(payer: Payer, edit tx: Tx, batch: Int, sent: Rejecting) -> Batch {
+  // Payments are rejected only from a batch that, as read under its lock, passes.
+  claim before exports.fetch(_, _, fetched) { batch_store.lock_taken(batch: fetched) returned _ }
+  claim before batch_store.reject(batch: changed) {
+    last exports.fetch(batch: changed) returned found and found.report.passed
+  }
+
   batch_store.reject(edit tx, payer, batch, sent.reference, sent.rejections)
   batches.find_batch(edit tx, payer.partner, batch)
 }
@@ -84,6 +90,12 @@ fn list_rejections(
 data Settling is Json { reference: Label, paid_count: Int, paid_total_cents: Int }
 
 fn settle(payer: Payer, edit tx: Tx, batch: Int, sent: Settling) -> Batch {
+  // A batch is settled only if, as read under its lock, it passes.
+  claim before exports.fetch(_, _, fetched) { batch_store.lock_taken(batch: fetched) returned _ }
+  claim before batch_store.settle(batch: changed) {
+    last exports.fetch(batch: changed) returned found and found.report.passed
+  }
+
   // The figures that are checked are the ones that the partner sent.
   claim if succeeds {
     batch_store.settle(
