@@ -22,6 +22,7 @@
 16. No program that leaves the triggers on can undo a seal, a take, a rejection, a settlement or a withdrawal, or change a sealed or withdrawn batch, whatever settings it changes.
 17. A rename changes nothing of a payment but its payee, and nothing of another partner's.
 18. A rename happens whole or not at all, covers the payments that have the old name at one moment, and counts exactly what it changed.
+19. No request rejects or settles anything from a batch that fails its check.
 
 ## Other rules
 - A partner may still fetch a batch once it's sealed, taken or settled, with any of its keys.
@@ -45,7 +46,7 @@
 - An edit to a withdrawn batch gets 409 `withdrawn` even if there's no such payment, as one to a sealed batch gets `sealed`. A download gets `withdrawn` even if the check fails too.
 - A second seal of a taken or settled batch gets 409 `sealed`, as an edit does, and not its state's code.
 - An empty `state=` lists every batch.
-- Another program may take a step, if the batch's state allows it. To reject payments, it copies them into `rejection` with their positions, and moves the rejected count and total to match in the same transaction.
+- Another program may take a step, if the batch's state allows it, and the check isn't run for that. To reject payments, it copies them into `rejection` with their positions, and moves the rejected count and total to match in the same transaction.
 - An empty batch has a file, and can be sealed. No batch can be unsealed. No route deletes one or moves it to another partner, though another program may while it's open.
 - Another program may edit an open batch, if it moves the count and the total to match in the same transaction. It should number a new payment above the batch's `last_number`, which the database then raises, and never lets fall.
 - A batch fails its check if its rows disagree with its count or total, as they may if they were changed with the database's triggers off, or before rule 8 was enforced. No route repairs that, since the service can't know which is right. It's offered again as soon as it's mended, which has to be done in one transaction.

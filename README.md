@@ -79,13 +79,13 @@ Send a session's token or a partner's key as a bearer token. An admin is an oper
 | `GET BATCH/file` | Operator or partner | Downloads the file, or gets 409 `withdrawn` or `check_failed`. Its ETag is its SHA-256, so a poll with `If-None-Match` gets 304 |
 | `POST BATCH/seal` | Operator | Takes the report's `{sha256}`, and ends the batch's edits if that's still its file and the check passes. The batch keeps that hash as its `sealed_sha256`, which is null until then |
 | `POST BATCH/withdraw` | Operator | Calls back an open or sealed batch, even one that fails its check. Edits, seals and downloads then get 409 `withdrawn`, and its report and payments can still be read |
-| `POST BATCH/take` | Partner | Takes `{sha256, reference}` for a sealed batch, and checks its rows afresh: 409 `check_failed` or `file_changed`. Until it's settled, a take with the same reference is a retry, and is checked in the same way |
+| `POST BATCH/take` | Partner | Takes `{sha256, reference}` for a sealed batch, or gets 409 `file_changed` if that isn't its file's hash. Until it's settled, a take with the same reference is a retry, and is checked in the same way |
 | `POST BATCH/rejections` | Partner | Takes `{reference, rejections: [{position, reason}]}` for a taken batch, 1 to 1,000 at a time. A position is a record's place in the file, from 1 (409 `no_such_position` past the end). A payment counts once, and keeps its first reason. It gets 409 `total_too_large` if the rejected or the remaining total wouldn't fit in 64 bits |
 | `GET BATCH/rejections` | Operator or partner | Lists `{position, number, payee, amount_cents, value_date, reason}` in file order |
 | `POST BATCH/settle` | Partner | Takes `{reference, paid_count, paid_total_cents}` for a taken batch, or gets 409 `totals_differ` unless they're its count and total less the rejected ones |
 | `GET /healthz` | Anyone | Says whether the server is ready, without asking the database |
 
-A withdrawal, a take, a rejection and a settlement each return the batch, or change nothing. In the wrong state they get 409 with the state as their code, and under another reference 409 `taken`. That comes after 400 and 404, and before the other refusals. An operator gets 403 on a partner's three. A reference or a reason is 1 to 100 characters. `is_sealed` stays true once it's set, and edits to a taken or settled batch get 409 `sealed`.
+A withdrawal, a take, a rejection and a settlement each return the batch, or change nothing. In the wrong state they get 409 with the state as their code, and under another reference 409 `taken`. That comes after 400 and 404. A take, a rejection and a settlement then check the batch's rows afresh, and get 409 `check_failed` before any other refusal. An operator gets 403 on a partner's three. A reference or a reason is 1 to 100 characters. `is_sealed` stays true once it's set, and edits to a taken or settled batch get 409 `sealed`.
 
 A rename merges no payments, and isn't remembered for later ones. **A batch that's sealed, taken, settled or withdrawn keeps the old name,** and isn't in the reply. If a sealed one mustn't be paid under that name, withdraw it and start another. Edits to the batches that it changes wait for it, and a full batch takes about a second. Like any request it has 30 seconds, and is rolled back if it can't finish.
 
@@ -137,14 +137,14 @@ The proofs cover this program's own code, for every input. **They stop at the da
 - No sum can overflow and no index can be out of range, apart from taking one off a batch's count of payments. Three things are checked on every call instead: that a new payment's number fits, that a rejected position has its payment, and that the rejected count fits.
 
 **Checked at run time:**
-- Each file is decoded and compared with the stored rows as it's built, and again as its batch is sealed and at each take.
+- Each file is decoded and compared with the stored rows as it's built, and again at each seal, take, rejection and settlement.
 - The database refuses a commit that moves a batch's payments and its count or total by different amounts, unless that mends the batch.
 - It refuses an insert, an update or a delete that would change a sealed or withdrawn batch or its payments, apart from a step that the batch's state allows, and any truncate of the payments or the rejections. So no step can be undone.
 - It refuses a rejection unless its batch is taken and has that record at that position, and any change to one. It refuses a commit that rejects or settles if the batch's rejected figures aren't those of its rejections.
 - It refuses to grow a batch past 100,000 payments, and keeps a batch's next number above all that it has had.
 - Each call that works on batches as an operator is checked not to come from a partner's key, whatever its route's options say (src/access.stet).
 
-The database's checks are triggers (src/database.stet), and so is what tells the cache of a change. They cover every route and every other program, whatever settings an ordinary role gives its session. They don't cover one that turns triggers off, alters the tables or creates things in their schema. One that writes to `movement` itself can leave an open batch not adding up. After such a change, restart each copy of the server, so that it checks its files again. Until then, a copy may go on giving the file that it has cached. The check finds any change to the file of a batch that has a `sealed_sha256`. In any other it finds a wrong count or total, but not a changed payee or date, or amounts that still add up. A rejection doesn't run the check, and uses the payments as they're then stored.
+The database's checks are triggers (src/database.stet), and so is what tells the cache of a change. They cover every route and every other program, whatever settings an ordinary role gives its session. They don't cover one that turns triggers off, alters the tables or creates things in their schema. One that writes to `movement` itself can leave an open batch not adding up. After such a change, restart each copy of the server, so that it checks its files again. Until then, a copy may go on giving the file that it has cached. The check finds any change to the file of a batch that has a `sealed_sha256`. In any other it finds a wrong count or total, but not a changed payee or date, or amounts that still add up.
 
 **Only tested:**
 - That the bytes are in the format above, by hand and by a separate decoder.

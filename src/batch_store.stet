@@ -246,17 +246,24 @@ pub fn take_for(edit tx: Tx, payer: Payer, batch: Int, reference: Text) {
   _ = update_head(edit tx, payer, batch, head => head.take_for(reference))
 }
 
-// Like lock_takeable, for a batch that has to be taken already. Returns its count of payments.
-fn lock_taken(edit tx: Tx, payer: Payer, batch: Int, reference: Text) -> Int {
-  locked = update_head(edit tx, payer, batch, head => head.check_taken_for(reference))
+// Like lock_takeable, for a batch that has to be taken already.
+pub fn lock_taken(edit tx: Tx, payer: Payer, batch: Int, reference: Text) {
+  _ = update_head(edit tx, payer, batch, head => head.check_taken_for(reference))
   access.lock_batch_row(edit tx, payer.partner, batch)
-  locked.payment_count
 }
 
 data Rejection is Row { batch_id: Int, position: Int, number: Int, payment: Payment, reason: Text }
 
-// Rejects all of the named payments that haven't been yet, or none.
-pub fn reject(edit tx: Tx, payer: Payer, batch: Int, reference: Text, named: [Named]) {
+// Rejects all of the named payments that haven't been yet, or none. They're taken from the
+// `records` of the file that has just been checked, since its rows could have been forged by now.
+pub fn reject(
+  edit tx: Tx,
+  payer: Payer,
+  batch: Int,
+  reference: Text,
+  named: [Named],
+  records: [Payment],
+) {
   // The rows that are inserted are the payments that were counted, and in this batch.
   claim before Tx.insert_all<Rejections, OneOwner, Rejection>(_, _, saved) {
     last Head.reject(_, _, counted) returned _
@@ -268,22 +275,21 @@ pub fn reject(edit tx: Tx, payer: Payer, batch: Int, reference: Text, named: [Na
 
   claim if succeeds { Tx.insert_all<Rejections, OneOwner, Rejection> returned _ }
 
-  count = lock_taken(edit tx, payer, batch, reference)
-  stored = access.payments(payer.partner, batch)
   positions: List<Int> = named.map(one => one.position)
   earlier = tx.all<Int>("""
     select position from {access.rejections(payer.partner, batch)} where position = any({positions})
     """)
 
+  new = rejections.first_named(named, Set.of(earlier), records.size)
+  payments =
+    new.map(one => records.get(one.position - 1) else panic("each position is in the file"))
+
   // Positions are looked up here, since Postgres may compare each with every row.
-  numbers = tx.all<Int>("select number from {stored} order by number")
-  new = rejections.first_named(named, Set.of(earlier), min(count, numbers.size))
-    .sorted_by(one => one.position)
-  wanted = new.map(one => numbers.get(one.position - 1) else panic("each position is in the file"))
-  payments = tx.all<Payment>("""
-    select payee, amount_cents, value_date from {stored} where number = any({wanted}) order by number
-    """)
-  if payments.size != new.size { panic("a taken batch's payments never change") }
+  numbers =
+    tx.all<Int>("select number from {access.payments(payer.partner, batch)} order by number")
+  wanted = new.map(
+    one => numbers.get(one.position - 1) else panic("a taken batch's payments never change")
+  )
 
   _ = update_head(edit tx, payer, batch, head => head.reject(reference, payments))
   rows = List.filled_by(new.size, i => Rejection {
@@ -309,7 +315,6 @@ pub fn settle(
     named == reference and count == paid_count and total == paid_total_cents
   }
 
-  _ = lock_taken(edit tx, payer, batch, reference)
   _ = update_head(
     edit tx,
     payer,

@@ -98,11 +98,21 @@ pub fn fetch(edit tx: Tx, partner: PartnerRows, batch: Int) -> Fetched {
   }
 }
 
+// Returns the file's records, or fails if it's withheld.
+pub fn Fetched.records(self) -> List<Payment> {
+  file = @file else fail check_failed()
+  (batch_file.decode(file) else panic("a file that has passed can be read")).payments
+}
+
+pub fn Fetched.check_passed(self) {
+  if not @report.passed { fail check_failed() }
+}
+
 // Fails unless the batch passes its check, and its file is the one that the caller has seen.
 pub fn Fetched.check_hash(self, sha256: Str) {
   claim succeeds == (@report.passed and @report.sha256 == sha256)
 
-  if not @report.passed { fail check_failed() }
+  @check_passed()
   if @report.sha256 != sha256 {
     fail error.conflict("That isn't the hash of the batch's current file.", code: "file_changed")
   }

@@ -14,19 +14,20 @@ import ./exports
 import ./rejections { Named }
 
 pub fn add_routes(edit router: http.Router<Text>) {
-  router.with(http.Options { ..access.open_to_partners, cpu: exports.building_cpu }, group => {
+  checking = http.Options { ..access.open_to_partners, cpu: exports.building_cpu }
+  router.with(checking, group => {
     // A 200 tells the partner to pay, so it's never replayed for a batch that's since been settled.
     group.change("POST /partners/:partner/batches/:batch/take", take_batch, key: :ignored)
+    group.change("POST /partners/:partner/batches/:batch/settle", settle)
   })
 
   // A reason's 100 characters can take 12 bytes each as JSON's escapes.
-  router.with(http.Options { ..access.open_to_partners, max_body: 2 << 20 }, group => {
+  router.with(http.Options { ..checking, max_body: 2 << 20 }, group => {
     group.change("POST /partners/:partner/batches/:batch/rejections", reject)
   })
 
   router.with(access.open_to_partners, group => {
     group.query("GET /partners/:partner/batches/:batch/rejections", list_rejections)
-    group.change("POST /partners/:partner/batches/:batch/settle", settle)
   })
 }
 
@@ -64,7 +65,9 @@ fn reject(payer: Payer, edit tx: Tx, batch: Int, sent: Rejecting) -> Batch {
     last exports.fetch(batch: changed) returned found and found.report.passed
   }
 
-  batch_store.reject(edit tx, payer, batch, sent.reference, sent.rejections)
+  batch_store.lock_taken(edit tx, payer, batch, sent.reference)
+  records = exports.fetch(edit tx, payer.partner, batch).records()
+  batch_store.reject(edit tx, payer, batch, sent.reference, sent.rejections, records)
   batches.find_batch(edit tx, payer.partner, batch)
 }
 
@@ -103,6 +106,8 @@ fn settle(payer: Payer, edit tx: Tx, batch: Int, sent: Settling) -> Batch {
     ) returned _
   }
 
+  batch_store.lock_taken(edit tx, payer, batch, sent.reference)
+  exports.fetch(edit tx, payer.partner, batch).check_passed()
   batch_store.settle(edit tx, payer, batch, sent.reference, sent.paid_count, sent.paid_total_cents)
   batches.find_batch(edit tx, payer.partner, batch)
 }
