@@ -1476,6 +1476,7 @@ test "a damaged batch can't be rejected from or settled until it's put back" {
     expect refusal(reject(bank, batch, [(1, "closed")], "run-2")) == (409, "taken")
     expect refusal(settle(bank, batch, 2, 1200, "run-2")) == (409, "taken")
     expect bank.get(batch).body == taken and pages(bank, "{batch}/rejections") == [[]]
+    expect problems(bank, batch) == `["total_differs","seal_differs"]`
 
     forge_first("Ann", 500)
     expect rejected_figures(reject(retrying, batch, [(1, "closed")])) == (1, 500)
@@ -1524,6 +1525,33 @@ test "a rejection never records a payment that's forged while it runs" {
     }
 
     expect outcomes.size == 2
+  })
+}
+
+// ## After a failed check
+
+fn problems(client: TestClient, batch: Str) -> Text {
+  client.get("{batch}/report").json_at("report.problems")
+}
+
+test "a refused take shows in the report and withholds the file, with no restart" {
+  with_small_batch(1, (_, bank, batch, hash) => {
+    forge_first("Eve", 500)
+    expect refusal(take_batch(bank, batch, hash)) == (409, "check_failed")
+    expect problems(bank, batch) == `["seal_differs"]`
+    expect_withheld(bank, batch, [hash])
+
+    forge_first("Ann", 500)
+    expect take_batch(bank, batch, hash).status() == 200
+  })
+}
+
+test "a refused seal shows in the report too" {
+  with_small_batch(0, (admin, bank, batch, hash) => {
+    forge_first("Ann", 600)
+    expect refusal(seal(admin, batch, hash)) == (409, "check_failed")
+    expect problems(bank, batch) == `["total_differs"]`
+    expect_withheld(bank, batch, [hash])
   })
 }
 
