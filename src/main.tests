@@ -1555,6 +1555,57 @@ test "a refused seal shows in the report too" {
   })
 }
 
+// Each of these runs the check, on a batch that's had that many of a seal and a take.
+table Checking | steps: Int {
+  seal         | 0
+  first_take   | 1
+  retake       | 2
+  reject       | 2
+  settle       | 2
+}
+
+fn Checking.send(self, admin: TestClient, bank: TestClient, batch: Str, hash: Str) -> Reply {
+  match self {
+    :seal => seal(admin, batch, hash)
+    :first_take | :retake => take_batch(bank, batch, hash)
+    :reject => reject(bank, batch, [(1, "closed")])
+    :settle => settle(bank, batch, 2, 1200)
+  }
+}
+
+test "whichever request checks a batch, its report and its file then follow what that found" {
+  set_time_limit(2m)
+  (checking, has_key) = (each(Checking.all), each(false, true))
+  with_small_batch(checking.steps, (admin, bank, batch, hash) => {
+    clients = [admin, bank].map(client => if has_key {
+      client.with_header("idempotency-key", "k")
+    } else {
+      client
+    })
+
+    // This one's cached file stays, as its forgery shows.
+    other = add_batch(admin, "/partners/1")
+    _ = add_payments(admin, other, [payment("Cy", 1), payment("Di", 2)])
+    _ = admin.delete("{other}/payments/1")
+    cached = records(bank, other)
+    tamper_with_triggers_off(["update payment set payee = 'Eve' where batch_id = 2"])
+
+    for cents in [600, 800, 600] {
+      forge_first("Eve", cents)
+      before = all_rows()
+      expect refusal(checking.send(clients[0], clients[1], batch, hash)) == (409, "check_failed")
+      expect all_rows() == before
+      expect bank.get("{batch}/report").int_at("report.decoded_total_cents") == cents + 700
+      expect_withheld(bank, batch, [hash])
+    }
+
+    forge_first("Ann", 500)
+    expect checking.send(clients[0], clients[1], batch, hash).status() == 200
+    expect records(bank, batch) == ["Ann 500 2027-03-01", "Bo 700 2027-03-01"]
+    expect records(bank, other) == cached
+  })
+}
+
 // ## Another program's settings
 
 // Like `is_saved`, for a program that then blanks the setting where server/db_rules keeps its
