@@ -23,6 +23,7 @@
 17. A rename changes nothing of a payment but its payee, and nothing of another partner's.
 18. A rename happens whole or not at all, covers the payments that have the old name at one moment, and counts exactly what it changed.
 19. No request rejects or settles anything from a batch that fails its check.
+20. Once a copy of the server has answered `check_failed`, its report shows the problem and it withholds the file, with no restart.
 
 ## Other rules
 - A partner may still fetch a batch once it's sealed, taken or settled, with any of its keys.
@@ -52,7 +53,7 @@
 - A batch fails its check if its rows disagree with its count or total, as they may if they were changed with the database's triggers off, or before rule 8 was enforced. No route repairs that, since the service can't know which is right. It's offered again as soon as it's mended, which has to be done in one transaction.
 - An open batch never has a `sealed_sha256`. The database refuses that even with its triggers off.
 - No program can truncate the payments, even if no batch is sealed. It has to delete them. Nor can it truncate the rejections.
-- A cached file is also dropped when its batch is sealed, after a day, at a restart, or to make room.
+- A cached file is also dropped when its batch is sealed, after a day, at a restart, or to make room. A copy that has refused a step with `check_failed` builds that batch's file afresh at every fetch, until one of its payments is edited or the copy restarts.
 - A partner's key works until it's revoked, even if the admin who issued it changes their password. It gets 404 for another partner's batches, and 401 on an operator's routes.
 - An empty ADMIN_ROLE counts as not set, as with the other settings, and one such as `2.0` counts as a whole number. A bad one stops the server even if no admin is being added.
 - An operator who forgets their password is removed and added again.

@@ -93,7 +93,7 @@ A list of partners, batches, payments or rejections takes `limit`, and `after` w
 
 A report has `passed`, the stored and the decoded count and total, the file's size and SHA-256, and a list of `problems`: `unreadable`, `header_differs`, `records_differ`, `count_differs`, `total_differs` or `seal_differs`.
 
-`seal_differs` comes last, and means that a sealed batch's file would no longer have its `sealed_sha256`. The file is withheld, and the report's figures are those of the rows as they now are. Once the rows are put back it's offered again, after a restart at the latest. This has two limits:
+`seal_differs` comes last, and means that a sealed batch's file would no longer have its `sealed_sha256`. The file is withheld, and the report's figures are those of the rows as they now are. Once the rows are put back it's offered again, after a restart at the latest, and at once by a copy that has refused a step for it. This has two limits:
 - A batch that another program sealed, or that was sealed before hashes were kept, shows null and is checked only against its count and total.
 - Someone who can change the kept hash too isn't caught. A partner can compare it with the hash that it first saw.
 
@@ -131,7 +131,7 @@ The proofs cover this program's own code, for every input. **They stop at the da
 - A settlement succeeds just if the batch is taken under that reference, and the paid and the rejected figures add up exactly to its count and total.
 
 **Proved of the routes** (src/batches.stet, src/settlement.stet, src/access.stet, src/main.stet):
-- A seal or a take goes ahead only if the batch's report, fetched after it's locked, passes and has the hash that was sent. No other route seals or takes. That this report is made afresh, and that a seal saves its hash, are only tested.
+- A seal, a take, a rejection or a settlement goes ahead only if a report that's made afresh, after the batch is locked, passes. For a seal or a take, it also has the hash that was sent. No other route takes those steps. That a seal saves its hash, and that a rejection's amounts are those of the file that passed, are only tested.
 - A partner's key is let in only if its partner is the one in the path, and only a key may take, reject or settle. Finding a key's partner, and that each query keeps to that partner's rows, are only tested.
 - No code calls the library's function that changes a role, and no route calls those that add an admin. That an account is added with the right role, and who can remove whom, are only tested.
 - No sum can overflow and no index can be out of range, apart from taking one off a batch's count of payments. Three things are checked on every call instead: that a new payment's number fits, that a rejected position has its payment, and that the rejected count fits.
@@ -144,14 +144,15 @@ The proofs cover this program's own code, for every input. **They stop at the da
 - It refuses to grow a batch past 100,000 payments, and keeps a batch's next number above all that it has had.
 - Each call that works on batches as an operator is checked not to come from a partner's key, whatever its route's options say (src/access.stet).
 
-The database's checks are triggers (src/database.stet), and so is what tells the cache of a change. They cover every route and every other program, whatever settings an ordinary role gives its session. They don't cover one that turns triggers off, alters the tables or creates things in their schema. One that writes to `movement` itself can leave an open batch not adding up. After such a change, restart each copy of the server, so that it checks its files again. Until then, a copy may go on giving the file that it has cached. The check finds any change to the file of a batch that has a `sealed_sha256`. In any other it finds a wrong count or total, but not a changed payee or date, or amounts that still add up.
+The database's checks are triggers (src/database.stet), and so is what tells the cache of a change. They cover every route and every other program, whatever settings an ordinary role gives its session. They don't cover one that turns triggers off, alters the tables or creates things in their schema. One that writes to `movement` itself can leave an open batch not adding up. After such a change, restart each copy of the server, so that it checks its files again. Until then, a copy may go on giving the file that it has cached, unless it has refused a step on that batch with `check_failed`. The check finds any change to the file of a batch that has a `sealed_sha256`. In any other it finds a wrong count or total, but not a changed payee or date, or amounts that still add up.
 
 **Only tested:**
 - That the bytes are in the format above, by hand and by a separate decoder.
 - That valid edits and steps are accepted, and that the state, the file, the report and the pages of payments and rejections then match a plain list.
-- That a rename changes just the matching payees of that partner's open batches, whole or not at all, and counts exactly those.
+- That a rename changes just the matching payees of that partner's open batches, as they were at one moment, whole or not at all, and counts exactly those.
+- That an import doesn't hold up a rename, and nor does a long history. test/busy_rename.py and slow/long_history.py time these at full size. The scripts need `psql`, and those in slow/ are run by hand.
 - That the list of batches has just those in the state that's asked for.
-- That the cache is used, and is never stale, even after another program's edit.
+- That the cache is used, and is never stale, even after another program's edit, and that a refused step shows in the report and withholds the file.
 - That the triggers refuse what they should, and nothing else, whatever a session's settings, and that an older database upgrades.
 - That a partner reaches only its own batches and edits none, and that its replies don't depend on another's batch, apart from the ids of later batches (NOTES.md).
 - Edits, renames, fetches, seals and the later steps that happen at once, and retries. test/two_copies.py does these across two copies of the built server.

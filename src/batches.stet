@@ -80,9 +80,12 @@ data Reviewed is Json { sha256: Text }
 fn seal(operator: Operator, edit tx: Tx, batch: Int, reviewed: Reviewed) -> Batch {
   // A batch is sealed only if, as read under its lock, it passes and has the reviewed hash. That's
   // the hash that it keeps.
-  claim before exports.fetch(_, _, fetched) { batch_store.lock_open(batch: fetched) returned _ }
+  claim before exports.check_afresh(_, _, fetched) {
+    batch_store.lock_open(batch: fetched) returned _
+  }
+
   claim before batch_store.seal(_, _, sealed, kept) {
-    last exports.fetch(batch: batch) returned found
+    last exports.check_afresh(batch: batch) returned found
       and found.report.passed
       and found.report.sha256 == reviewed.sha256
       and sealed == batch
@@ -92,9 +95,7 @@ fn seal(operator: Operator, edit tx: Tx, batch: Int, reviewed: Reviewed) -> Batc
   claim if succeeds { batch_store.seal returned _ }
 
   batch_store.lock_open(edit tx, operator, batch)
-
-  // In a change, the export is built afresh and not taken from the cache.
-  export = exports.fetch(edit tx, operator.partner, batch)
+  export = exports.check_afresh(edit tx, operator.partner, batch)
   export.check_hash(reviewed.sha256)
   batch_store.seal(edit tx, operator, batch, export.report.sha256)
   find_batch(edit tx, operator.partner, batch)

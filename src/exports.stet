@@ -1,4 +1,5 @@
 // The routes for a batch's file and its verification report, which are built together and cached.
+// The check that comes before a step is here too.
 import error
 import json { Json }
 import sql { Row }
@@ -69,6 +70,25 @@ fn Edition.build(self, partner: PartnerRows, edit tx: Tx) -> Export {
   })
 }
 
+// A write with the triggers off keeps the batch's version, and so its cached export. These are the
+// versions at which this copy has refused a step, and whose exports it no longer takes from there.
+// They're random, so partners can share the set.
+pub type DoubtedVersions { versions: Set<Text> = Set() }
+
+pub fn DoubtedVersions.new() -> DoubtedVersions { DoubtedVersions {} }
+fn DoubtedVersions.add(edit self, version: Str) { @versions.add(version) }
+fn DoubtedVersions.has(self, version: Str) -> Bool { @versions.has(version) }
+
+pub locked port Doubts = DoubtedVersions { add, has }
+
+// Call this with each failure before it's sent. A change can't do it, since it may only write to
+// its transaction, which the refusal rolls back.
+pub fn note_failure(failure: error.Error) {
+  if failure.client_code() == "check_failed" and not failure.subject.is_empty() {
+    Doubts.add(failure.subject)
+  }
+}
+
 data Current is Row { edition: Edition, is_sealed: Bool, state: State }
 
 // A batch's export, and how far the batch has got. That's read at each fetch, and never cached.
@@ -80,42 +100,68 @@ pub type Fetched {
 }
   claim (@file is not none) == (@report.passed and @state != :withdrawn)
 
-pub fn fetch(edit tx: Tx, partner: PartnerRows, batch: Int) -> Fetched {
+fn find_current(edit tx: Tx, partner: PartnerRows, batch: Int) -> Current {
+  rows = access.batches(partner)
+  error.found(tx.one<Current>("select *, {states.column} from {rows} where id = {batch}"))
+}
+
+fn Current.with_export(self, export: Export) -> Fetched {
+  Fetched {
+    report: export.report,
+    file: if @state == :withdrawn { none } else { export.file },
+    is_sealed: @is_sealed,
+    state: @state,
+  }
+}
+
+fn fetch(edit tx: Tx, partner: PartnerRows, batch: Int) -> Fetched {
   claim if succeeds {
     last Tx.one<Current> returned some(row)
       and result.state == row.state
       and result.is_sealed == row.is_sealed
   }
 
-  rows = access.batches(partner)
-  current = error.found(tx.one<Current>("select *, {states.column} from {rows} where id = {batch}"))
-  export = cached.get(edit tx, partner, current.edition)
-  Fetched {
-    report: export.report,
-    file: if current.state == :withdrawn { none } else { export.file },
-    is_sealed: current.is_sealed,
-    state: current.state,
+  current = find_current(edit tx, partner, batch)
+  export = if Doubts.has(current.edition.payments_version) {
+    current.edition.build(partner, edit tx)
+  } else {
+    cached.get(edit tx, partner, current.edition)
   }
+
+  current.with_export(export)
 }
 
-// Returns the file's records, or fails if it's withheld.
-pub fn Fetched.records(self) -> List<Payment> {
-  file = @file else fail check_failed()
-  (batch_file.decode(file) else panic("a file that has passed can be read")).payments
+// ## The check before a step
+
+// Fails unless the batch's rows pass as they now are.
+pub fn check_afresh(edit tx: Tx, partner: PartnerRows, batch: Int) -> Fetched {
+  claim if succeeds {
+    last verification.export returned made and result.report == made.report and made.report.passed
+  }
+
+  current = find_current(edit tx, partner, batch)
+  export = current.edition.build(partner, edit tx)
+
+  // The subject is for `note_failure`, and isn't sent.
+  if not export.report.passed {
+    fail error.with_subject(check_failed(), current.edition.payments_version)
+  }
+
+  current.with_export(export)
 }
 
-pub fn Fetched.check_passed(self) {
-  if not @report.passed { fail check_failed() }
-}
-
-// Fails unless the batch passes its check, and its file is the one that the caller has seen.
+// Fails unless the batch's file is the one that the caller has seen.
 pub fn Fetched.check_hash(self, sha256: Str) {
-  claim succeeds == (@report.passed and @report.sha256 == sha256)
+  claim succeeds == (@report.sha256 == sha256)
 
-  @check_passed()
   if @report.sha256 != sha256 {
     fail error.conflict("That isn't the hash of the batch's current file.", code: "file_changed")
   }
+}
+
+pub fn Fetched.records(self) -> List<Payment> {
+  file = @file else panic("the batch has passed, and isn't withdrawn")
+  (batch_file.decode(file) else panic("a file that has passed can be read")).payments
 }
 
 // ## The routes

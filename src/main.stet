@@ -2,6 +2,7 @@
 // of copies can share the database. NOTES.md lists the rules that must always hold.
 
 import cores
+import error
 import settings
 import system
 import server/account
@@ -16,7 +17,7 @@ import ./batch_store
 import ./batches
 import ./database
 import ./edits
-import ./exports
+import ./exports { Doubts, DoubtedVersions }
 import ./operators
 import ./partner_keys
 import ./partners
@@ -52,6 +53,11 @@ fn add_routes(edit router: http.Router<Text>) {
   router.health("/healthz", () => true)
 }
 
+fn answer_failure(request: http.Request, failure: error.Error) -> http.Response {
+  exports.note_failure(failure)
+  http.json_errors(request, failure)
+}
+
 // HOSTS lists the names that the server answers to, and DATABASE_URL names the database.
 fn main() {
   system.private_file_modes()
@@ -74,9 +80,11 @@ fn main() {
     members.add_admin_from_env("ADMIN_NAME", "ADMIN_PASSWORD", access.accounts, admin_role)
   }
 
-  cores.each(config.core_count(port), _ => {
-    with Db = opened, session.Sessions = session_sql.in_db() {
-      http.serve(host, port, http_config, access.sign_in, http.json_errors, add_routes)
-    }
-  })
+  with Doubts = DoubtedVersions() {
+    cores.each(config.core_count(port), _ => {
+      with Db = opened, session.Sessions = session_sql.in_db() {
+        http.serve(host, port, http_config, access.sign_in, answer_failure, add_routes)
+      }
+    })
+  }
 }

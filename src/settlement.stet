@@ -36,9 +36,12 @@ data Taking is Json { sha256: Text, reference: Label }
 fn take_batch(payer: Payer, edit tx: Tx, batch: Int, taking: Taking) -> Batch {
   // A take or its retry succeeds only if the batch, as read under its lock, passes and has the hash
   // that the partner sent.
-  claim before exports.fetch(_, _, fetched) { batch_store.lock_takeable(batch: fetched) returned _ }
+  claim before exports.check_afresh(_, _, fetched) {
+    batch_store.lock_takeable(batch: fetched) returned _
+  }
+
   claim before batch_store.take_for(_, _, taken, kept) {
-    last exports.fetch(batch: batch) returned found
+    last exports.check_afresh(batch: batch) returned found
       and found.report.passed
       and found.report.sha256 == taking.sha256
       and taken == batch
@@ -48,9 +51,7 @@ fn take_batch(payer: Payer, edit tx: Tx, batch: Int, taking: Taking) -> Batch {
   claim if succeeds { batch_store.take_for returned _ }
 
   batch_store.lock_takeable(edit tx, payer, batch, taking.reference)
-
-  // In a change, the export is built afresh and not taken from the cache.
-  exports.fetch(edit tx, payer.partner, batch).check_hash(taking.sha256)
+  exports.check_afresh(edit tx, payer.partner, batch).check_hash(taking.sha256)
   batch_store.take_for(edit tx, payer, batch, taking.reference)
   batches.find_batch(edit tx, payer.partner, batch)
 }
@@ -60,13 +61,16 @@ data Rejecting is Json { reference: Label, rejections: SentRejections }
 
 fn reject(payer: Payer, edit tx: Tx, batch: Int, sent: Rejecting) -> Batch {
   // Payments are rejected only from a batch that, as read under its lock, passes.
-  claim before exports.fetch(_, _, fetched) { batch_store.lock_taken(batch: fetched) returned _ }
+  claim before exports.check_afresh(_, _, fetched) {
+    batch_store.lock_taken(batch: fetched) returned _
+  }
+
   claim before batch_store.reject(batch: changed) {
-    last exports.fetch(batch: changed) returned found and found.report.passed
+    last exports.check_afresh(batch: changed) returned found and found.report.passed
   }
 
   batch_store.lock_taken(edit tx, payer, batch, sent.reference)
-  records = exports.fetch(edit tx, payer.partner, batch).records()
+  records = exports.check_afresh(edit tx, payer.partner, batch).records()
   batch_store.reject(edit tx, payer, batch, sent.reference, sent.rejections, records)
   batches.find_batch(edit tx, payer.partner, batch)
 }
@@ -94,9 +98,12 @@ data Settling is Json { reference: Label, paid_count: Int, paid_total_cents: Int
 
 fn settle(payer: Payer, edit tx: Tx, batch: Int, sent: Settling) -> Batch {
   // A batch is settled only if, as read under its lock, it passes.
-  claim before exports.fetch(_, _, fetched) { batch_store.lock_taken(batch: fetched) returned _ }
+  claim before exports.check_afresh(_, _, fetched) {
+    batch_store.lock_taken(batch: fetched) returned _
+  }
+
   claim before batch_store.settle(batch: changed) {
-    last exports.fetch(batch: changed) returned found and found.report.passed
+    last exports.check_afresh(batch: changed) returned found and found.report.passed
   }
 
   // The figures that are checked are the ones that the partner sent.
@@ -107,7 +114,7 @@ fn settle(payer: Payer, edit tx: Tx, batch: Int, sent: Settling) -> Batch {
   }
 
   batch_store.lock_taken(edit tx, payer, batch, sent.reference)
-  exports.fetch(edit tx, payer.partner, batch).check_passed()
+  _ = exports.check_afresh(edit tx, payer.partner, batch)
   batch_store.settle(edit tx, payer, batch, sent.reference, sent.paid_count, sent.paid_total_cents)
   batches.find_batch(edit tx, payer.partner, batch)
 }
