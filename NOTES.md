@@ -1,7 +1,7 @@
 # Notes
 
 ## Open questions
-- What should a rename do about a batch that's sealed, taken, settled or withdrawn? The ticket says "all of that partner's batches", but rule 6 forbids changing those. A rename passes over them, and its reply doesn't mention them, so a sealed batch can still be paid under the old name. Refusing the whole request instead would mean that nobody who had once been paid could ever be renamed.
+None.
 
 ## Rules that must always hold
 1. An amount is read back as it was written, whatever 64-bit number it is.

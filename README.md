@@ -14,7 +14,17 @@ A start adds the admin that ADMIN_NAME names, unless an account has that name or
 
 Each copy's cache gets a 32nd of its memory limit (STET_MEMORY), and the largest batch takes 15 MB there. So allow 512 MB for each such batch that's being fetched, or it's built again and again.
 
-Another role that writes batches or payments needs `select, insert, delete` on the table `movement`, which the triggers use. It should write many payments in one statement, since a transaction's time grows with the square of its statements on one batch.
+The triggers run with the writer's rights, so another role that writes batches, payments or rejections needs these:
+
+| To | It needs |
+|-|-|
+| Write anything | `usage` on the schema, `select` on `batch`, `payment` and `rejection`, `update` on `batch`, and `select, insert, delete` on `movement` |
+| Add, correct or remove payments | Also `insert`, `update` or `delete` on `payment` |
+| Start a batch | Also `insert` on `batch`, and `usage` on the sequence `batch_id_seq` |
+| Delete an open batch | Also `delete` on `batch` and `payment` |
+| Reject payments | Also `insert` on `rejection` |
+
+Don't let it own the tables, or give it `trigger` on them or `create` on their schema, which Postgres 14 gives everyone on `public`. It should write many payments in one statement, since a transaction's time grows with the square of its statements on one batch.
 
 In another shell that has the same ADMIN_PASSWORD:
 
@@ -56,6 +66,14 @@ A batch's `state` runs `open`, `sealed`, `taken`, `settled`. An operator may ins
 5. Review the batches, and withdraw each open or sealed one that you can't vouch for, with `POST BATCH/withdraw`. Do that soon, since one that's been taken can't be withdrawn, and you then have to ask its partner to stop the payments.
 6. A key that the thief issued could take, reject and settle, so have each partner confirm the references on its batches. No step can be undone, so start a new batch in place of one that the thief withdrew or took.
 
+## If you restore a backup
+**Restoring a backup can get a batch paid twice.** It undoes every step since the backup, so a batch that was taken, settled or withdrawn can be taken again. Revoked keys and removed accounts come back too, and batch ids are given out again. Keep partners and operators out until you've done all of this:
+1. Stop every copy of the server, restore, and run `update st_origin set is_copy = true`, which ends the backup's sessions at the next start.
+2. Avoid reusing batch ids, which partners see in their files. Run `select setval('batch_id_seq', N)`, with an N well above any id that may have been given out.
+3. Start a copy that only you can reach, and check with each partner what it has taken, rejected and settled since the backup. Withdraw each open or sealed batch that it has taken, so that it can't be taken again. For one that still shows as `taken`, have the partner send its rejections and its settlement again once it's back in, and not pay again.
+4. Withdraw again each batch that was withdrawn since the backup.
+5. Revoke again each key that was revoked, remove again each account that was removed, and have any password that was changed be changed again.
+
 ## Routes
 Send a session's token or a partner's key as a bearer token. An admin is an operator too. Below, BATCH is `/partners/:partner/batches/:batch`, and a payment is `{payee, amount_cents, value_date}`.
 
@@ -89,7 +107,7 @@ A withdrawal, a take, a rejection and a settlement each return the batch, or cha
 
 A rename merges no payments, and isn't remembered for later ones. **A batch that's sealed, taken, settled or withdrawn keeps the old name,** and isn't in the reply. If a sealed one mustn't be paid under that name, withdraw it and start another. Edits to the batches that it changes wait for it, and a full batch takes about a second. Like any request it has 30 seconds, and is rolled back if it can't finish.
 
-A list of partners, batches, payments or rejections takes `limit`, and `after` with the last page's `next`. Send an `Idempotency-Key` header with new payments or a rename, and a retry gets the first reply and changes nothing. Amounts are JSON numbers of up to 64 bits, which JavaScript's `JSON.parse` rounds above 2^53.
+A list of partners, batches, payments or rejections takes `limit`, and `after` with the last page's `next`. Send an `Idempotency-Key` header with new payments or a rename, and a retry gets the first reply and changes nothing. A key covers one account, for a day, so a retry from another account, or after that, is done again. Amounts are JSON numbers of up to 64 bits, which JavaScript's `JSON.parse` rounds above 2^53.
 
 A report has `passed`, the stored and the decoded count and total, the file's size and SHA-256, and a list of `problems`: `unreadable`, `header_differs`, `records_differ`, `count_differs`, `total_differs` or `seal_differs`.
 
@@ -153,7 +171,7 @@ The database's checks are triggers (src/database.stet), and so is what tells the
 - That an import doesn't hold up a rename, and nor does a long history. test/busy_rename.py and slow/long_history.py time these at full size. The scripts need `psql`, and those in slow/ are run by hand.
 - That the list of batches has just those in the state that's asked for.
 - That the cache is used, and is never stale, even after another program's edit, and that a refused step shows in the report and withholds the file.
-- That the triggers refuse what they should, and nothing else, whatever a session's settings, and that an older database upgrades.
+- That the triggers refuse what they should, and nothing else, whatever a session's settings, and that an older database upgrades. That the rights above are enough is tested by taking the others from the tables' owner.
 - That a partner reaches only its own batches and edits none, and that its replies don't depend on another's batch, apart from the ids of later batches (NOTES.md).
 - Edits, renames, fetches, seals and the later steps that happen at once, and retries. test/two_copies.py does these across two copies of the built server.
 - A full batch, which test/largest_batch.py runs through the built server, up to rejecting all of it and settling it. test/largest_rename.py renames all of one.

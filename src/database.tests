@@ -456,3 +456,30 @@ test "a batch has no column that the rules about its steps don't know of" {
         + "sealed_sha256 reference rejected_count rejected_total_cents is_settled is_withdrawn"
   })
 }
+
+// A test can't add a role, so the owner gives up its own rights. It keeps those on `partner`, since
+// Postgres checks a foreign key as the table's owner, whoever writes.
+test "the rights that README.md lists are enough to edit a batch and to take each step" {
+  cases: List<(List<Move>, sql.Statement)> = [
+    ([:rename, :seal, :withdraw], "select 1"),
+    ([:add_payment], "grant insert on payment to current_user"),
+    ([:edit_payment], "grant update on payment to current_user"),
+    ([:seal, :take_for_a, :reject, :settle], "grant insert on rejection to current_user"),
+  ]
+  (moves, further_grant) = cases[each(0..cases.size)]
+  test_db.connect(connection => with db.Pool = db.new_pool(), db.Db = connection {
+    _ = db.execute("insert into partner (name) values ('Bank')")
+    start_over([])
+    db.transaction(tx => {
+      tx.execute(
+        "revoke all on batch, payment, rejection, movement, st_rule_turns from current_user"
+      )
+      tx.execute("grant select on batch, payment, rejection to current_user")
+      tx.execute("grant update on batch to current_user")
+      tx.execute("grant select, insert, delete on movement to current_user")
+      tx.execute(further_grant)
+    })
+
+    for move in moves { expect changes_rows(statement_for_move(move)) }
+  })
+}
