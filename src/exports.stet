@@ -136,7 +136,11 @@ fn fetch(edit tx: Tx, partner: PartnerRows, batch: Int) -> Fetched {
 // Fails unless the batch's rows pass as they now are.
 pub fn check_afresh(edit tx: Tx, partner: PartnerRows, batch: Int) -> Fetched {
   claim if succeeds {
-    last verification.export returned made and result.report == made.report and made.report.passed
+    last find_current(batch: batch) returned row
+      and last Edition.build(built, _, _) returned made
+      and built == row.edition
+      and result.report == made.report
+      and made.report.passed
   }
 
   current = find_current(edit tx, partner, batch)
