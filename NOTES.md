@@ -1,7 +1,7 @@
 # Notes
 
 ## Open questions
-None.
+- Should the database also stop another program from rejecting or settling a batch that fails its check? The ticket says that nothing is rejected or settled from one, and its cases are all requests. The routes refuse. Another program's step, like its take, is held only to the batch's state, since a trigger would have to encode the file to check its hash.
 
 ## Rules that must always hold
 1. An amount is read back as it was written, whatever 64-bit number it is.
@@ -38,7 +38,7 @@ None.
 - A value date is in the years 1 to 9999. It may be in the past, or before the previous payment's.
 - Payments are in the order that they were added. A correction keeps its payment's place and number, and a removed payment's number isn't used again. Of two corrections to one payment, the later wins.
 - A rename covers the batches that are open at its moment, even one that fails its check. An edit or a seal that's sent at the same time comes wholly before it or wholly after.
-- A rename doesn't wait for an import to end. If the batches that it finds change before it can lock them, ten times running, then the partner's new batches wait until it's done.
+- A rename doesn't wait for an import to end. If the batches that it finds change before it can lock them, ten times running, then the partner's new batches wait until it's done. Another program that edits one of those and then starts a batch, in one transaction, may then get a deadlock and have to retry.
 - A partner sees a batch as soon as it's started, and can download it until it's withdrawn. Only a take gives it the right to pay.
 - A reference is compared exactly, with its case and spaces, and may be used for several batches. Neither it nor a reason may have a NUL (400).
 - A take ignores `Idempotency-Key`, so a retry is always checked afresh, and gets 409 `settled` once the batch is. The other steps honor the header, as edits do.
