@@ -162,6 +162,8 @@ The proofs cover this program's own code, for every input. **They stop at the da
 - It refuses to grow a batch past 100,000 payments, and keeps a batch's next number above all that it has had.
 - Each call that works on batches as an operator is checked not to come from a partner's key, whatever its route's options say (src/access.stet).
 
+**The database doesn't run the check when another program takes a step.** Such a seal, take, rejection or settlement goes ahead if the batch's state allows it, even on a batch that fails its check.
+
 The database's checks are triggers (src/database.stet), and so is what tells the cache of a change. They cover every route and every other program, whatever settings an ordinary role gives its session. They don't cover one that turns triggers off, alters the tables or creates things in their schema. One that writes to `movement` itself can leave an open batch not adding up. After such a change, restart each copy of the server, so that it checks its files again. Until then, a copy may go on giving the file that it has cached, unless it has refused a step on that batch with `check_failed`. The check finds any change to the file of a batch that has a `sealed_sha256`. In any other it finds a wrong count or total, but not a changed payee or date, or amounts that still add up.
 
 **Only tested:**
