@@ -8,7 +8,20 @@ import ./edits
 
 with fake_net.Network = test_db.network(),
   Net = fake_net.FakeNet {},
-  test_db.TestDb = test_db.new(Migrations.steps)
+  test_db.TestDb = test_db.new(Migrations.steps),
+  db.Pool = db.new_pool(),
+  db.Db = test_db.of_scene()
+
+// Runs the scene on a new database, which has one partner. A closure takes its providers from where
+// it is written, so the scene gets its connection from the `with` above and not from here.
+fn with_database(scene: fn()) {
+  test_db.connect(_ => {
+    _ = db.execute("insert into partner (name) values ('Bank')")
+    scene()
+  })
+}
+
+// ## Edits to an open batch
 
 // Most of these move one side of a batch without the other. Some undo what others do.
 type Write =
@@ -94,9 +107,8 @@ fn commits(writes: [Write]) -> Bool {
 }
 
 test "two writes commit together exactly when they leave every batch adding up" {
-  test_db.connect(connection => with db.Pool = db.new_pool(), db.Db = connection {
+  with_database(() => {
     _ = db.execute("create sequence numbers")
-    _ = db.execute("insert into partner (name) values ('Bank')")
     for first in Write.all {
       for second in Write.all {
         db.transaction(tx => reset(edit tx))
@@ -111,9 +123,8 @@ test "two writes commit together exactly when they leave every batch adding up" 
 
 // A route numbers new payments from `last_number`, so that has to cover every number ever used.
 test "whatever is written, a batch's next number is above all that it has had" {
-  test_db.connect(connection => with db.Pool = db.new_pool(), db.Db = connection {
+  with_database(() => {
     _ = db.execute("create sequence numbers")
-    _ = db.execute("insert into partner (name) values ('Bank')")
     _ = db.execute("create table used (batch_id bigint, number bigint)")
     for first in Write.all {
       for second in Write.all {
@@ -164,8 +175,7 @@ fn grow(edit tx: Tx, growth: Growth) {
 test "however a batch grows, it may reach the routes' limit and may not pass it" {
   set_time_limit(2m)
   (growth, room) = (each(Growth.all), each(1, 0))
-  test_db.connect(connection => with db.Pool = db.new_pool(), db.Db = connection {
-    _ = db.execute("insert into partner (name) values ('Bank')")
+  with_database(() => {
     _ = db.execute("""
       with started as (
         insert into batch (id, partner_id, name, payment_count)
@@ -186,8 +196,7 @@ test "however a batch grows, it may reach the routes' limit and may not pass it"
 
 test "a batch that was over the limit before the database had it may shrink, and may not grow" {
   set_time_limit(2m)
-  test_db.connect(connection => with db.Pool = db.new_pool(), db.Db = connection {
-    _ = db.execute("insert into partner (name) values ('Bank')")
+  with_database(() => {
     _ = db.execute("alter table batch disable trigger user")
     _ = db.execute("insert into batch (partner_id, name, payment_count) values (1, 'A', 100002)")
     _ = db.execute("alter table batch enable trigger user")
@@ -375,8 +384,7 @@ test "in each state, and whatever its settings, a program can make just the move
     ([:withdraw], []),
     ([:seal, :withdraw], []),
   ]
-  test_db.connect(connection => with db.Pool = db.new_pool(), db.Db = connection {
-    _ = db.execute("insert into partner (name) values ('Bank')")
+  with_database(() => {
     if meddling == :use_decoys { add_decoys() }
     for (steps, allowed) in cases {
       start_over(steps)
@@ -391,8 +399,7 @@ test "in each state, and whatever its settings, a program can make just the move
 
 // Each of these differs from the one true rejection in a single place, or in none.
 test "a rejection is saved only if it's a record of the file, and is counted exactly" {
-  test_db.connect(connection => with db.Pool = db.new_pool(), db.Db = connection {
-    _ = db.execute("insert into partner (name) values ('Bank')")
+  with_database(() => {
     for wrong in 0..=8 {
       start_over([:seal, :take_for_a])
       off = List.filled_by(8, i => if i == wrong { 1 } else { 0 })
@@ -410,8 +417,7 @@ test "a rejection is saved only if it's a record of the file, and is counted exa
 }
 
 test "a rejection can't be left uncounted, nor a batch start with some counted" {
-  test_db.connect(connection => with db.Pool = db.new_pool(), db.Db = connection {
-    _ = db.execute("insert into partner (name) values ('Bank')")
+  with_database(() => {
     for steps in 0..=3 {
       start_over([Move.seal, :take_for_a, :settle][..steps])
       expect not changes_rows(
@@ -428,8 +434,8 @@ test "a rejection can't be left uncounted, nor a batch start with some counted" 
 
 // These have to be tried on an empty batch, where no payment's foreign key gets in the way.
 test "a sealed or withdrawn batch can't be moved or deleted, even along with a step" {
-  test_db.connect(connection => with db.Pool = db.new_pool(), db.Db = connection {
-    _ = db.execute("insert into partner (name) values ('Bank'), ('Other')")
+  with_database(() => {
+    _ = db.execute("insert into partner (name) values ('Other')")
     _ = db.execute("""
       insert into batch (id, partner_id, name, is_sealed, is_withdrawn)
       values (1, 1, 'Sealed', true, false), (2, 1, 'Withdrawn', false, true)
@@ -446,7 +452,7 @@ test "a sealed or withdrawn batch can't be moved or deleted, even along with a s
 
 // A column that's added later is final at the seal only if a rule lists it.
 test "a batch has no column that the rules about its steps don't know of" {
-  test_db.connect(connection => with db.Pool = db.new_pool(), db.Db = connection {
+  with_database(() => {
     columns = db.all<Text>("""
       select column_name::text from information_schema.columns
       where table_name = 'batch' order by ordinal_position
@@ -467,8 +473,7 @@ test "the rights that README.md lists are enough to edit a batch and to take eac
     ([:seal, :take_for_a, :reject, :settle], "grant insert on rejection to current_user"),
   ]
   (moves, further_grant) = cases[each(0..cases.size)]
-  test_db.connect(connection => with db.Pool = db.new_pool(), db.Db = connection {
-    _ = db.execute("insert into partner (name) values ('Bank')")
+  with_database(() => {
     start_over([])
     db.transaction(tx => {
       tx.execute(
