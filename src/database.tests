@@ -21,6 +21,23 @@ fn with_database(scene: fn()) {
   })
 }
 
+const overview: Str = embed "database.stet"
+
+test "the triggers that src/database.stet lists are just those in force" {
+  var listed = List<Text>()
+  for i, piece in overview.split('`').list() {
+    if i % 2 == 1 { listed.push(piece) }
+  }
+
+  with_database(() => {
+    in_force = db.all<Text>("""
+      select tgname::text from pg_trigger
+      where not tgisinternal and tgenabled = 'O' and tgrelid::regclass::text !~ '^st_'
+      """)
+    expect in_force.sorted() == listed.sorted()
+  })
+}
+
 // ## Edits to an open batch
 
 // Most of these move one side of a batch without the other. Some undo what others do.
