@@ -1,6 +1,5 @@
 // These tests run the real server beside an empty database, on a simulated network and clock.
 import codec
-import error
 import json
 import keys { FakeKeys }
 import sha256
@@ -13,6 +12,16 @@ import server/scenarios { Reply, TestClient, anonymous, as_user, kill, run_comma
 import server/test_db
 import server/two_worlds
 import ./batch_file
+import ./scenes/other_program {
+  all_rows, damage, fall_behind, forge_first, is_saved, rename_payees_beside_temporary_batch,
+  restart_after_triggers_off, tamper, tamper_with_triggers_off,
+}
+import ./scenes/requests {
+  add_batch, add_operator, add_partner, add_payments, count_and_total, current_hash,
+  expect_edits_refused, expect_withheld, ids_by_page, issue_key, key_request, listed_as, log_in,
+  login_body, pages, password_of, payment, problems, records, refusal, reject, rejected_as,
+  rejected_figures, rename, renamed, seal, settle, take_batch, withdraw,
+}
 
 with scenarios
 
@@ -27,16 +36,6 @@ fn with_server(scene: fn()) {
 
 // ## Accounts and partners
 
-fn password_of(name: Str) -> Text { "the password of {name}" }
-
-fn login_body(name: Str, password: Str) -> Text {
-  json.object().put("name", name).put("password", password).finish()
-}
-
-fn log_in(name: Str) -> TestClient {
-  as_user(name).with_login(anonymous().post("/login", login_body(name, password_of(name))))
-}
-
 test "the admin logs in and adds a partner, whose name is unique" {
   with_server(() => {
     expect anonymous().post("/login", login_body("root", "a wrong guess")).status() == 401
@@ -48,11 +47,6 @@ test "the admin logs in and adds a partner, whose name is unique" {
     expect admin.post("/partners", `{"name":"Bank"}`).text_at("code") == "name_taken"
     expect admin.post("/partners", `{"name":""}`).status() == 400
   })
-}
-
-fn add_operator(admin: TestClient, name: Str) -> TestClient {
-  expect admin.post("/operators", login_body(name, password_of(name))).status() == 201
-  log_in(name)
 }
 
 test "only the admin adds and removes operators and adds partners" {
@@ -91,16 +85,6 @@ test "a session ends at a new password, or when its operator logs out" {
 
 // ## Batches
 
-// These two return the path of what they add.
-fn add_partner(admin: TestClient, name: Str) -> Text {
-  "/partners/{admin.post("/partners", json.object().put("name", name).finish()).int_at("id")}"
-}
-
-fn add_batch(operator: TestClient, partner: Str, name: Str = "March") -> Text {
-  added = operator.post("{partner}/batches", json.object().put("name", name).finish())
-  "{partner}/batches/{added.int_at("id")}"
-}
-
 test "a new batch is empty and open, and is found only under its own partner" {
   with_server(() => {
     admin = log_in("root")
@@ -120,23 +104,6 @@ test "a new batch is empty and open, and is found only under its own partner" {
 }
 
 // ## Payments
-
-fn payment(payee: Str, amount_cents: Int, value_date: Str = "2027-03-01") -> Text {
-  json.object()
-    .put("payee", payee)
-    .put("amount_cents", amount_cents)
-    .put("value_date", value_date)
-    .finish()
-}
-
-fn add_payments(operator: TestClient, batch: Str, sent: [Text]) -> Reply {
-  operator.post("{batch}/payments", "\{\"payments\":[{sent.join(",")}]}")
-}
-
-fn count_and_total(operator: TestClient, batch: Str) -> (Int, Int) {
-  shown = operator.get(batch)
-  (shown.int_at("payment_count"), shown.int_at("total_cents"))
-}
 
 // Gives the scene the admin, who's an operator too, and the path of an empty batch.
 fn with_batch(scene: fn(TestClient, Str)) {
@@ -167,18 +134,6 @@ test "payments keep their order and numbers through corrections and removals" {
     expect admin.get("{batch}9/payments").status() == 404
   })
 }
-
-// Follows a list to its end, and returns the JSON of each item on each page.
-fn pages(client: TestClient, path: Str, query: Str = "") -> List<List<Text>> {
-  var found = List<List<Text>>(), after = ""
-  loop {
-    page = client.get("{path}?after={after}&{query}")
-    found.push(List.filled_by(page.int_at("items.size"), i => page.json_at("items.{i}")))
-    after = json.parse(page.body).at("next").opt_text() else return found
-  }
-}
-
-fn listed_as(number: Int, sent: Str) -> Text { "\{\"number\":{number},{sent[1..]}" }
 
 test "a batch's pages have each of its payments once, in order, and no other batch's" {
   with_batch((admin, batch) => {
@@ -262,32 +217,6 @@ test "a retry doesn't add a payment twice, even if a reply is lost" {
 
 // ## Files and reports
 
-// Downloads a batch, and returns each of its records as text.
-fn records(client: TestClient, batch: Str) -> List<Text> {
-  contents =
-    batch_file.decode(client.get("{batch}/file").bytes()) else panic("it isn't a batch's file")
-  contents.payments.map(paid => "{paid.payee} {paid.amount_cents} {paid.value_date}")
-}
-
-// Writes to the database as another program would.
-fn tamper(statement: sql.Statement) {
-  with db.Pool = db.new_pool(), db.Db = test_db.of_scene() { _ = db.execute(statement) }
-}
-
-// Like `tamper`, but returns false if a trigger refuses it.
-fn is_saved(statement: sql.Statement) -> Bool {
-  tamper(statement) catch error.Error { status: 500, .. } { return false }
-  true
-}
-
-// Like `tamper`, for a program that turns off the check that a batch adds up.
-fn damage(statement: sql.Statement) {
-  tamper("alter table movement disable trigger batch_adds_up")
-  tamper(statement)
-  tamper("delete from movement")
-  tamper("alter table movement enable trigger batch_adds_up")
-}
-
 test "the file, the report and the two together agree" {
   with_batch((admin, batch) => {
     expect records(admin, batch) == []
@@ -369,16 +298,6 @@ test "another program can't put more in a batch than a route could" {
 
     expect count_and_total(admin, batch) == (0, 0)
   })
-}
-
-// Postgres looks for a name among a session's temporary tables first.
-fn rename_payees_beside_temporary_batch() {
-  tamper("""
-    do $$ begin
-      create temporary table batch on commit drop as select * from batch;
-      update payment set payee = payee || '!';
-    end $$
-    """)
 }
 
 test "a program's own temporary table called batch gets past neither the cache nor the seal" {
@@ -514,14 +433,6 @@ test "a fetch during edits gets the batch as it was at one moment" {
 }
 
 // ## Sealing
-
-fn current_hash(client: TestClient, batch: Str) -> Text {
-  client.get("{batch}/report").text_at("report.sha256")
-}
-
-fn seal(operator: TestClient, batch: Str, hash: Str) -> Reply {
-  operator.post("{batch}/seal", json.object().put("sha256", hash).finish())
-}
 
 test "a sealed batch refuses every edit, and its file stays the same" {
   with_batch((admin, batch) => {
@@ -684,13 +595,6 @@ test "an upgrade gives no batch a hash, and an open one gets its own when it's s
   })
 }
 
-// A statement takes none of a test's time, so a task falls behind by sending some of its own.
-fn fall_behind(statements: Int) {
-  with db.Pool = db.new_pool(), db.Db = test_db.of_scene() {
-    for _ in 0..statements { _ = db.one<Int>("select 1") }
-  }
-}
-
 // The edit comes one statement later each time, so that it meets each stage of the seal.
 test "of a seal and another program's edit at once, only one is saved" {
   set_time_limit(2m)
@@ -719,31 +623,6 @@ test "of a seal and another program's edit at once, only one is saved" {
 }
 
 // ## A sealed batch whose rows have been changed
-
-// Writes as the database's owner could. The restart then empties the cache.
-fn restart_after_triggers_off(statements: [sql.Statement]) {
-  tamper_with_triggers_off(statements)
-  start([])
-}
-
-fn tamper_with_triggers_off(statements: [sql.Statement]) {
-  tamper("alter table payment disable trigger user")
-  tamper("alter table batch disable trigger user")
-  for statement in statements { tamper(statement) }
-  tamper("alter table payment enable trigger user")
-  tamper("alter table batch enable trigger user")
-}
-
-fn expect_withheld(client: TestClient, batch: Str, polled_hashes: [Str]) {
-  both = client.get("{batch}/export")
-  expect both.json_at("report.passed") == "false" and not both.contains(`"file"`)
-
-  polling = polled_hashes.map(hash => client.with_header("if-none-match", "\"{hash}\""))
-  for fetcher in [client] + polling {
-    refused = fetcher.get("{batch}/file")
-    expect refused.status() == 409 and refused.text_at("code") == "check_failed"
-  }
-}
 
 test "a sealed batch that now pays someone else is withheld until it's put back" {
   with_batch((admin, batch) => {
@@ -877,8 +756,6 @@ fn add_numbered(number: Int) {
     """)
 }
 
-fn refusal(reply: Reply) -> (Int, Text) { (reply.status(), reply.text_at("code")) }
-
 test "the last number is given out once, and then all but adding still works" {
   with_batch((admin, batch) => {
     (last, bo) = (Int.max_value(), payment("Bo", 7))
@@ -927,11 +804,6 @@ test "a request adds all of its payments if there are numbers for them, and othe
 
 // ## States
 
-fn ids_by_page(client: TestClient, query: Str) -> List<List<Int>> {
-  pages(client, "/partners/1/batches", query)
-    .map(page => page.map(item => json.parse(item).at("id").int()))
-}
-
 test "a batch, its report and the list show the state that another program has left it in" {
   with_batch((admin, _) => {
     (bank, _) = issue_key(admin, "/partners/1", "bank")
@@ -979,19 +851,6 @@ fn with_sealed_batch(scene: fn(TestClient, TestClient, Str, Str)) {
   })
 }
 
-fn withdraw(operator: TestClient, batch: Str) -> Reply { operator.post("{batch}/withdraw", "") }
-
-fn expect_edits_refused(operator: TestClient, batch: Str, code: Str) {
-  replies: List<Reply> = [
-    add_payments(operator, batch, [payment("Eve", 1)]),
-    operator.put("{batch}/payments/1", payment("Eve", 1)),
-    operator.delete("{batch}/payments/1"),
-    operator.delete("{batch}/payments/99"),
-    seal(operator, batch, current_hash(operator, batch)),
-  ]
-  for reply in replies { expect refusal(reply) == (409, code) }
-}
-
 test "a withdrawn batch's file isn't offered, even from the cache, and the rest can be read" {
   with_sealed_batch((admin, bank, batch, hash) => {
     polling = bank.with_header("if-none-match", bank.get("{batch}/file").header("etag"))
@@ -1033,13 +892,6 @@ test "an open batch can be withdrawn, even if it fails its check, and is then fi
 }
 
 // ## Taking
-
-fn take_batch(client: TestClient, batch: Str, hash: Str, reference: Str = "run-1") -> Reply {
-  client.post(
-    "{batch}/take",
-    json.object().put("sha256", hash).put("reference", reference).finish(),
-  )
-}
 
 test "only its own partner takes a batch, once it's sealed, and under one reference" {
   with_batch((admin, batch) => {
@@ -1187,25 +1039,6 @@ test "of a route's step and another program's take at once, just one is saved" {
 
 // ## Rejecting
 
-fn reject(client: TestClient, batch: Str, named: [(Int, Str)], reference: Str = "run-1") -> Reply {
-  items = named.map(
-    ((position, reason)) => json.object().put("position", position).put("reason", reason).finish()
-  )
-  client.post(
-    "{batch}/rejections",
-    "\{\"reference\":{json.quote(reference)},\"rejections\":[{items.join(",")}]}",
-  )
-}
-
-fn rejected_figures(shown: Reply) -> (Int, Int) {
-  (shown.int_at("rejected_count"), shown.int_at("rejected_total_cents"))
-}
-
-fn rejected_as(position: Int, number: Int, sent: Str, reason: Str) -> Text {
-  fields = sent[1..sent.size - 1]
-  "\{\"position\":{position},\"number\":{number},{fields},\"reason\":{json.quote(reason)}}"
-}
-
 test "a payment is rejected by its place in the file, counts once and keeps its first reason" {
   with_sealed_batch((admin, bank, batch, hash) => {
     expect refusal(reject(bank, batch, [(9, "closed")])) == (409, "sealed")
@@ -1297,20 +1130,6 @@ test "rejections that overlap and come at once count each payment once" {
 }
 
 // ## Settling
-
-fn settle(
-  client: TestClient,
-  batch: Str,
-  count: Int,
-  cents: Int,
-  reference: Str = "run-1",
-) -> Reply {
-  sent = json.object()
-    .put("reference", reference)
-    .put("paid_count", count)
-    .put("paid_total_cents", cents)
-  client.post("{batch}/settle", sent.finish())
-}
 
 test "a batch settles at just what wasn't rejected, and is then final" {
   with_sealed_batch((admin, bank, batch, hash) => {
@@ -1456,13 +1275,6 @@ fn with_small_batch(steps: Int, scene: fn(TestClient, TestClient, Str, Str)) {
   })
 }
 
-// Changes the first payment with the triggers off.
-fn forge_first(payee: Str, amount_cents: Int) {
-  tamper_with_triggers_off([
-    "update payment set payee = {payee}, amount_cents = {amount_cents} where number = 1",
-  ])
-}
-
 test "a damaged batch can't be rejected from or settled until it's put back" {
   with_small_batch(2, (_, bank, batch, _) => {
     (retrying, taken) = (bank.with_header("idempotency-key", "k"), bank.get(batch).body)
@@ -1529,10 +1341,6 @@ test "a rejection never records a payment that's forged while it runs" {
 }
 
 // ## After a failed check
-
-fn problems(client: TestClient, batch: Str) -> Text {
-  client.get("{batch}/report").json_at("report.problems")
-}
 
 test "a refused take shows in the report and withholds the file, with no restart" {
   with_small_batch(1, (_, bank, batch, hash) => {
@@ -1665,15 +1473,6 @@ test "a settlement from before the upgrade is as safe from that setting" {
   })
 }
 
-fn all_rows() -> List<List<Text?>> {
-  test_db.rows("""
-    select batch::text from batch
-    union all select payment::text from payment
-    union all select rejection::text from rejection
-    order by 1
-    """)
-}
-
 test "that setting undoes no other step and overfills no batch, and an open one can still be edited" {
   set_time_limit(2m)
   with_server(() => {
@@ -1721,15 +1520,6 @@ test "that setting undoes no other step and overfills no batch, and an open one 
 }
 
 // ## Renaming a payee
-
-fn rename(client: TestClient, from: Str, to: Str, partner: Str = "/partners/1") -> Reply {
-  sent = json.object().put("old_payee", from).put("new_payee", to)
-  client.post("{partner}/rename-payee", sent.finish())
-}
-
-fn renamed(count: Int, batch_ids: [Int]) -> Text {
-  json.object().put("payment_count", count).put("batch_ids", batch_ids).finish()
-}
 
 // Gives the scene the admin, and the paths of the first two of a partner's three batches. A fourth
 // is another partner's.
@@ -2199,17 +1989,6 @@ test "whatever the history, a rename reads only the open batches' payments, twic
 }
 
 // ## Partners' keys
-
-fn key_request(label: Str, password: Str) -> Text {
-  json.object().put("label", label).put("password", password).finish()
-}
-
-// Returns a client that has a new key, and the key's path.
-fn issue_key(admin: TestClient, partner: Str, label: Str) -> (TestClient, Text) {
-  issued = admin.post("{partner}/keys", key_request(label, password_of("root")))
-  client = as_user(label).with_header("authorization", "Bearer {issued.text_at("key")}")
-  (client, "{partner}/keys/{issued.text_at("id")}")
-}
 
 test "a partner fetches what an operator does, before and after the seal, and can't change it" {
   with_batch((admin, batch) => {
