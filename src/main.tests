@@ -12,6 +12,7 @@ import server/scenarios { Reply, TestClient, anonymous, as_user, kill, run_comma
 import server/test_db
 import server/two_worlds
 import ./batch_file
+import /src/states { State }
 import ./scenes/other_program {
   all_rows, damage, fall_behind, forge_first, is_saved, rename_payees_beside_temporary_batch,
   restart_after_triggers_off, tamper, tamper_with_triggers_off,
@@ -22,6 +23,7 @@ import ./scenes/requests {
   login_body, pages, password_of, payment, problems, records, refusal, reject, rejected_as,
   rejected_figures, rename, renamed, seal, settle, take_batch, withdraw,
 }
+import ./scenes/set_up { add_batch_in, pay, with_bank, with_batch, with_empty_batch, with_partner }
 
 with scenarios
 
@@ -30,7 +32,7 @@ with Keys, KeyChecks = FakeKeys.with_keys([("DATABASE_URL", "".bytes)])
 
 fn admin_settings() -> List<Text> { ["ADMIN_NAME=root", "ADMIN_PASSWORD={password_of("root")}"] }
 
-fn with_server(scene: fn()) {
+pub fn with_server(scene: fn()) {
   test_db.run(main, database.Migrations.steps, settings: admin_settings(), scene)
 }
 
@@ -105,16 +107,8 @@ test "a new batch is empty and open, and is found only under its own partner" {
 
 // ## Payments
 
-// Gives the scene the admin, who's an operator too, and the path of an empty batch.
-fn with_batch(scene: fn(TestClient, Str)) {
-  with_server(() => {
-    admin = log_in("root")
-    scene(admin, add_batch(admin, add_partner(admin, "Bank")))
-  })
-}
-
 test "payments keep their order and numbers through corrections and removals" {
-  with_batch((admin, batch) => {
+  with_empty_batch((admin, batch) => {
     added = add_payments(admin, batch, [payment("Ann", 100), payment("Bo", -30), payment("Cy", 5)])
     expect added.status() == 201 and added.body == `{"first_number":1,"last_number":3}`
     expect admin.put("{batch}/payments/1", payment("Anne", 200, "2027-04-01")).status() == 204
@@ -136,7 +130,7 @@ test "payments keep their order and numbers through corrections and removals" {
 }
 
 test "a batch's pages have each of its payments once, in order, and no other batch's" {
-  with_batch((admin, batch) => {
+  with_empty_batch((admin, batch) => {
     other = add_batch(admin, "/partners/1")
     sent = List.filled_by(12, i => payment("Ann {i}", -i))
     _ = add_payments(admin, batch, sent)
@@ -153,7 +147,7 @@ test "a batch's pages have each of its payments once, in order, and no other bat
 }
 
 test "the next page of payments goes on from its place, whatever has been edited since" {
-  with_batch((admin, batch) => {
+  with_empty_batch((admin, batch) => {
     _ = add_payments(admin, batch, List.filled(4, payment("Ann", 1)))
     next = admin.get("{batch}/payments?limit=2").text_at("next")
     for number in [1, 2] { _ = admin.delete("{batch}/payments/{number}") }
@@ -167,7 +161,7 @@ test "the next page of payments goes on from its place, whatever has been edited
 }
 
 test "a request with one bad payment adds none" {
-  with_batch((admin, batch) => {
+  with_empty_batch((admin, batch) => {
     bad_payments: List<Text> = [
       payment("", 1),
       payment("é".repeat(51), 1),
@@ -191,7 +185,7 @@ test "a request with one bad payment adds none" {
 }
 
 test "operators who edit a batch at once lose nothing" {
-  with_batch((admin, batch) => {
+  with_empty_batch((admin, batch) => {
     _ = add_payments(admin, batch, [payment("Ann", 1), payment("Bo", 2)])
     statuses = tasks.map_index(6, i => match i {
       0 | 1 => add_payments(admin, batch, [payment("Cy", 10), payment("Di", 20)]).status()
@@ -207,7 +201,7 @@ test "operators who edit a batch at once lose nothing" {
 }
 
 test "a retry doesn't add a payment twice, even if a reply is lost" {
-  with_batch((admin, batch) => {
+  with_empty_batch((admin, batch) => {
     retrying = admin.with_header("idempotency-key", "k")
     _ = simulate(only: [:lost_reply], () => add_payments(retrying, batch, [payment("Ann", 7)]))
     expect add_payments(retrying, batch, [payment("Ann", 7)]).int_at("first_number") == 1
@@ -218,7 +212,7 @@ test "a retry doesn't add a payment twice, even if a reply is lost" {
 // ## Files and reports
 
 test "the file, the report and the two together agree" {
-  with_batch((admin, batch) => {
+  with_empty_batch((admin, batch) => {
     expect records(admin, batch) == []
     (most, least) = (Int.max_value(), Int.min_value())
     _ = add_payments(admin, batch, [
@@ -240,7 +234,7 @@ test "the file, the report and the two together agree" {
 }
 
 test "every kind of edit shows at the next fetch, even if it keeps the total" {
-  with_batch((admin, batch) => {
+  with_empty_batch((admin, batch) => {
     _ = add_payments(admin, batch, [payment("Ann", 5)])
     polling = admin.with_header("if-none-match", admin.get("{batch}/file").header("etag"))
     expect polling.get("{batch}/file").status() == 304
@@ -257,7 +251,7 @@ test "every kind of edit shows at the next fetch, even if it keeps the total" {
 }
 
 test "a program that saves a batch's row back as it had read it doesn't bring an old file back" {
-  with_batch((admin, batch) => {
+  with_empty_batch((admin, batch) => {
     _ = add_payments(admin, batch, [payment("Ann", 5)])
     expect records(admin, batch) == ["Ann 5 2027-03-01"]
 
@@ -269,7 +263,7 @@ test "a program that saves a batch's row back as it had read it doesn't bring an
 }
 
 test "new payments go after one that another program has added, and reuse no number" {
-  with_batch((admin, batch) => {
+  with_empty_batch((admin, batch) => {
     _ = add_payments(admin, batch, [payment("Ann", 5)])
     number = each(2, 50)
     tamper("""
@@ -289,7 +283,7 @@ test "new payments go after one that another program has added, and reuse no num
 
 test "another program can't put more in a batch than a route could" {
   set_time_limit(2m)
-  with_batch((admin, batch) => {
+  with_empty_batch((admin, batch) => {
     expect tamper("""
       with added as (
         insert into payment select 1, 1, n, 'Ann', 0, '2027-03-01' from generate_series(1, 100001) n)
@@ -301,7 +295,7 @@ test "another program can't put more in a batch than a route could" {
 }
 
 test "a program's own temporary table called batch gets past neither the cache nor the seal" {
-  with_batch((admin, batch) => {
+  with_empty_batch((admin, batch) => {
     _ = add_payments(admin, batch, [payment("Ann", 5)])
     expect records(admin, batch) == ["Ann 5 2027-03-01"]
     rename_payees_beside_temporary_batch()
@@ -315,7 +309,7 @@ test "a program's own temporary table called batch gets past neither the cache n
 
 // With the triggers off, a changed row can only show if the file is built again.
 test "a file isn't built again until a payment in its own batch changes" {
-  with_batch((admin, batch) => {
+  with_empty_batch((admin, batch) => {
     other = add_batch(admin, "/partners/1")
     _ = add_payments(admin, batch, [payment("Ann", 5)])
     expect records(admin, batch) == ["Ann 5 2027-03-01"]
@@ -332,7 +326,7 @@ test "a file isn't built again until a payment in its own batch changes" {
 }
 
 test "a damaged batch is withheld at once, and offered again when it's repaired" {
-  with_batch((admin, batch) => {
+  with_empty_batch((admin, batch) => {
     _ = add_payments(admin, batch, [payment("Ann", 5), payment("Bo", 0)])
     good = records(admin, batch)
     match each(0..3) {
@@ -356,7 +350,7 @@ test "a damaged batch is withheld at once, and offered again when it's repaired"
 
 // The triggers here stand in for a slip in the code that saves new payments.
 test "a route that saves other rows than it counted is rolled back at its commit" {
-  with_batch((admin, batch) => {
+  with_empty_batch((admin, batch) => {
     _ = add_payments(admin, batch, [payment("Ann", 5)])
     tamper("""
       create function slip() returns trigger language plpgsql as $$
@@ -421,7 +415,7 @@ test "an upgrade lets a batch take payments again if its numbers had got ahead o
 }
 
 test "a fetch during edits gets the batch as it was at one moment" {
-  with_batch((admin, batch) => {
+  with_empty_batch((admin, batch) => {
     _ = simulate(only: [], () => tasks.map_index(4, i => {
       expect add_payments(admin, batch, [payment("Ann", i), payment("Bo", 10)]).status() == 201
       fetched = records(admin, batch)
@@ -435,7 +429,7 @@ test "a fetch during edits gets the batch as it was at one moment" {
 // ## Sealing
 
 test "a sealed batch refuses every edit, and its file stays the same" {
-  with_batch((admin, batch) => {
+  with_empty_batch((admin, batch) => {
     _ = add_payments(admin, batch, [payment("Ann", 5)])
     hash = current_hash(admin, batch)
     expect admin.get("{batch}/report").json_at("is_sealed") == "false"
@@ -454,7 +448,7 @@ test "a sealed batch refuses every edit, and its file stays the same" {
 }
 
 test "the database refuses another program's change to a sealed batch" {
-  with_batch((admin, batch) => {
+  with_empty_batch((admin, batch) => {
     empty = add_batch(admin, "/partners/1")
     _ = add_payments(admin, batch, [payment("Ann", 5)])
     for path in [batch, empty] {
@@ -479,7 +473,7 @@ test "the database refuses another program's change to a sealed batch" {
 }
 
 test "another program can't truncate the payments, of a sealed batch or an open one" {
-  with_batch((admin, batch) => {
+  with_empty_batch((admin, batch) => {
     _ = add_payments(admin, batch, [payment("Ann", 5)])
     hash = current_hash(admin, batch)  // The file is now cached.
     if each(false, true) { expect seal(admin, batch, hash).status() == 200 }
@@ -493,7 +487,7 @@ test "another program can't truncate the payments, of a sealed batch or an open 
 }
 
 test "a batch isn't sealed if it has changed since it was reviewed, or fails its check" {
-  with_batch((admin, batch) => {
+  with_empty_batch((admin, batch) => {
     reviewed = current_hash(admin, batch)
     _ = add_payments(admin, batch, [payment("Ann", 5)])
     expect seal(admin, batch, reviewed).text_at("code") == "file_changed"
@@ -507,7 +501,7 @@ test "a batch isn't sealed if it has changed since it was reviewed, or fails its
 }
 
 test "of a seal and a correction at once, only one is saved" {
-  with_batch((admin, batch) => {
+  with_empty_batch((admin, batch) => {
     _ = add_payments(admin, batch, [payment("Ann", 5)])
     hash = current_hash(admin, batch)
     statuses = simulate(only: [], () => tasks.map_index(2, i => match i {
@@ -520,19 +514,11 @@ test "of a seal and a correction at once, only one is saved" {
   })
 }
 
-// Returns the hash in the batch's report.
-fn pay_ann_and_bo(operator: TestClient, batch: Str) -> Text {
-  expect add_payments(operator, batch, [payment("Ann", 5), payment("Bo", 7)]).status() == 201
-  current_hash(operator, batch)
-}
-
 test "a batch shows the hash that it was sealed at, and none until then" {
-  with_batch((admin, batch) => {
-    (bank, _) = issue_key(admin, "/partners/1", "bank")
+  with_batch(:open, :ann_and_bo, (admin, bank, batch, hash) => {
     started = admin.post("/partners/1/batches", `{"name":"April"}`)
     expect started.json_at("sealed_sha256") == "null"
 
-    hash = pay_ann_and_bo(admin, batch)
     file = bank.get("{batch}/file").bytes()
     for wrong in ["0".repeat(64), "", "a\u{0}b"] {
       refused = seal(admin, batch, wrong)
@@ -556,9 +542,8 @@ test "a batch shows the hash that it was sealed at, and none until then" {
 }
 
 test "another program can't change a kept hash or give an open batch one, and its seal keeps none" {
-  with_batch((admin, batch) => {
+  with_batch(:sealed, :ann_and_bo, (admin, _, _, _) => {
     other = add_batch(admin, "/partners/1")
-    _ = seal(admin, batch, pay_ann_and_bo(admin, batch))
     _ = add_payments(admin, other, [payment("Cy", 1)])
     expect not is_saved("update batch set sealed_sha256 = null where id = 1")
     expect tamper("update batch set sealed_sha256 = 'ab' where id = 2") fails error.Error {
@@ -598,13 +583,10 @@ test "an upgrade gives no batch a hash, and an open one gets its own when it's s
 // The edit comes one statement later each time, so that it meets each stage of the seal.
 test "of a seal and another program's edit at once, only one is saved" {
   set_time_limit(2m)
-  with_server(() => {
-    admin = log_in("root")
-    partner = add_partner(admin, "Bank")
+  with_bank((admin, bank) => {
     var winners = Set<Text>()
     for id in 1..=40 {
-      batch = add_batch(admin, partner)
-      hash = pay_ann_and_bo(admin, batch)
+      (batch, hash) = add_batch_in(admin, bank, :open, :ann_and_bo)
       saved = tasks.map_index(2, i => if i == 0 {
         fall_behind(5)
         seal(admin, batch, hash).status() == 200
@@ -625,17 +607,14 @@ test "of a seal and another program's edit at once, only one is saved" {
 // ## A sealed batch whose rows have been changed
 
 test "a sealed batch that now pays someone else is withheld until it's put back" {
-  with_batch((admin, batch) => {
-    (bank, _) = issue_key(admin, "/partners/1", "bank")
-    hash = pay_ann_and_bo(admin, batch)
-    _ = seal(admin, batch, hash)
+  with_batch(:sealed, :ann_and_bo, (_, bank, batch, hash) => {
     restart_after_triggers_off(["update payment set payee = 'Eve' where number = 1"])
 
     shown = bank.get("{batch}/report")
     expect shown.json_at("report.problems") == `["seal_differs"]`
     expect shown.json_at("is_sealed") == "true" and shown.text_at("report.sha256") != hash
-    expect shown.int_at("report.stored_total_cents") == 12
-    expect shown.int_at("report.decoded_total_cents") == 12
+    expect shown.int_at("report.stored_total_cents") == 1200
+    expect shown.int_at("report.decoded_total_cents") == 1200
     expect bank.get(batch).text_at("sealed_sha256") == hash
     expect_withheld(bank, batch, [hash, shown.text_at("report.sha256")])
 
@@ -646,26 +625,25 @@ test "a sealed batch that now pays someone else is withheld until it's put back"
 }
 
 test "so is one with other amounts or dates, and its report lists the seal last" {
-  with_batch((admin, batch) => {
-    _ = seal(admin, batch, pay_ann_and_bo(admin, batch))
+  with_batch(:sealed, :ann_and_bo, (admin, _, batch, _) => {
     moves_date = each(false, true)
     restart_after_triggers_off([
       if moves_date {
         "update payment set value_date = '2027-03-02' where number = 2"
       } else {
-        "update payment set amount_cents = 12 - amount_cents"
+        "update payment set amount_cents = 1200 - amount_cents"
       },
     ])
     expect admin.get("{batch}/report").json_at("report.problems") == `["seal_differs"]`
 
     restart_after_triggers_off([
-      "update payment set amount_cents = 6 where number = 1",
-      "update payment set amount_cents = 7, value_date = '2027-03-01' where number = 2",
+      "update payment set amount_cents = 501 where number = 1",
+      "update payment set amount_cents = 700, value_date = '2027-03-01' where number = 2",
     ])
     shown = admin.get("{batch}/report")
     expect shown.json_at("report.problems") == `["total_differs","seal_differs"]`
-    expect shown.int_at("report.stored_total_cents") == 12
-    expect shown.int_at("report.decoded_total_cents") == 13
+    expect shown.int_at("report.stored_total_cents") == 1200
+    expect shown.int_at("report.decoded_total_cents") == 1201
   })
 }
 
@@ -686,7 +664,7 @@ fn statements_for(forgery: Forgery) -> List<sql.Statement> {
   match forgery {
     :rename => ["update payment set payee = reverse(payee)"]
     :move_dates => ["update payment set value_date = value_date + 1"]
-    :swap_amounts => ["update payment set amount_cents = 12 - amount_cents"]
+    :swap_amounts => ["update payment set amount_cents = 1200 - amount_cents"]
     :raise_with_total => [
       "update payment set amount_cents = amount_cents + 1",
       "update batch set total_cents = total_cents + payment_count",
@@ -717,9 +695,7 @@ fn approved_rows() -> List<List<Text?>> {
 
 test "whatever is done to a sealed batch, a partner gets its file just if it's as approved" {
   set_time_limit(5m)
-  with_batch((admin, batch) => {
-    (bank, _) = issue_key(admin, "/partners/1", "bank")
-    hash = pay_ann_and_bo(admin, batch)
+  with_batch(:open, :ann_and_bo, (admin, bank, batch, hash) => {
     (file, approved) = (bank.get("{batch}/file").bytes(), approved_rows())
     _ = seal(admin, batch, hash)
 
@@ -727,7 +703,7 @@ test "whatever is done to a sealed batch, a partner gets its file just if it's a
     restore: List<sql.Statement> = [
       "delete from payment",
       "insert into payment select * from backup",
-      "update batch set payment_count = 2, total_cents = 12",
+      "update batch set payment_count = 2, total_cents = 1200",
     ]
     for first in Forgery.all {
       for second in Forgery.all {
@@ -757,7 +733,7 @@ fn add_numbered(number: Int) {
 }
 
 test "the last number is given out once, and then all but adding still works" {
-  with_batch((admin, batch) => {
+  with_empty_batch((admin, batch) => {
     (last, bo) = (Int.max_value(), payment("Bo", 7))
     add_numbered(last - 1)
     expect refusal(add_payments(admin, batch, [bo, bo])) == (409, "numbers_used_up")
@@ -785,7 +761,7 @@ test "the last number is given out once, and then all but adding still works" {
 test "a request adds all of its payments if there are numbers for them, and otherwise none" {
   set_time_limit(2m)
   (room, wanted) = (each(0, 1, 2, 999, 1_000), each(1, 2, 1_000))
-  with_batch((admin, batch) => {
+  with_empty_batch((admin, batch) => {
     used = Int.max_value() - room
     add_numbered(used)
     reply = add_payments(admin, batch, List.filled(wanted, payment("Bo", 1)))
@@ -805,9 +781,8 @@ test "a request adds all of its payments if there are numbers for them, and othe
 // ## States
 
 test "a batch, its report and the list show the state that another program has left it in" {
-  with_batch((admin, _) => {
-    (bank, _) = issue_key(admin, "/partners/1", "bank")
-    for _ in 2..=7 { _ = add_batch(admin, "/partners/1") }
+  with_bank((admin, bank) => {
+    for _ in 1..=7 { _ = add_batch(admin, "/partners/1") }
     _ = add_batch(admin, add_partner(admin, "Other"))
     tamper("update batch set is_sealed = true where id not in (3, 7)")
     tamper("update batch set reference = 'run-1' where id in (1, 5)")
@@ -833,26 +808,8 @@ test "a batch, its report and the list show the state that another program has l
 
 // ## Withdrawing
 
-// Leaves payments 1, 3 and 4, whose total is 1200, and returns the hash in the batch's report.
-fn pay_ann_cy_and_di(operator: TestClient, batch: Str) -> Text {
-  sent = [payment("Ann", 500), payment("Bo", 700), payment("Cy", -200), payment("Di", 900)]
-  expect add_payments(operator, batch, sent).status() == 201
-  expect operator.delete("{batch}/payments/2").status() == 204
-  current_hash(operator, batch)
-}
-
-// Gives the scene the admin, the partner, and the path and the hash of such a batch, sealed.
-fn with_sealed_batch(scene: fn(TestClient, TestClient, Str, Str)) {
-  with_batch((admin, batch) => {
-    (bank, _) = issue_key(admin, "/partners/1", "bank")
-    hash = pay_ann_cy_and_di(admin, batch)
-    expect seal(admin, batch, hash).text_at("state") == "sealed"
-    scene(admin, bank, batch, hash)
-  })
-}
-
 test "a withdrawn batch's file isn't offered, even from the cache, and the rest can be read" {
-  with_sealed_batch((admin, bank, batch, hash) => {
+  with_batch(:sealed, :ann_cy_and_di, (admin, bank, batch, hash) => {
     polling = bank.with_header("if-none-match", bank.get("{batch}/file").header("etag"))
     (report, listed) =
       (bank.get("{batch}/report").json_at("report"), pages(admin, "{batch}/payments"))
@@ -877,8 +834,7 @@ test "a withdrawn batch's file isn't offered, even from the cache, and the rest 
 }
 
 test "an open batch can be withdrawn, even if it fails its check, and is then final" {
-  with_batch((admin, batch) => {
-    _ = pay_ann_cy_and_di(admin, batch)
+  with_batch(:open, :ann_cy_and_di, (admin, _, batch, _) => {
     if each(false, true) { damage("update payment set amount_cents = 6") }
     expect withdraw(admin, "{batch}9").status() == 404
 
@@ -894,11 +850,9 @@ test "an open batch can be withdrawn, even if it fails its check, and is then fi
 // ## Taking
 
 test "only its own partner takes a batch, once it's sealed, and under one reference" {
-  with_batch((admin, batch) => {
-    (bank, _) = issue_key(admin, "/partners/1", "bank")
+  with_batch(:open, :ann_cy_and_di, (admin, bank, batch, hash) => {
     (second, _) = issue_key(admin, "/partners/1", "second")
     (other, _) = issue_key(admin, add_partner(admin, "Other"), "other")
-    hash = pay_ann_cy_and_di(admin, batch)
     for sent in [hash, "wrong"] {
       expect refusal(take_batch(bank, batch, sent)) == (409, "open")
     }
@@ -933,7 +887,7 @@ test "only its own partner takes a batch, once it's sealed, and under one refere
 }
 
 test "a bad reference gets 400 whatever the batch's state, and a good one counts characters" {
-  with_sealed_batch((admin, bank, batch, hash) => {
+  with_batch(:sealed, :ann_cy_and_di, (admin, bank, batch, hash) => {
     withdrawn = add_batch(admin, "/partners/1")
     _ = withdraw(admin, withdrawn)
     for bad in ["", "x".repeat(101), "a\u{0}b"] {
@@ -947,9 +901,8 @@ test "a bad reference gets 400 whatever the batch's state, and a good one counts
 }
 
 test "a take checks the rows afresh, and so does its retry, even under an idempotency key" {
-  with_sealed_batch((admin, bank, batch, hash) => {
+  with_batch(:sealed, :ann_cy_and_di, (admin, bank, batch, hash) => {
     (retrying, is_retry) = (bank.with_header("idempotency-key", "k"), each(false, true))
-    expect bank.get("{batch}/file").status() == 200  // The file is now cached.
     if is_retry { expect take_batch(retrying, batch, hash).status() == 200 }
 
     tamper_with_triggers_off(["update payment set payee = 'Eve' where number = 1"])
@@ -990,7 +943,7 @@ test "a batch that was sealed before the upgrade, or by another program, is take
 }
 
 test "of two takes and a withdrawal at once, just one is saved" {
-  with_sealed_batch((admin, bank, batch, hash) => {
+  with_batch(:sealed, :ann_cy_and_di, (admin, bank, batch, hash) => {
     replies = simulate(only: [], () => tasks.map_index(3, i => match i {
       0 => withdraw(admin, batch)
       else => take_batch(bank, batch, hash, "run-{i}")
@@ -1010,15 +963,10 @@ test "of two takes and a withdrawal at once, just one is saved" {
 test "of a route's step and another program's take at once, just one is saved" {
   set_time_limit(2m)
   withdraws = each(false, true)
-  with_server(() => {
-    admin = log_in("root")
-    partner = add_partner(admin, "Bank")
-    (bank, _) = issue_key(admin, partner, "bank")
+  with_bank((admin, bank) => {
     var winners = Set<Bool>()
     for id in 1..=40 {
-      batch = add_batch(admin, partner)
-      hash = current_hash(admin, batch)
-      _ = seal(admin, batch, hash)
+      (batch, hash) = add_batch_in(admin, bank, :sealed, :amounts([]))
       saved = tasks.map_index(2, i => if i == 0 {
         fall_behind(5)
         reply = if withdraws { withdraw(admin, batch) } else { take_batch(bank, batch, hash) }
@@ -1040,7 +988,7 @@ test "of a route's step and another program's take at once, just one is saved" {
 // ## Rejecting
 
 test "a payment is rejected by its place in the file, counts once and keeps its first reason" {
-  with_sealed_batch((admin, bank, batch, hash) => {
+  with_batch(:sealed, :ann_cy_and_di, (admin, bank, batch, hash) => {
     expect refusal(reject(bank, batch, [(9, "closed")])) == (409, "sealed")
     expect pages(bank, "{batch}/rejections") == [[]]
     _ = take_batch(bank, batch, hash)
@@ -1069,7 +1017,7 @@ test "a payment is rejected by its place in the file, counts once and keeps its 
 }
 
 test "a bad rejection gets 400 whatever the batch's state, and a missing batch gets 404" {
-  with_sealed_batch((_, bank, batch, hash) => {
+  with_batch(:sealed, :ann_cy_and_di, (_, bank, batch, hash) => {
     if each(false, true) { _ = take_batch(bank, batch, hash) }
     bad_ones: List<(Int, Str)> = [
       (0, "x"),
@@ -1093,23 +1041,8 @@ test "a bad rejection gets 400 whatever the batch's state, and a missing batch g
   })
 }
 
-// Gives the scene the partner, and the path of a batch of these amounts that it has taken.
-fn with_taken_amounts(amounts: [Int], scene: fn(TestClient, Str)) {
-  with_batch((admin, batch) => {
-    (bank, _) = issue_key(admin, "/partners/1", "bank")
-    for some_amounts in amounts.chunks(1_000) {
-      _ = add_payments(admin, batch, some_amounts.map(amount => payment("Ann", amount)))
-    }
-
-    hash = current_hash(admin, batch)
-    _ = seal(admin, batch, hash)
-    expect take_batch(bank, batch, hash).status() == 200
-    scene(bank, batch)
-  })
-}
-
 test "a rejection is refused if the rejected or the remaining total wouldn't fit" {
-  with_taken_amounts([Int.max_value(), -Int.max_value(), 5], (bank, batch) => {
+  with_batch(:taken, :amounts([Int.max_value(), -Int.max_value(), 5]), (_, bank, batch, _) => {
     expect refusal(reject(bank, batch, [(1, "x"), (3, "x")])) == (409, "total_too_large")
     expect refusal(reject(bank, batch, [(2, "x")])) == (409, "total_too_large")
     expect refusal(reject(bank, batch, [(2, "x"), (4, "x")])) == (409, "no_such_position")
@@ -1119,7 +1052,7 @@ test "a rejection is refused if the rejected or the remaining total wouldn't fit
 }
 
 test "rejections that overlap and come at once count each payment once" {
-  with_taken_amounts([1, 10, 100, 1_000], (bank, batch) => {
+  with_batch(:taken, :amounts([1, 10, 100, 1_000]), (_, bank, batch, _) => {
     statuses = simulate(only: [], () => tasks.map_index(3, i => {
       reject(bank, batch, [(i + 1, "x"), (i + 2, "x"), (1, "x")]).status()
     }))
@@ -1132,7 +1065,7 @@ test "rejections that overlap and come at once count each payment once" {
 // ## Settling
 
 test "a batch settles at just what wasn't rejected, and is then final" {
-  with_sealed_batch((admin, bank, batch, hash) => {
+  with_batch(:sealed, :ann_cy_and_di, (admin, bank, batch, hash) => {
     (report, retrying) =
       (bank.get("{batch}/report").json_at("report"), bank.with_header("idempotency-key", "k"))
     expect refusal(settle(bank, batch, 3, 1200)) == (409, "sealed")
@@ -1176,7 +1109,7 @@ test "a batch settles at just what wasn't rejected, and is then final" {
 }
 
 test "a batch settles when its largest amounts are rejected and cancel" {
-  with_taken_amounts([Int.max_value(), -Int.max_value(), 5], (bank, batch) => {
+  with_batch(:taken, :amounts([Int.max_value(), -Int.max_value(), 5]), (_, bank, batch, _) => {
     _ = reject(bank, batch, [(1, "x"), (2, "x")])
     expect settle(bank, batch, 1, 5).text_at("state") == "settled"
   })
@@ -1184,14 +1117,14 @@ test "a batch settles when its largest amounts are rejected and cancel" {
 
 test "a batch that's empty or wholly rejected settles at nothing" {
   amounts: List<Int> = if each(false, true) { [5] } else { [] }
-  with_taken_amounts(amounts, (bank, batch) => {
+  with_batch(:taken, :amounts(amounts), (_, bank, batch, _) => {
     expect reject(bank, batch, [(1, "x")]).status() == if amounts.is_empty() { 409 } else { 200 }
     expect settle(bank, batch, 0, 0).text_at("state") == "settled"
   })
 }
 
 test "of a settlement and a rejection at once, only one is saved" {
-  with_taken_amounts([5, 7], (bank, batch) => {
+  with_batch(:taken, :amounts([5, 7]), (_, bank, batch, _) => {
     replies = simulate(only: [], () => tasks.map_index(2, i => match i {
       0 => settle(bank, batch, 2, 12)
       else => reject(bank, batch, [(1, "closed")])
@@ -1209,14 +1142,10 @@ test "of a settlement and a rejection at once, only one is saved" {
 
 test "nor are both saved if the rejection is another program's" {
   set_time_limit(2m)
-  with_server(() => {
-    admin = log_in("root")
-    partner = add_partner(admin, "Bank")
-    (bank, _) = issue_key(admin, partner, "bank")
+  with_bank((admin, bank) => {
     var winners = Set<Bool>()
     for id in 1..=40 {
-      batch = add_batch(admin, partner)
-      _ = add_payments(admin, batch, [payment("Ann", 5)])
+      (batch, _) = add_batch_in(admin, bank, :open, :amounts([5]))
       tamper("update batch set is_sealed = true, reference = 'run-1' where id = {id}")
       saved = tasks.map_index(2, i => if i == 0 {
         fall_behind(5)
@@ -1240,21 +1169,13 @@ test "nor are both saved if the rejection is another program's" {
 }
 
 test "the list pages through just the batches that the routes have left sealed" {
-  with_server(() => {
-    admin = log_in("root")
-    partner = add_partner(admin, "Bank")
-    (bank, _) = issue_key(admin, partner, "bank")
-    for id in 1..=6 {
-      batch = add_batch(admin, partner)
-      hash = pay_ann_cy_and_di(admin, batch)
-      if id != 3 { _ = seal(admin, batch, hash) }
-      if id == 4 { _ = withdraw(admin, batch) }
-      if id is 1 | 5 { _ = take_batch(bank, batch, hash) }
-      if id == 1 { _ = settle(bank, batch, 3, 1200) }
+  with_bank((admin, bank) => {
+    for state in [State.settled, :sealed, :open, :withdrawn, :taken, :sealed] {
+      _ = add_batch_in(admin, bank, state, :ann_cy_and_di)
     }
 
     expect ids_by_page(bank, "state=sealed&limit=1") == [[2], [6]]
-    listed = bank.get("{partner}/batches")
+    listed = bank.get("/partners/1/batches")
     expect List.filled_by(listed.int_at("items.size"), i => listed.text_at("items.{i}.state"))
       == ["settled", "sealed", "open", "withdrawn", "taken", "sealed"]
   })
@@ -1262,21 +1183,8 @@ test "the list pages through just the batches that the routes have left sealed" 
 
 // ## A step on a damaged batch
 
-// Gives the scene the admin, the partner, and the path and the hash of a batch of Ann 500 and Bo
-// 700, after the first `steps` of a seal and a take. Its file is cached.
-fn with_small_batch(steps: Int, scene: fn(TestClient, TestClient, Str, Str)) {
-  with_batch((admin, batch) => {
-    (bank, _) = issue_key(admin, "/partners/1", "bank")
-    hash = pay_500_and_700(admin, batch)
-    if steps >= 1 { expect seal(admin, batch, hash).status() == 200 }
-    if steps >= 2 { expect take_batch(bank, batch, hash).status() == 200 }
-    expect bank.get("{batch}/file").status() == 200
-    scene(admin, bank, batch, hash)
-  })
-}
-
 test "a damaged batch can't be rejected from or settled until it's put back" {
-  with_small_batch(2, (_, bank, batch, _) => {
+  with_batch(:taken, :ann_and_bo, (_, bank, batch, _) => {
     (retrying, taken) = (bank.with_header("idempotency-key", "k"), bank.get(batch).body)
     forge_first("Eve", 9000)
     expect refusal(reject(retrying, batch, [(1, "closed")])) == (409, "check_failed")
@@ -1301,7 +1209,7 @@ test "a damaged batch can't be rejected from or settled until it's put back" {
 }
 
 test "a damaged batch gets check_failed before total_too_large" {
-  with_taken_amounts([Int.max_value(), -Int.max_value(), 5], (bank, batch) => {
+  with_batch(:taken, :amounts([Int.max_value(), -Int.max_value(), 5]), (_, bank, batch, _) => {
     forge_first("Eve", Int.max_value())
     expect refusal(reject(bank, batch, [(2, "x")])) == (409, "check_failed")
   })
@@ -1310,14 +1218,10 @@ test "a damaged batch gets check_failed before total_too_large" {
 // The forgery comes one statement later each time, so that it meets each stage of the rejection.
 test "a rejection never records a payment that's forged while it runs" {
   set_time_limit(2m)
-  with_server(() => {
-    admin = log_in("root")
-    partner = add_partner(admin, "Bank")
-    (bank, _) = issue_key(admin, partner, "bank")
+  with_bank((admin, bank) => {
     var outcomes = Set<Bool>()
     for id in 1..=40 {
-      batch = add_batch(admin, partner)
-      _ = add_payments(admin, batch, [payment("Ann", 500)])
+      (batch, _) = add_batch_in(admin, bank, :open, :amounts([500]))
       tamper("update batch set is_sealed = true, reference = 'run-1' where id = {id}")
       tamper("alter table payment disable trigger user")
       (is_rejected, _) = tasks.all(
@@ -1343,7 +1247,7 @@ test "a rejection never records a payment that's forged while it runs" {
 // ## After a failed check
 
 test "a refused take shows in the report and withholds the file, with no restart" {
-  with_small_batch(1, (_, bank, batch, hash) => {
+  with_batch(:sealed, :ann_and_bo, (_, bank, batch, hash) => {
     forge_first("Eve", 500)
     expect refusal(take_batch(bank, batch, hash)) == (409, "check_failed")
     expect problems(bank, batch) == `["seal_differs"]`
@@ -1355,7 +1259,7 @@ test "a refused take shows in the report and withholds the file, with no restart
 }
 
 test "a refused seal shows in the report too" {
-  with_small_batch(0, (admin, bank, batch, hash) => {
+  with_batch(:open, :ann_and_bo, (admin, bank, batch, hash) => {
     forge_first("Ann", 600)
     expect refusal(seal(admin, batch, hash)) == (409, "check_failed")
     expect problems(bank, batch) == `["total_differs"]`
@@ -1363,13 +1267,13 @@ test "a refused seal shows in the report too" {
   })
 }
 
-// Each of these runs the check, on a batch that's had that many of a seal and a take.
-table Checking | steps: Int {
-  seal         | 0
-  first_take   | 1
-  retake       | 2
-  reject       | 2
-  settle       | 2
+// Each of these runs the check, on a batch in that state.
+table Checking | state: State {
+  seal         | :open
+  first_take   | :sealed
+  retake       | :taken
+  reject       | :taken
+  settle       | :taken
 }
 
 fn Checking.send(self, admin: TestClient, bank: TestClient, batch: Str, hash: Str) -> Reply {
@@ -1384,7 +1288,7 @@ fn Checking.send(self, admin: TestClient, bank: TestClient, batch: Str, hash: St
 test "whichever request checks a batch, its report and its file then follow what that found" {
   set_time_limit(2m)
   (checking, has_key) = (each(Checking.all), each(false, true))
-  with_small_batch(checking.steps, (admin, bank, batch, hash) => {
+  with_batch(checking.state, :ann_and_bo, (admin, bank, batch, hash) => {
     clients = [admin, bank].map(client => if has_key {
       client.with_header("idempotency-key", "k")
     } else {
@@ -1431,12 +1335,6 @@ fn is_saved_without_notes(statement: sql.Statement) -> Bool {
   true
 }
 
-// Returns the hash in the batch's report.
-fn pay_500_and_700(operator: TestClient, batch: Str) -> Text {
-  expect add_payments(operator, batch, [payment("Ann", 500), payment("Bo", 700)]).status() == 201
-  current_hash(operator, batch)
-}
-
 fn expect_settled_for_good(bank: TestClient, batch: Str) {
   expect not is_saved_without_notes("update batch set is_settled = false, reference = null")
   shown = bank.get(batch)
@@ -1445,14 +1343,7 @@ fn expect_settled_for_good(bank: TestClient, batch: Str) {
 }
 
 test "a program that blanks a setting can't undo a settlement" {
-  with_batch((admin, batch) => {
-    (bank, _) = issue_key(admin, "/partners/1", "bank")
-    hash = pay_500_and_700(admin, batch)
-    _ = seal(admin, batch, hash)
-    _ = take_batch(bank, batch, hash)
-    _ = settle(bank, batch, 2, 1200)
-    expect_settled_for_good(bank, batch)
-  })
+  with_batch(:settled, :ann_and_bo, (_, bank, batch, _) => expect_settled_for_good(bank, batch))
 }
 
 test "a settlement from before the upgrade is as safe from that setting" {
@@ -1475,20 +1366,12 @@ test "a settlement from before the upgrade is as safe from that setting" {
 
 test "that setting undoes no other step and overfills no batch, and an open one can still be edited" {
   set_time_limit(2m)
-  with_server(() => {
-    admin = log_in("root")
-    partner = add_partner(admin, "Bank")
-    (bank, _) = issue_key(admin, partner, "bank")
-
-    // They're left withdrawn, sealed, taken, taken with a rejection, and open.
-    for id in 1..=5 {
-      batch = add_batch(admin, partner)
-      hash = pay_500_and_700(admin, batch)
-      if id <= 4 { _ = seal(admin, batch, hash) }
-      if id == 1 { _ = withdraw(admin, batch) }
-      if id is 3 | 4 { _ = take_batch(bank, batch, hash) }
-      if id == 4 { _ = reject(bank, batch, [(1, "closed")]) }
+  with_bank((admin, bank) => {
+    for state in [State.withdrawn, :sealed, :taken, :taken, :open] {
+      _ = add_batch_in(admin, bank, state, :ann_and_bo)
     }
+
+    expect reject(bank, "/partners/1/batches/4", [(1, "closed")]).status() == 200
 
     forbidden: List<sql.Statement> = [
       "update batch set is_withdrawn = false where id = 1",
@@ -1515,7 +1398,7 @@ test "that setting undoes no other step and overfills no batch, and an open one 
     expect is_saved_without_notes(
       "update payment set payee = 'Eve' where (batch_id, number) = (5, 1)"
     )
-    expect records(bank, "{partner}/batches/5") == ["Eve 500 2027-03-01", "Bo 700 2027-03-01"]
+    expect records(bank, "/partners/1/batches/5") == ["Eve 500 2027-03-01", "Bo 700 2027-03-01"]
   })
 }
 
@@ -1524,7 +1407,7 @@ test "that setting undoes no other step and overfills no batch, and an open one 
 // Gives the scene the admin, and the paths of the first two of a partner's three batches. A fourth
 // is another partner's.
 fn with_payees(scene: fn(TestClient, Str, Str)) {
-  with_batch((admin, a) => {
+  with_empty_batch((admin, a) => {
     (b, c) = (add_batch(admin, "/partners/1"), add_batch(admin, "/partners/1"))
     _ = add_payments(admin, c, [
       payment("Ann", 900),
@@ -1625,28 +1508,22 @@ test "a rename's retry gets the first reply, and renames nothing that's been add
 }
 
 test "a rename passes over every batch that isn't open, and doesn't count it" {
-  with_server(() => {
-    admin = log_in("root")
-    partner = add_partner(admin, "Bank")
-    (bank, _) = issue_key(admin, partner, "bank")
-    for id in 1..=6 {
-      batch = add_batch(admin, partner)
-      hash = pay_ann_and_bo(admin, batch)
-      if id <= 4 { _ = seal(admin, batch, hash) }
-      if id <= 2 { _ = take_batch(bank, batch, hash) }
-      if id <= 2 { _ = reject(bank, batch, [(1, "misspelled")]) }
-      if id == 1 { _ = settle(bank, batch, 1, 7) }
-      if id is 4 | 5 { _ = withdraw(admin, batch) }
-    }
+  with_bank((admin, bank) => {
+    batches = [State.taken, :taken, :sealed, :withdrawn, :open, :open].map(
+      state => add_batch_in(admin, bank, state, :ann_and_bo).0
+    )
+    for batch in batches[..2] { _ = reject(bank, batch, [(1, "misspelled")]) }
+    _ = settle(bank, batches[0], 1, 700)
+    _ = withdraw(admin, batches[4])
 
-    listed = bank.get("{partner}/batches")
+    listed = bank.get("/partners/1/batches")
     expect List.filled_by(6, i => listed.text_at("items.{i}.state"))
       == ["settled", "taken", "sealed", "withdrawn", "withdrawn", "open"]
 
     for expected in [renamed(1, [6]), renamed(0, [])] {
       expect rename(admin, "Ann", "Anne").body == expected
       expect payees() == "Ann,Bo|Ann,Bo|Ann,Bo|Ann,Bo|Ann,Bo|Anne,Bo"
-      expect bank.get("{partner}/batches").body == listed.body
+      expect bank.get("/partners/1/batches").body == listed.body
     }
 
     expect test_db.rows("select payee from rejection") == [["Ann"], ["Ann"]]
@@ -1721,7 +1598,7 @@ fn Rival.act(self, admin: TestClient, partner: Str, batch_id: Int, hash: Str) ->
   batch = "{partner}/batches/{batch_id}"
   reply = match self {
     :rename_bo_to_ann => rename(admin, "Bo", "Ann", partner)
-    :correct => admin.put("{batch}/payments/1", payment("Cy", 5, "2027-03-02"))
+    :correct => admin.put("{batch}/payments/1", payment("Cy", 500, "2027-03-02"))
     :remove => admin.delete("{batch}/payments/1")
     :seal => seal(admin, batch, hash)
     :withdraw => withdraw(admin, batch)
@@ -1759,7 +1636,7 @@ test "whatever happens during a rename comes wholly before it or wholly after" {
     var orders = Set<Bool>()
     for turn in 1..=40 {
       (partner, a, b) = (add_partner(admin, "Bank {turn}"), 2 * turn - 1, 2 * turn)
-      hash = pay_ann_and_bo(admin, add_batch(admin, partner))
+      hash = pay(admin, add_batch(admin, partner), :ann_and_bo)
       _ = add_payments(admin, add_batch(admin, partner), [payment("Bo", 1)])
       (reply, is_rival_saved) = tasks.all(
         () => {
@@ -1829,8 +1706,7 @@ fn renamed_to_zed() -> Text {
 
 test "a rename and a withdrawal behind it don't wait for an import to end" {
   set_time_limit(2m)
-  with_batch((admin, first) => {
-    _ = pay_ann_and_bo(admin, first)
+  with_batch(:open, :ann_and_bo, (admin, _, first, _) => {
     for _ in 0..2 { tamper(new_batch_statement(0)) }
     (is_in_time, reply, withdrawn) = tasks.all(
       () => write_until_renamed(turn => [new_batch_statement(turn)]),
@@ -1879,8 +1755,7 @@ fn Traffic.statements(self, turn: Int) -> List<sql.Statement> {
 test "however payments keep coming, a rename ends first, and gets just those up to one moment" {
   set_time_limit(5m)
   (traffic, delay) = (each(Traffic.all), each(0..3))
-  with_batch((admin, first) => {
-    _ = pay_ann_and_bo(admin, first)
+  with_batch(:open, :ann_and_bo, (admin, _, _, _) => {
     tamper(
       "insert into batch (partner_id, name) select 1, 'Empty' from generate_series(1, {endless})"
     )
@@ -1939,9 +1814,7 @@ fn rename_and_count_reads(admin: TestClient, from: Str, to: Str) -> (Text, Int) 
 
 test "a rename of a few payments doesn't read the partner's history" {
   set_time_limit(2m)
-  with_server(() => {
-    admin = log_in("root")
-    _ = add_partner(admin, "Bank")
+  with_partner(admin => {
     fill_batches(1, "Supplier", 10, 2_000, 20)
     tamper("update batch set is_sealed = true")
     tamper("analyze")
@@ -1963,9 +1836,8 @@ type Analyzed = at_no_time | before_history | after_history | just_now
 test "whatever the history, a rename reads only the open batches' payments, twice at most" {
   set_time_limit(5m)
   (analyzed, history_count, payee_count) = (each(Analyzed.all), each(1, 10), each(1, 20))
-  with_server(() => {
-    admin = log_in("root")
-    for name in ["Bank", "Other"] { _ = add_partner(admin, name) }
+  with_partner(admin => {
+    _ = add_partner(admin, "Other")
     if analyzed == :before_history {
       fill_batches(2, "Supplier", history_count, 2_000, payee_count)
       tamper("analyze")
@@ -1991,9 +1863,7 @@ test "whatever the history, a rename reads only the open batches' payments, twic
 // ## Partners' keys
 
 test "a partner fetches what an operator does, before and after the seal, and can't change it" {
-  with_batch((admin, batch) => {
-    (bank, _) = issue_key(admin, "/partners/1", "bank")
-    _ = add_payments(admin, batch, [payment("Ann", 5)])
+  with_batch(:open, :amounts([5]), (admin, bank, batch, _) => {
     expect bank.get("/partners/1/batches").int_at("items.0.total_cents") == 5
     expect bank.get("{batch}/export").body == admin.get("{batch}/export").body
 
@@ -2011,7 +1881,7 @@ test "a partner fetches what an operator does, before and after the seal, and ca
 }
 
 test "a partner can't fetch another's batch, even once it's cached" {
-  with_batch((admin, batch) => {
+  with_empty_batch((admin, batch) => {
     (other, _) = issue_key(admin, add_partner(admin, "Other"), "other")
     for part in ["", "/export", "/report", "/file", "/rejections"] {
       expect admin.get("{batch}{part}").status() == 200
@@ -2078,7 +1948,7 @@ test "nothing that a partner is sent depends on another's batch" {
 }
 
 test "a key takes the admin's password, is shown once, and works until it's revoked" {
-  with_batch((admin, batch) => {
+  with_empty_batch((admin, batch) => {
     ann = add_operator(admin, "ann")
     expect ann.post("/partners/1/keys", key_request("x", password_of("ann"))).status() == 403
     expect admin.post("/partners/1/keys", key_request("x", "a wrong guess")).status() == 403
@@ -2099,7 +1969,7 @@ test "a key takes the admin's password, is shown once, and works until it's revo
 }
 
 test "every route under a partner that doesn't exist gives 404" {
-  with_batch((admin, batch) => {
+  with_empty_batch((admin, batch) => {
     _ = add_payments(admin, batch, [payment("Ann", 5)])
     (_, key) = issue_key(admin, "/partners/1", "bank")
     (lost_batch, lost_key) = ("/partners/9/batches/1", key.replace("/partners/1", "/partners/9"))
@@ -2192,7 +2062,7 @@ fn account_named(admin: TestClient, name: Str) -> (Text, Int) {
 }
 
 test "a higher admin ends a stolen account, whose operators and keys stay until they're ended too" {
-  with_batch((root, batch) => {
+  with_empty_batch((root, batch) => {
     (bank, key) = issue_key(root, "/partners/1", "bank")
     ann = add_operator(root, "ann")
     restart_with_admin("root2", 2)
@@ -2254,7 +2124,7 @@ test "an admin of any role can use every admin's route, and adds only plain oper
     expect admin.delete(key).status() == 204
 
     batch = add_batch(admin, partner)
-    expect seal(admin, batch, pay_ann_and_bo(admin, batch)).status() == 200
+    expect seal(admin, batch, pay(admin, batch, :ann_and_bo)).status() == 200
 
     ranked = json.object().put("name", "ann").put("password", password_of("ann")).put("role", 1)
     expect admin.post("/operators", ranked.finish()).status() == 400
@@ -2510,8 +2380,8 @@ fn compare_step(
 }
 
 fn compare_with_model(actions: [Action], steps: [Step] = []) {
-  with_batch((admin, batch) => {
-    (bank, _) = issue_key(admin, "/partners/1", "bank")
+  with_bank((admin, bank) => {
+    batch = add_batch(admin, "/partners/1")
     var model = Model {}
 
     // This one has the same numbers, and no action may reach it.
