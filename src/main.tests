@@ -14,8 +14,9 @@ import server/two_worlds
 import ./batch_file
 import /src/states { State }
 import ./scenes/other_program {
-  all_rows, damage, fall_behind, forge_first, is_saved, rename_payees_beside_temporary_batch,
-  restart_after_triggers_off, tamper, tamper_with_triggers_off,
+  all_rows, at_each_stage, damage, fall_behind, forge_first, is_saved, race,
+  rename_payees_beside_temporary_batch, restart_after_triggers_off, tamper,
+  tamper_with_triggers_off,
 }
 import ./scenes/requests {
   add_batch, add_operator, add_partner, add_payments, count_and_total, current_hash,
@@ -580,28 +581,20 @@ test "an upgrade gives no batch a hash, and an open one gets its own when it's s
   })
 }
 
-// The edit comes one statement later each time, so that it meets each stage of the seal.
 test "of a seal and another program's edit at once, only one is saved" {
   set_time_limit(2m)
-  with_bank((admin, bank) => {
-    var winners = Set<Text>()
-    for id in 1..=40 {
-      (batch, hash) = add_batch_in(admin, bank, :open, :ann_and_bo)
-      saved = tasks.map_index(2, i => if i == 0 {
-        fall_behind(5)
-        seal(admin, batch, hash).status() == 200
-      } else {
-        fall_behind(id)
-        is_saved("update payment set payee = 'Eve' where batch_id = {id}")
-      })
+  with_bank((admin, bank) => at_each_stage(id => {
+    (batch, hash) = add_batch_in(admin, bank, :open, :ann_and_bo)
+    (is_sealed, is_edited) = race(
+      id,
+      () => seal(admin, batch, hash).status() == 200,
+      () => is_saved("update payment set payee = 'Eve' where batch_id = {id}"),
+    )
 
-      expect saved[0] != saved[1]
-      expect (current_hash(admin, batch) == hash) == saved[0]
-      winners.add(if saved[0] { "seal" } else { "edit" })
-    }
-
-    expect winners.size == 2
-  })
+    expect is_sealed != is_edited
+    expect (current_hash(admin, batch) == hash) == is_sealed
+    is_sealed
+  }))
 }
 
 // ## A sealed batch whose rows have been changed
@@ -959,30 +952,22 @@ test "of two takes and a withdrawal at once, just one is saved" {
   })
 }
 
-// The other program comes one statement later each time, so that it meets each stage of the route.
-test "of a route's step and another program's take at once, just one is saved" {
+test "of a take or a withdrawal and another program's take at once, just one is saved" {
   set_time_limit(2m)
   withdraws = each(false, true)
-  with_bank((admin, bank) => {
-    var winners = Set<Bool>()
-    for id in 1..=40 {
-      (batch, hash) = add_batch_in(admin, bank, :sealed, :amounts([]))
-      saved = tasks.map_index(2, i => if i == 0 {
-        fall_behind(5)
-        reply = if withdraws { withdraw(admin, batch) } else { take_batch(bank, batch, hash) }
-        expect reply.status() == 200 or refusal(reply) == (409, "taken")
-        reply.status() == 200
-      } else {
-        fall_behind(id)
-        is_saved("update batch set reference = 'other' where id = {id} and not is_withdrawn")
-      })
+  with_bank((admin, bank) => at_each_stage(id => {
+    (batch, hash) = add_batch_in(admin, bank, :sealed, :amounts([]))
+    (reply, _) = race(
+      id,
+      () => if withdraws { withdraw(admin, batch) } else { take_batch(bank, batch, hash) },
+      () => is_saved("update batch set reference = 'other' where id = {id} and not is_withdrawn"),
+    )
 
-      expect (bank.get(batch).json_at("reference") == `"other"`) != saved[0]
-      winners.add(saved[0])
-    }
-
-    expect winners.size == 2
-  })
+    is_first = reply.status() == 200
+    expect is_first or refusal(reply) == (409, "taken")
+    expect (bank.get(batch).json_at("reference") == `"other"`) != is_first
+    is_first
+  }))
 }
 
 // ## Rejecting
@@ -1140,32 +1125,25 @@ test "of a settlement and a rejection at once, only one is saved" {
   })
 }
 
-test "nor are both saved if the rejection is another program's" {
+test "of a settlement and another program's rejection at once, only one is saved" {
   set_time_limit(2m)
-  with_bank((admin, bank) => {
-    var winners = Set<Bool>()
-    for id in 1..=40 {
-      (batch, _) = add_batch_in(admin, bank, :open, :amounts([5]))
-      tamper("update batch set is_sealed = true, reference = 'run-1' where id = {id}")
-      saved = tasks.map_index(2, i => if i == 0 {
-        fall_behind(5)
-        reply = settle(bank, batch, 1, 5)
-        expect reply.status() == 200 or refusal(reply) == (409, "totals_differ")
-        reply.status() == 200
-      } else {
-        fall_behind(id)
-        is_saved("""
-          with added as (insert into rejection values (1, {id}, 1, 1, 'Ann', 5, '2027-03-01', 'x'))
-          update batch set rejected_count = 1, rejected_total_cents = 5 where id = {id}
-          """)
-      })
+  with_bank((admin, bank) => at_each_stage(id => {
+    (batch, _) = add_batch_in(admin, bank, :open, :amounts([5]))
+    tamper("update batch set is_sealed = true, reference = 'run-1' where id = {id}")
+    (reply, is_rejected) = race(
+      id,
+      () => settle(bank, batch, 1, 5),
+      () => is_saved("""
+        with added as (insert into rejection values (1, {id}, 1, 1, 'Ann', 5, '2027-03-01', 'x'))
+        update batch set rejected_count = 1, rejected_total_cents = 5 where id = {id}
+        """),
+    )
 
-      expect saved[0] != saved[1]
-      winners.add(saved[0])
-    }
-
-    expect winners.size == 2
-  })
+    is_settled = reply.status() == 200
+    expect is_settled or refusal(reply) == (409, "totals_differ")
+    expect is_settled != is_rejected
+    is_settled
+  }))
 }
 
 test "the list pages through just the batches that the routes have left sealed" {
@@ -1215,33 +1193,22 @@ test "a damaged batch gets check_failed before total_too_large" {
   })
 }
 
-// The forgery comes one statement later each time, so that it meets each stage of the rejection.
 test "a rejection never records a payment that's forged while it runs" {
   set_time_limit(2m)
-  with_bank((admin, bank) => {
-    var outcomes = Set<Bool>()
-    for id in 1..=40 {
-      (batch, _) = add_batch_in(admin, bank, :open, :amounts([500]))
-      tamper("update batch set is_sealed = true, reference = 'run-1' where id = {id}")
-      tamper("alter table payment disable trigger user")
-      (is_rejected, _) = tasks.all(
-        () => {
-          fall_behind(5)
-          reject(bank, batch, [(1, "closed")]).status() == 200
-        },
-        () => {
-          fall_behind(id)
-          tamper("update payment set amount_cents = 9000 where batch_id = {id}")
-        },
-      )
+  with_bank((admin, bank) => at_each_stage(id => {
+    (batch, _) = add_batch_in(admin, bank, :open, :amounts([500]))
+    tamper("update batch set is_sealed = true, reference = 'run-1' where id = {id}")
+    tamper("alter table payment disable trigger user")
+    (is_rejected, _) = race(
+      id,
+      () => reject(bank, batch, [(1, "closed")]).status() == 200,
+      () => tamper("update payment set amount_cents = 9000 where batch_id = {id}"),
+    )
 
-      tamper("alter table payment enable trigger user")
-      expect rejected_figures(bank.get(batch)) == if is_rejected { (1, 500) } else { (0, 0) }
-      outcomes.add(is_rejected)
-    }
-
-    expect outcomes.size == 2
-  })
+    tamper("alter table payment enable trigger user")
+    expect rejected_figures(bank.get(batch)) == if is_rejected { (1, 500) } else { (0, 0) }
+    is_rejected
+  }))
 }
 
 // ## After a failed check
@@ -1627,26 +1594,20 @@ table Rival.payees_left(self) -> (Str, Str) {
   :other_program_deletes                         => ("Bo", "Bo")
 }
 
-// The rival comes one statement later each time, so that it meets each stage of the rename.
 test "whatever happens during a rename comes wholly before it or wholly after" {
   set_time_limit(5m)
   rival = each(Rival.all)
   with_server(() => {
     admin = log_in("root")
-    var orders = Set<Bool>()
-    for turn in 1..=40 {
+    at_each_stage(turn => {
       (partner, a, b) = (add_partner(admin, "Bank {turn}"), 2 * turn - 1, 2 * turn)
       hash = pay(admin, add_batch(admin, partner), :ann_and_bo)
       _ = add_payments(admin, add_batch(admin, partner), [payment("Bo", 1)])
-      (reply, is_rival_saved) = tasks.all(
-        () => {
-          fall_behind(20)
-          rename(admin, "Ann", "X", partner).body
-        },
-        () => {
-          fall_behind(turn)
-          rival.act(admin, partner, a, hash)
-        },
+      (reply, is_rival_saved) = race(
+        turn,
+        () => rename(admin, "Ann", "X", partner).body,
+        () => rival.act(admin, partner, a, hash),
+        request_delay: 20,
       )
 
       is_first = reply == renamed(1, [a])
@@ -1658,10 +1619,8 @@ test "whatever happens during a rename comes wholly before it or wholly after" {
         expect reply == if is_bo_renamed { renamed(3, [a, b]) } else { renamed(0, []) }
       }
 
-      orders.add(is_first)
-    }
-
-    expect orders.size == 2
+      is_first
+    })
   })
 }
 

@@ -1,6 +1,7 @@
 // What the scenes do straight to the database, as another program would.
 import error
 import sql
+import tasks
 import server/db
 import server/scenarios { start }
 import server/test_db
@@ -75,4 +76,32 @@ pub fn fall_behind(statements: Int) {
   with db.Pool = db.new_pool(), db.Db = test_db.of_scene() {
     for _ in 0..statements { _ = db.one<Int>("select 1") }
   }
+}
+
+// Runs a request and a rival at once. The rival comes one statement later at each turn, and the
+// request starts late enough that the rival is ahead at the first.
+pub fn race<A: Owned, B: Owned>(
+  turn: Int,
+  request: concurrent fn() -> A,
+  rival: concurrent fn() -> B,
+  request_delay: Int = 5,
+) -> (A, B) {
+  tasks.all(
+    () => {
+      fall_behind(request_delay)
+      request()
+    },
+    () => {
+      fall_behind(turn)
+      rival()
+    },
+  )
+}
+
+// Runs enough turns of a race for its rival to meet each stage of the request. They're numbered
+// from 1, and each returns whether the request came first. Some have to, and some mustn't.
+pub fn at_each_stage(run_turn: fn(Int) -> Bool) {
+  var outcomes = Set<Bool>()
+  for turn in 1..=40 { outcomes.add(run_turn(turn)) }
+  expect outcomes.size == 2
 }
