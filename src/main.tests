@@ -1,7 +1,6 @@
 // These tests run the real server beside an empty database, on a simulated network and clock.
 import codec
 import json
-import keys { FakeKeys }
 import sha256
 import sql
 import tasks
@@ -14,9 +13,9 @@ import server/two_worlds
 import ./batch_file
 import /src/states { State }
 import ./scenes/other_program {
-  all_rows, at_each_stage, damage, fall_behind, forge_first, is_saved, race,
-  rename_payees_beside_temporary_batch, restart_after_triggers_off, tamper,
-  tamper_with_triggers_off,
+  all_rows, at_each_stage, damage, expect_settled_for_good, fall_behind, forge_first, is_saved,
+  is_saved_without_notes, race, rename_payees_beside_temporary_batch, restart_after_triggers_off,
+  tamper, tamper_with_triggers_off,
 }
 import ./scenes/requests {
   add_batch, add_operator, add_partner, add_payments, count_and_total, current_hash,
@@ -26,15 +25,21 @@ import ./scenes/requests {
 }
 import ./scenes/set_up { add_batch_in, pay, with_bank, with_batch, with_empty_batch, with_partner }
 
-with scenarios
-
-// The test database accepts any client, so its password is empty.
-with Keys, KeyChecks = FakeKeys.with_keys([("DATABASE_URL", "".bytes)])
+with main
 
 fn admin_settings() -> List<Text> { ["ADMIN_NAME=root", "ADMIN_PASSWORD={password_of("root")}"] }
 
 pub fn with_server(scene: fn()) {
   test_db.run(main, database.Migrations.steps, settings: admin_settings(), scene)
+}
+
+// Starts the server on a database that has these rows, and has had only the migrations before
+// `first_new`. The server runs the rest.
+pub fn with_old_database(first_new: db.Step, rows: [Sql], scene: fn()) {
+  steps = database.Migrations.steps
+  old_count = steps.find_where(step => step.statement() == first_new.statement())
+    else panic("that step isn't among the migrations")
+  test_db.run(main, steps[..old_count], settings: admin_settings(), inserts: rows, scene)
 }
 
 // ## Accounts and partners
@@ -370,51 +375,6 @@ test "a route that saves other rows than it counted is rolled back at its commit
   })
 }
 
-test "an upgrade that adds the check at the commit starts on sealed and damaged batches" {
-  steps = database.Migrations.steps
-  old_rows: List<Sql> = [
-    "insert into partner (name) values ('Bank')",
-    """
-      insert into batch (partner_id, name, payment_count, total_cents, last_number)
-      values (1, 'Sealed', 1, 5, 1), (1, 'Damaged', 1, 6, 1)
-      """,
-    "insert into payment values (1, 1, 1, 'Ann', 5, '2027-03-01'), (1, 2, 1, 'Bo', 5, '2027-03-01')",
-    "update batch set is_sealed = true where id = 1",
-  ]
-  test_db.run(main, steps[..14], settings: admin_settings(), inserts: old_rows, () => {
-    (admin, damaged) = (log_in("root"), "/partners/1/batches/2")
-    expect records(admin, "/partners/1/batches/1") == ["Ann 5 2027-03-01"]
-    expect add_payments(admin, damaged, [payment("Cy", 1)]).status() == 201
-    expect admin.get("{damaged}/file").text_at("code") == "check_failed"
-
-    expect tamper("update batch set total_cents = 8 where id = 2") fails error.Error { .. }
-    tamper("update batch set total_cents = 6 where id = 2")
-    expect records(admin, damaged) == ["Bo 5 2027-03-01", "Cy 1 2027-03-01"]
-    expect tamper("update batch set total_cents = 7 where id = 2") fails error.Error { .. }
-  })
-}
-
-test "an upgrade lets a batch take payments again if its numbers had got ahead of it" {
-  old_rows: List<Sql> = [
-    "insert into partner (name) values ('Bank')",
-    """
-      with started as (
-        insert into batch (partner_id, name, payment_count, total_cents)
-        values (1, 'Sealed', 1, 5), (1, 'Open', 1, 5))
-      insert into payment values (1, 1, 1, 'Ann', 5, '2027-03-01'), (1, 2, 1, 'Bo', 5, '2027-03-01')
-      """,
-    "update batch set is_sealed = true where id = 1",
-  ]
-  steps = database.Migrations.steps
-  test_db.run(main, steps[..15], settings: admin_settings(), inserts: old_rows, () => {
-    (admin, open) = (log_in("root"), "/partners/1/batches/2")
-    expect test_db.rows("select last_number from batch order by id") == [["0"], ["1"]]
-    expect add_payments(admin, open, [payment("Cy", 1)]).int_at("first_number") == 2
-    expect records(admin, open) == ["Bo 5 2027-03-01", "Cy 1 2027-03-01"]
-    expect records(admin, "/partners/1/batches/1") == ["Ann 5 2027-03-01"]
-  })
-}
-
 test "a fetch during edits gets the batch as it was at one moment" {
   with_empty_batch((admin, batch) => {
     _ = simulate(only: [], () => tasks.map_index(4, i => {
@@ -555,29 +515,6 @@ test "another program can't change a kept hash or give an open batch one, and it
     tamper("update batch set is_sealed = true where id = 2")
     expect admin.get(other).json_at("sealed_sha256") == "null"
     expect records(admin, other) == ["Cy 1 2027-03-01"]
-  })
-}
-
-test "an upgrade gives no batch a hash, and an open one gets its own when it's sealed" {
-  old_rows: List<Sql> = [
-    "insert into partner (name) values ('Bank')",
-    """
-      with started as (
-        insert into batch (partner_id, name, payment_count, total_cents)
-        values (1, 'Sealed', 1, 5), (1, 'Open', 1, 7))
-      insert into payment values (1, 1, 1, 'Ann', 5, '2027-03-01'), (1, 2, 1, 'Bo', 7, '2027-03-01')
-      """,
-    "update batch set is_sealed = true where id = 1",
-  ]
-  steps = database.Migrations.steps
-  test_db.run(main, steps[..20], settings: admin_settings(), inserts: old_rows, () => {
-    (admin, sealed, open) = (log_in("root"), "/partners/1/batches/1", "/partners/1/batches/2")
-    for batch in [sealed, open] { expect admin.get(batch).json_at("sealed_sha256") == "null" }
-    expect records(admin, sealed) == ["Ann 5 2027-03-01"]
-    expect records(admin, open) == ["Bo 7 2027-03-01"]
-
-    hash = current_hash(admin, open)
-    expect seal(admin, open, hash).text_at("sealed_sha256") == hash
   })
 }
 
@@ -906,31 +843,6 @@ test "a take checks the rows afresh, and so does its retry, even under an idempo
     if not is_retry {
       expect bank.get(batch).text_at("state") == "sealed" and withdraw(admin, batch).status() == 200
       expect refusal(take_batch(bank, batch, hash)) == (409, "withdrawn")
-    }
-  })
-}
-
-test "a batch that was sealed before the upgrade, or by another program, is taken at its report's hash" {
-  old_rows: List<Sql> = [
-    "insert into partner (name) values ('Bank')",
-    """
-      with started as (
-        insert into batch (partner_id, name, payment_count, total_cents)
-        values (1, 'Sealed', 1, 5), (1, 'Open', 1, 7))
-      insert into payment values (1, 1, 1, 'Ann', 5, '2027-03-01'), (1, 2, 1, 'Bo', 7, '2027-03-01')
-      """,
-    "update batch set is_sealed = true where id = 1",
-  ]
-  steps = database.Migrations.steps
-  test_db.run(main, steps[..21], settings: admin_settings(), inserts: old_rows, () => {
-    (bank, _) = issue_key(log_in("root"), "/partners/1", "bank")
-    expect ids_by_page(bank, "state=sealed") == [[1]] and ids_by_page(bank, "state=open") == [[2]]
-    tamper("update batch set is_sealed = true where id = 2")
-
-    for batch in ["/partners/1/batches/1", "/partners/1/batches/2"] {
-      expect refusal(take_batch(bank, batch, "")) == (409, "file_changed")
-      taken = take_batch(bank, batch, current_hash(bank, batch))
-      expect taken.text_at("state") == "taken" and taken.json_at("sealed_sha256") == "null"
     }
   })
 }
@@ -1287,48 +1199,8 @@ test "whichever request checks a batch, its report and its file then follow what
 
 // ## Another program's settings
 
-// Like `is_saved`, for a program that then blanks the setting where server/db_rules keeps its
-// notes.
-fn is_saved_without_notes(statement: sql.Statement) -> Bool {
-  with db.Pool = db.new_pool(), db.Db = test_db.of_scene() {
-    db.transaction(tx => {
-      tx.execute(statement)
-      tx.execute("set local stet.notes = ' '")
-    }) catch error.Error { status: 500, .. } {
-      return false
-    }
-  }
-
-  true
-}
-
-fn expect_settled_for_good(bank: TestClient, batch: Str) {
-  expect not is_saved_without_notes("update batch set is_settled = false, reference = null")
-  shown = bank.get(batch)
-  expect shown.text_at("state") == "settled" and shown.text_at("reference") == "run-1"
-  expect refusal(take_batch(bank, batch, current_hash(bank, batch), "run-2")) == (409, "settled")
-}
-
 test "a program that blanks a setting can't undo a settlement" {
   with_batch(:settled, :ann_and_bo, (_, bank, batch, _) => expect_settled_for_good(bank, batch))
-}
-
-test "a settlement from before the upgrade is as safe from that setting" {
-  old_rows: List<Sql> = [
-    "insert into partner (name) values ('Bank')",
-    """
-      with started as (
-        insert into batch (partner_id, name, payment_count, total_cents) values (1, 'A', 2, 1200))
-      insert into payment
-      values (1, 1, 1, 'Ann', 500, '2027-03-01'), (1, 1, 2, 'Bo', 700, '2027-03-01')
-      """,
-    "update batch set is_sealed = true, reference = 'run-1', is_settled = true",
-  ]
-  steps = database.Migrations.steps
-  test_db.run(main, steps[..30], settings: admin_settings(), inserts: old_rows, () => {
-    (bank, _) = issue_key(log_in("root"), "/partners/1", "bank")
-    expect_settled_for_good(bank, "/partners/1/batches/1")
-  })
 }
 
 test "that setting undoes no other step and overfills no batch, and an open one can still be edited" {

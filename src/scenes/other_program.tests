@@ -3,8 +3,9 @@ import error
 import sql
 import tasks
 import server/db
-import server/scenarios { start }
+import server/scenarios { TestClient, start }
 import server/test_db
+import ./requests { current_hash, refusal, take_batch }
 
 pub fn all_rows() -> List<List<Text?>> {
   test_db.rows("""
@@ -26,6 +27,29 @@ pub fn tamper(statement: sql.Statement) {
 pub fn is_saved(statement: sql.Statement) -> Bool {
   tamper(statement) catch error.Error { status: 500, .. } { return false }
   true
+}
+
+// Like `is_saved`, for a program that then blanks the setting where server/db_rules keeps its
+// notes.
+pub fn is_saved_without_notes(statement: sql.Statement) -> Bool {
+  with db.Pool = db.new_pool(), db.Db = test_db.of_scene() {
+    db.transaction(tx => {
+      tx.execute(statement)
+      tx.execute("set local stet.notes = ' '")
+    }) catch error.Error { status: 500, .. } {
+      return false
+    }
+  }
+
+  true
+}
+
+// Expects that a settled batch stays so, though such a program tries to undo that.
+pub fn expect_settled_for_good(bank: TestClient, batch: Str) {
+  expect not is_saved_without_notes("update batch set is_settled = false, reference = null")
+  shown = bank.get(batch)
+  expect shown.text_at("state") == "settled" and shown.text_at("reference") == "run-1"
+  expect refusal(take_batch(bank, batch, current_hash(bank, batch), "run-2")) == (409, "settled")
 }
 
 // Postgres looks for a name among a session's temporary tables first.
