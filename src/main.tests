@@ -4,13 +4,9 @@ import json
 import sha256
 import sql
 import tasks
-import time
-import server/access_test { Customer }
 import server/db { Schema }
-import server/scenarios { Reply, TestClient, anonymous, as_user, kill, run_command, start }
+import server/scenarios { Reply, TestClient, anonymous, kill, run_command, start }
 import server/test_db
-import server/two_worlds
-import ./batch_file
 import /src/states { State }
 import ./scenes/other_program {
   all_rows, at_each_stage, damage, expect_settled_for_good, fall_behind, forge_first, is_saved,
@@ -19,9 +15,9 @@ import ./scenes/other_program {
 }
 import ./scenes/requests {
   add_batch, add_operator, add_partner, add_payments, count_and_total, current_hash,
-  expect_edits_refused, expect_withheld, ids_by_page, issue_key, key_request, listed_as, log_in,
-  login_body, pages, password_of, payment, problems, records, refusal, reject, rejected_as,
-  rejected_figures, rename, renamed, seal, settle, take_batch, withdraw,
+  expect_edits_refused, expect_withheld, ids_by_page, issue_key, listed_as, log_in, pages,
+  password_of, payment, problems, records, refusal, reject, rejected_as, rejected_figures, rename,
+  renamed, seal, settle, take_batch, withdraw,
 }
 import ./scenes/set_up { add_batch_in, pay, with_bank, with_batch, with_empty_batch, with_partner }
 
@@ -29,8 +25,10 @@ with main
 
 fn admin_settings() -> List<Text> { ["ADMIN_NAME=root", "ADMIN_PASSWORD={password_of("root")}"] }
 
-pub fn with_server(scene: fn()) {
-  test_db.run(main, database.Migrations.steps, settings: admin_settings(), scene)
+pub fn with_server(scene: fn()) { with_settings([], scene) }
+
+pub fn with_settings(more: [Text], scene: fn()) {
+  test_db.run(main, database.Migrations.steps, settings: admin_settings() + more, scene)
 }
 
 // Starts the server on a database that has these rows, and has had only the migrations before
@@ -40,55 +38,6 @@ pub fn with_old_database(first_new: db.Step, rows: [Sql], scene: fn()) {
   old_count = steps.find_where(step => step.statement() == first_new.statement())
     else panic("that step isn't among the migrations")
   test_db.run(main, steps[..old_count], settings: admin_settings(), inserts: rows, scene)
-}
-
-// ## Accounts and partners
-
-test "the admin logs in and adds a partner, whose name is unique" {
-  with_server(() => {
-    expect anonymous().post("/login", login_body("root", "a wrong guess")).status() == 401
-    expect anonymous().post("/partners", `{"name":"Bank"}`).status() == 401
-
-    admin = log_in("root")
-    added = admin.post("/partners", `{"name":"Bank"}`)
-    expect added.status() == 201 and added.text_at("name") == "Bank"
-    expect admin.post("/partners", `{"name":"Bank"}`).text_at("code") == "name_taken"
-    expect admin.post("/partners", `{"name":""}`).status() == 400
-  })
-}
-
-test "only the admin adds and removes operators and adds partners" {
-  with_server(() => {
-    admin = log_in("root")
-    ann = add_operator(admin, "ann")
-    _ = admin.post("/partners", `{"name":"Bank"}`)
-    expect ann.get("/partners").text_at("items.0.name") == "Bank"
-    expect ann.post("/partners", `{"name":"Other"}`).status() == 403
-    expect ann.post("/operators", login_body("bo", password_of("bo"))).status() == 403
-    expect ann.get("/operators").status() == 403
-    expect admin.post("/operators", login_body("ann", password_of("bo"))).status() == 409
-
-    listed = admin.get("/operators")
-    (admin_id, ann_id) = (listed.text_at("items.0.id"), listed.text_at("items.1.id"))
-    expect ann.delete("/operators/{admin_id}").status() == 403
-    expect admin.delete("/operators/{admin_id}").status() == 403
-    expect admin.delete("/operators/{ann_id}").status() == 204
-    expect ann.get("/partners").status() == 401
-  })
-}
-
-test "a session ends at a new password, or when its operator logs out" {
-  with_server(() => {
-    ann = add_operator(log_in("root"), "ann")
-    change =
-      json.object().put("old_password", password_of("ann")).put("new_password", "only mine now")
-    renewed = as_user("ann").with_login(ann.post("/password", change.finish()))
-    expect ann.get("/partners").status() == 401 and renewed.get("/partners").status() == 200
-    expect anonymous().post("/login", login_body("ann", password_of("ann"))).status() == 401
-
-    expect renewed.post("/logout", "").status() == 204
-    expect renewed.get("/partners").status() == 401
-  })
 }
 
 // ## Batches
@@ -1691,289 +1640,7 @@ test "whatever the history, a rename reads only the open batches' payments, twic
   })
 }
 
-// ## Partners' keys
-
-test "a partner fetches what an operator does, before and after the seal, and can't change it" {
-  with_batch(:open, :amounts([5]), (admin, bank, batch, _) => {
-    expect bank.get("/partners/1/batches").int_at("items.0.total_cents") == 5
-    expect bank.get("{batch}/export").body == admin.get("{batch}/export").body
-
-    hash = current_hash(bank, batch)
-    expect add_payments(bank, batch, [payment("Bo", 1)]).status() == 401
-    expect seal(bank, batch, hash).status() == 401
-    expect bank.get("/partners").status() == 401
-    expect bank.post("/password", `{"old_password":"","new_password":"any new one"}`).status()
-      == 401
-
-    _ = seal(admin, batch, hash)
-    expect bank.get("{batch}/report").json_at("is_sealed") == "true"
-    expect records(bank, batch) == ["Ann 5 2027-03-01"]
-  })
-}
-
-test "a partner can't fetch another's batch, even once it's cached" {
-  with_empty_batch((admin, batch) => {
-    (other, _) = issue_key(admin, add_partner(admin, "Other"), "other")
-    for part in ["", "/export", "/report", "/file", "/rejections"] {
-      expect admin.get("{batch}{part}").status() == 200
-      expect other.get("{batch}{part}").status() == 404
-      expect other.get("/partners/2/batches/1{part}").status() == 404
-    }
-
-    expect other.get("/partners/1/batches").status() == 404
-    expect other.get("/partners/2/batches").int_at("items.size") == 0
-  })
-}
-
-// The secret is that the batch exists at all, or else what's in it and whether it's sealed.
-test "nothing that a partner is sent depends on another's batch" {
-  set_time_limit(5m)
-  is_batch_secret = each(true, false)
-  two_worlds.run(with_server, worlds => {
-    admin = log_in("root")
-    (bank, other) = (add_partner(admin, "Bank"), add_partner(admin, "Other"))
-    (bank_system, bank_key) = issue_key(admin, bank, "bank")
-    (other_system, _) = issue_key(admin, other, "other")
-    _ = add_payments(admin, add_batch(admin, other), [payment("Bo", 7)])
-
-    batch = "{bank}/batches/2"
-    if not is_batch_secret { _ = add_batch(admin, bank) }
-    file = batch_file.encode(batch_file.Contents {
-      batch_id: 2,
-      total_cents: 5,
-      payments: [
-        batch_file.Payment {
-          payee: "Ann",
-          amount_cents: 5,
-          value_date: time.Date.from_day_number(20_878),
-        },
-      ],
-    })
-
-    sealed_hash = codec.hex(sha256.sha256(file))
-    _ = worlds.secretly(owner: bank_system, outsiders: [other_system, anonymous()], () => {
-      if is_batch_secret { _ = add_batch(admin, bank) }
-      _ = add_payments(admin, batch, [payment("Ann", 5)])
-      seal(admin, batch, sealed_hash)
-    })
-
-    admin_id = admin.get("/operators").text_at("items.0.id")
-    for path in [bank_key, "/operators/{admin_id}"] {
-      expect other_system.delete(path).status() == 401
-    }
-
-    // Another partner's take has the right hash, so only its key can stop it.
-    for path in [batch, "{other}/batches/2"] {
-      expect take_batch(other_system, path, sealed_hash).status() == 404
-      expect take_batch(anonymous(), path, sealed_hash).status() == 401
-      expect reject(other_system, path, [(1, "closed")]).status() == 404
-      expect reject(anonymous(), path, [(1, "closed")]).status() == 401
-      expect settle(other_system, path, 1, 5).status() == 404
-      expect settle(anonymous(), path, 1, 5).status() == 401
-    }
-
-    for part in ["", "/export", "/report", "/file", "/payments", "/rejections"] {
-      worlds.also_get(["{batch}{part}", "{other}/batches/2{part}"])
-    }
-  })
-}
-
-test "a key takes the admin's password, is shown once, and works until it's revoked" {
-  with_empty_batch((admin, batch) => {
-    ann = add_operator(admin, "ann")
-    expect ann.post("/partners/1/keys", key_request("x", password_of("ann"))).status() == 403
-    expect admin.post("/partners/1/keys", key_request("x", "a wrong guess")).status() == 403
-    expect admin.post("/partners/9/keys", key_request("x", password_of("root"))).status() == 404
-    expect admin.get("/partners/9/keys").status() == 404
-
-    (first, first_path) = issue_key(admin, "/partners/1", "first")
-    (second, _) = issue_key(admin, "/partners/1", "second")
-    listed = admin.get("/partners/1/keys")
-    expect listed.int_at("items.size") == 2 and not listed.contains(`"key"`)
-    expect first.get("{batch}/file").status() == 200
-
-    expect ann.delete(first_path).status() == 403
-    expect admin.delete(first_path).status() == 204 and admin.delete(first_path).status() == 404
-    expect first.get("{batch}/file").status() == 401
-    expect second.get("{batch}/file").status() == 200
-  })
-}
-
-test "every route under a partner that doesn't exist gives 404" {
-  with_empty_batch((admin, batch) => {
-    _ = add_payments(admin, batch, [payment("Ann", 5)])
-    (_, key) = issue_key(admin, "/partners/1", "bank")
-    (lost_batch, lost_key) = ("/partners/9/batches/1", key.replace("/partners/1", "/partners/9"))
-    replies: List<Reply> = [
-      admin.get("/partners/9/keys"),
-      admin.post("/partners/9/keys", key_request("x", password_of("root"))),
-      admin.delete(lost_key),
-      admin.get("/partners/9/batches"),
-      admin.post("/partners/9/batches", `{"name":"March"}`),
-      add_payments(admin, lost_batch, [payment("Bo", 1)]),
-      admin.put("{lost_batch}/payments/1", payment("Bo", 1)),
-      admin.delete("{lost_batch}/payments/1"),
-      seal(admin, lost_batch, current_hash(admin, batch)),
-      withdraw(admin, lost_batch),
-      rename(admin, "Ann", "Bo", "/partners/9"),
-    ]
-    expect replies.map(reply => reply.status()) == List.filled(replies.size, 404)
-
-    for part in ["", "/payments", "/export", "/report", "/file", "/rejections"] {
-      expect admin.get("{lost_batch}{part}").status() == 404
-    }
-  })
-}
-
-fn set_up_partner(name: Str) -> Customer {
-  admin = log_in("root")
-  partner = add_partner(admin, name)
-  (system, _) = issue_key(admin, partner, name)
-  (spare, spare_path) = issue_key(admin, partner, "{name} spare")
-  batch = add_batch(admin, partner, name)
-  _ = add_payments(admin, batch, [payment(name, 5), payment(name, 6)])
-  taken = add_batch(admin, partner, name)
-  _ = add_payments(admin, taken, [payment(name, 5), payment(name, 6)])
-  hash = current_hash(admin, taken)
-  _ = seal(admin, taken, hash)
-  _ = take_batch(system, taken, hash, name)
-  _ = reject(system, taken, [(1, name), (2, name)], name)
-  next = system.get("{taken}/rejections?limit=1").text_at("next")
-  _ = system.get("{taken}/rejections?after={next}")
-  _ = settle(system, taken, 0, 0, name)
-  _ = system.get(
-    "{partner}/batches?after={system.get("{partner}/batches?limit=1").text_at("next")}"
-  )
-  Customer {
-    people: [system],
-    staff: [admin],
-    staff_only: [
-      "/operators/*",
-      "/logout",
-      "/partners",
-      "/partners/:partner/keys/*",
-      "/partners/:partner/rename-payee",
-      "POST /partners/:partner/batches",
-      "/partners/:partner/batches/:batch/payments/*",
-      "/partners/:partner/batches/:batch/seal",
-      "/partners/:partner/batches/:batch/withdraw",
-    ],
-    leavers: [(spare, admin.new_request("DELETE", spare_path, ""))],
-  }
-}
-
-// This finds each route by itself, including any that's added later.
-test "each route keeps partners apart" {
-  set_time_limit(5m)
-  access_test.run(with_server, set_up_partner, [
-    :untested("/password"),  // It would end the admin's session, so other tests cover it.
-  ])
-}
-
 // ## Replacing an admin
-
-fn restart_with_admin(name: Str, role: Int) {
-  start(["ADMIN_NAME={name}", "ADMIN_PASSWORD={password_of(name)}", "ADMIN_ROLE={role}"])
-}
-
-fn login_status(name: Str) -> Int {
-  anonymous().post("/login", login_body(name, password_of(name))).status()
-}
-
-// Returns the path and the role of an account.
-fn account_named(admin: TestClient, name: Str) -> (Text, Int) {
-  listed = admin.get("/operators")
-  for i in 0..listed.int_at("items.size") {
-    if listed.text_at("items.{i}.name") == name {
-      return ("/operators/{listed.text_at("items.{i}.id")}", listed.int_at("items.{i}.role"))
-    }
-  }
-
-  panic("there's no such account")
-}
-
-test "a higher admin ends a stolen account, whose operators and keys stay until they're ended too" {
-  with_empty_batch((root, batch) => {
-    (bank, key) = issue_key(root, "/partners/1", "bank")
-    ann = add_operator(root, "ann")
-    restart_with_admin("root2", 2)
-    root2 = log_in("root2")
-
-    refused = root.delete(account_named(root, "root2").0)
-    expect refused.status() == 403 and refused.text_at("code") == "outranked"
-    (stolen, _) = account_named(root2, "root")
-    expect root2.delete(stolen).status() == 204
-    expect root.get("/partners").status() == 401 and login_status("root") == 401
-
-    expect bank.get("{batch}/file").status() == 200 and ann.get(batch).status() == 200
-    listed = root2.get("/partners/1/keys")
-    expect key == "/partners/1/keys/{listed.text_at("items.0.id")}"
-    expect stolen == "/operators/{listed.text_at("items.0.creator")}"
-    expect root2.delete(key).status() == 204 and bank.get("{batch}/file").status() == 401
-    expect root2.delete(account_named(root2, "ann").0).status() == 204
-    expect ann.get(batch).status() == 401
-
-    for role in [1, 3] {
-      restart_with_admin("root", role)
-      expect login_status("root") == 401 and root.get("/partners").status() == 401
-    }
-  })
-}
-
-test "an admin can remove just those whose role is lower" {
-  set_time_limit(2m)
-  roles = [1, 2, 99, 100]
-  (own_role, other_role) = (each(roles), each(roles))
-  with_server(() => {
-    restart_with_admin("own", own_role)
-    restart_with_admin("other", other_role)
-    (own, other) = (log_in("own"), log_in("other"))
-    expect own.delete(account_named(own, "own").0).status() == 403
-
-    removal = own.delete(account_named(own, "other").0)
-    if other_role < own_role {
-      expect removal.status() == 204 and other.get("/operators").status() == 401
-      start([])
-      expect login_status("other") == 401
-    } else {
-      expect removal.status() == 403 and removal.text_at("code") == "outranked"
-      expect other.get("/operators").status() == 200
-    }
-  })
-}
-
-test "an admin of any role can use every admin's route, and adds only plain operators" {
-  role = each(1, 2, 100)
-  settings = admin_settings() + ["ADMIN_ROLE={role}"]
-  test_db.run(main, database.Migrations.steps, settings: settings, () => {
-    admin = log_in("root")
-    expect account_named(admin, "root").1 == role
-
-    partner = add_partner(admin, "Bank")
-    (_, key) = issue_key(admin, partner, "bank")
-    expect admin.get("{partner}/keys").int_at("items.size") == 1
-    expect admin.delete(key).status() == 204
-
-    batch = add_batch(admin, partner)
-    expect seal(admin, batch, pay(admin, batch, :ann_and_bo)).status() == 200
-
-    ranked = json.object().put("name", "ann").put("password", password_of("ann")).put("role", 1)
-    expect admin.post("/operators", ranked.finish()).status() == 400
-    expect add_operator(admin, "ann").get("/operators").status() == 403
-    (ann, ann_role) = account_named(admin, "ann")
-    expect ann_role == 0 and admin.delete(ann).status() == 204
-  })
-}
-
-test "a restart never changes an account's role, which is 1 for an admin unless it's set" {
-  with_server(() => {
-    admin = log_in("root")
-    _ = add_operator(admin, "ann")
-    for name in ["root", "ROOT", "ann"] { restart_with_admin(name, 5) }
-    expect account_named(admin, "root").1 == 1 and account_named(admin, "ann").1 == 0
-    expect admin.get("/operators").int_at("items.size") == 2
-  })
-}
 
 test "a bad ADMIN_ROLE stops the server before it changes the database" {
   test_db.run(main, [], autostart: false, settings: admin_settings(), () => {
