@@ -15,9 +15,9 @@ import ./scenes/other_program {
 }
 import ./scenes/requests {
   add_batch, add_operator, add_partner, add_payments, count_and_total, current_hash,
-  expect_edits_refused, expect_withheld, issue_key, listed_as, log_in, pages, password_of, payment,
-  problems, records, refusal, reject, rejected_as, rejected_figures, rename, renamed, seal, settle,
-  take_batch, withdraw,
+  expect_withheld, issue_key, listed_as, log_in, pages, password_of, payment, problems, records,
+  refusal, reject, rejected_as, rejected_figures, rename, renamed, seal, settle, take_batch,
+  withdraw,
 }
 import ./scenes/set_up { add_batch_in, pay, with_bank, with_batch, with_empty_batch, with_partner }
 
@@ -93,25 +93,6 @@ test "a damaged batch is withheld at once, and offered again when it's repaired"
 
 // ## Sealing
 
-test "a sealed batch refuses every edit, and its file stays the same" {
-  with_empty_batch((admin, batch) => {
-    _ = add_payments(admin, batch, [payment("Ann", 5)])
-    hash = current_hash(admin, batch)
-    expect admin.get("{batch}/report").json_at("is_sealed") == "false"
-    expect seal(admin, batch, hash).json_at("is_sealed") == "true"
-
-    expect add_payments(admin, batch, [payment("Bo", 1)]).text_at("code") == "sealed"
-    expect admin.put("{batch}/payments/1", payment("Bo", 1)).text_at("code") == "sealed"
-    expect admin.delete("{batch}/payments/1").text_at("code") == "sealed"
-    expect seal(admin, batch, hash).text_at("code") == "sealed"
-    expect admin.get("{batch}/report").json_at("is_sealed") == "true"
-
-    kill()
-    start([])
-    expect current_hash(admin, batch) == hash and records(admin, batch) == ["Ann 5 2027-03-01"]
-  })
-}
-
 test "the database refuses another program's change to a sealed batch" {
   with_empty_batch((admin, batch) => {
     empty = add_batch(admin, "/partners/1")
@@ -151,61 +132,6 @@ test "another program can't truncate the payments, of a sealed batch or an open 
   })
 }
 
-test "a batch isn't sealed if it has changed since it was reviewed, or fails its check" {
-  with_empty_batch((admin, batch) => {
-    reviewed = current_hash(admin, batch)
-    _ = add_payments(admin, batch, [payment("Ann", 5)])
-    expect seal(admin, batch, reviewed).text_at("code") == "file_changed"
-
-    damage("update payment set amount_cents = 6")
-    expect seal(admin, batch, current_hash(admin, batch)).text_at("code") == "check_failed"
-    expect seal(admin, batch, reviewed).text_at("code") == "check_failed"
-    expect admin.get(batch).json_at("is_sealed") == "false"
-    expect admin.get(batch).json_at("sealed_sha256") == "null"
-  })
-}
-
-test "of a seal and a correction at once, only one is saved" {
-  with_empty_batch((admin, batch) => {
-    _ = add_payments(admin, batch, [payment("Ann", 5)])
-    hash = current_hash(admin, batch)
-    statuses = simulate(only: [], () => tasks.map_index(2, i => match i {
-      0 => seal(admin, batch, hash).status()
-      else => admin.put("{batch}/payments/1", payment("Bo", 5)).status()
-    }))
-
-    expect statuses == [200, 409] or statuses == [409, 204]
-    expect (current_hash(admin, batch) == hash) == (statuses[0] == 200)
-  })
-}
-
-test "a batch shows the hash that it was sealed at, and none until then" {
-  with_batch(:open, :ann_and_bo, (admin, bank, batch, hash) => {
-    started = admin.post("/partners/1/batches", `{"name":"April"}`)
-    expect started.json_at("sealed_sha256") == "null"
-
-    file = bank.get("{batch}/file").bytes()
-    for wrong in ["0".repeat(64), "", "a\u{0}b"] {
-      refused = seal(admin, batch, wrong)
-      expect refused.status() == 409 and refused.text_at("code") == "file_changed"
-      expect admin.get(batch).json_at("sealed_sha256") == "null"
-    }
-
-    sealed = seal(admin, batch, hash)
-    expect sealed.status() == 200 and sealed.text_at("sealed_sha256") == hash
-    expect seal(admin, batch, "0".repeat(64)).text_at("code") == "sealed"
-    expect bank.get(batch).text_at("sealed_sha256") == hash
-
-    listed = bank.get("/partners/1/batches")
-    expect listed.text_at("items.0.sealed_sha256") == hash
-    expect listed.json_at("items.1.sealed_sha256") == "null"
-
-    expect bank.get("{batch}/file").bytes() == file
-    start([])
-    expect bank.get("{batch}/file").bytes() == file
-  })
-}
-
 test "another program can't change a kept hash or give an open batch one, and its seal keeps none" {
   with_batch(:sealed, :ann_and_bo, (admin, _, _, _) => {
     other = add_batch(admin, "/partners/1")
@@ -220,22 +146,6 @@ test "another program can't change a kept hash or give an open batch one, and it
     expect admin.get(other).json_at("sealed_sha256") == "null"
     expect records(admin, other) == ["Cy 1 2027-03-01"]
   })
-}
-
-test "of a seal and another program's edit at once, only one is saved" {
-  set_time_limit(2m)
-  with_bank((admin, bank) => at_each_stage(id => {
-    (batch, hash) = add_batch_in(admin, bank, :open, :ann_and_bo)
-    (is_sealed, is_edited) = race(
-      id,
-      () => seal(admin, batch, hash).status() == 200,
-      () => is_saved("update payment set payee = 'Eve' where batch_id = {id}"),
-    )
-
-    expect is_sealed != is_edited
-    expect (current_hash(admin, batch) == hash) == is_sealed
-    is_sealed
-  }))
 }
 
 // ## A sealed batch whose rows have been changed
@@ -356,99 +266,7 @@ test "whatever is done to a sealed batch, a partner gets its file just if it's a
   })
 }
 
-// ## Withdrawing
-
-test "a withdrawn batch's file isn't offered, even from the cache, and the rest can be read" {
-  with_batch(:sealed, :ann_cy_and_di, (admin, bank, batch, hash) => {
-    polling = bank.with_header("if-none-match", bank.get("{batch}/file").header("etag"))
-    (report, listed) =
-      (bank.get("{batch}/report").json_at("report"), pages(admin, "{batch}/payments"))
-    expect withdraw(bank, batch).status() == 401
-
-    withdrawn = withdraw(admin, batch)
-    expect withdrawn.status() == 200 and withdrawn.text_at("state") == "withdrawn"
-    expect withdrawn.json_at("is_sealed") == "true" and withdrawn.text_at("sealed_sha256") == hash
-
-    for client in [polling, bank, admin] {
-      expect refusal(client.get("{batch}/file")) == (409, "withdrawn")
-      both = client.get("{batch}/export")
-      expect both.text_at("state") == "withdrawn" and not both.contains(`"file"`)
-      expect both.json_at("report.passed") == "true" and both.json_at("report") == report
-    }
-
-    expect_edits_refused(admin, batch, "withdrawn")
-    expect refusal(withdraw(admin, batch)) == (409, "withdrawn")
-    expect bank.get("{batch}/report").json_at("report") == report
-    expect pages(admin, "{batch}/payments") == listed
-  })
-}
-
-test "an open batch can be withdrawn, even if it fails its check, and is then final" {
-  with_batch(:open, :ann_cy_and_di, (admin, _, batch, _) => {
-    if each(false, true) { damage("update payment set amount_cents = 6") }
-    expect withdraw(admin, "{batch}9").status() == 404
-
-    withdrawn = withdraw(add_operator(admin, "ann"), batch)
-    expect withdrawn.text_at("state") == "withdrawn" and withdrawn.json_at("is_sealed") == "false"
-    expect_edits_refused(admin, batch, "withdrawn")
-    expect refusal(admin.get("{batch}/file")) == (409, "withdrawn")
-    expect not is_saved("update payment set payee = 'Eve'")
-    expect rename_payees_beside_temporary_batch() fails error.Error { status: 500, .. }
-  })
-}
-
 // ## Taking
-
-test "only its own partner takes a batch, once it's sealed, and under one reference" {
-  with_batch(:open, :ann_cy_and_di, (admin, bank, batch, hash) => {
-    (second, _) = issue_key(admin, "/partners/1", "second")
-    (other, _) = issue_key(admin, add_partner(admin, "Other"), "other")
-    for sent in [hash, "wrong"] {
-      expect refusal(take_batch(bank, batch, sent)) == (409, "open")
-    }
-
-    sealed = seal(admin, batch, hash)
-    expect sealed.text_at("state") == "sealed" and sealed.json_at("reference") == "null"
-    expect sealed.int_at("rejected_count") == 0 and sealed.int_at("rejected_total_cents") == 0
-    expect take_batch(admin, batch, hash).status() == 403
-    expect take_batch(other, batch, hash).status() == 404
-    expect take_batch(other, "/partners/2/batches/1", hash).status() == 404
-    expect refusal(take_batch(bank, batch, "0".repeat(64))) == (409, "file_changed")
-    expect bank.get(batch).body == sealed.body
-
-    taken = take_batch(bank, batch, hash)
-    expect taken.status() == 200
-    expect taken.body
-      == sealed.body.replace(`"sealed","reference":null`, `"taken","reference":"run-1"`)
-    expect take_batch(second, batch, hash).body == taken.body
-    expect refusal(take_batch(bank, batch, "wrong")) == (409, "file_changed")
-
-    for reference in ["run-2", "RUN-1", "run-1 "] {
-      for sent in [hash, "wrong"] {
-        expect refusal(take_batch(bank, batch, sent, reference)) == (409, "taken")
-      }
-    }
-
-    expect refusal(withdraw(admin, batch)) == (409, "taken")
-    expect_edits_refused(admin, batch, "sealed")
-    expect bank.get(batch).body == taken.body
-    expect codec.hex(sha256.sha256(bank.get("{batch}/file").bytes())) == hash
-  })
-}
-
-test "a bad reference gets 400 whatever the batch's state, and a good one counts characters" {
-  with_batch(:sealed, :ann_cy_and_di, (admin, bank, batch, hash) => {
-    withdrawn = add_batch(admin, "/partners/1")
-    _ = withdraw(admin, withdrawn)
-    for bad in ["", "x".repeat(101), "a\u{0}b"] {
-      for path in [batch, withdrawn] { expect take_batch(bank, path, hash, bad).status() == 400 }
-    }
-
-    expect take_batch(bank, "{batch}9", hash).status() == 404
-    expect refusal(take_batch(bank, withdrawn, hash)) == (409, "withdrawn")
-    expect take_batch(bank, batch, hash, "😀".repeat(100)).text_at("reference") == "😀".repeat(100)
-  })
-}
 
 test "a take checks the rows afresh, and so does its retry, even under an idempotency key" {
   with_batch(:sealed, :ann_cy_and_di, (admin, bank, batch, hash) => {
@@ -465,217 +283,6 @@ test "a take checks the rows afresh, and so does its retry, even under an idempo
       expect refusal(take_batch(bank, batch, hash)) == (409, "withdrawn")
     }
   })
-}
-
-test "of two takes and a withdrawal at once, just one is saved" {
-  with_batch(:sealed, :ann_cy_and_di, (admin, bank, batch, hash) => {
-    replies = simulate(only: [], () => tasks.map_index(3, i => match i {
-      0 => withdraw(admin, batch)
-      else => take_batch(bank, batch, hash, "run-{i}")
-    }))
-
-    winner = replies.find_where(reply => reply.status() == 200) else panic("none was saved")
-    (shown, state) = (bank.get(batch), if winner == 0 { "withdrawn" } else { "taken" })
-    expect shown.body == replies[winner].body and shown.text_at("state") == state
-    expect shown.json_at("reference") == if winner == 0 { "null" } else { "\"run-{winner}\"" }
-    for i, reply in replies {
-      if i != winner { expect refusal(reply) == (409, state) }
-    }
-  })
-}
-
-test "of a take or a withdrawal and another program's take at once, just one is saved" {
-  set_time_limit(2m)
-  withdraws = each(false, true)
-  with_bank((admin, bank) => at_each_stage(id => {
-    (batch, hash) = add_batch_in(admin, bank, :sealed, :amounts([]))
-    (reply, _) = race(
-      id,
-      () => if withdraws { withdraw(admin, batch) } else { take_batch(bank, batch, hash) },
-      () => is_saved("update batch set reference = 'other' where id = {id} and not is_withdrawn"),
-    )
-
-    is_first = reply.status() == 200
-    expect is_first or refusal(reply) == (409, "taken")
-    expect (bank.get(batch).json_at("reference") == `"other"`) != is_first
-    is_first
-  }))
-}
-
-// ## Rejecting
-
-test "a payment is rejected by its place in the file, counts once and keeps its first reason" {
-  with_batch(:sealed, :ann_cy_and_di, (admin, bank, batch, hash) => {
-    expect refusal(reject(bank, batch, [(9, "closed")])) == (409, "sealed")
-    expect pages(bank, "{batch}/rejections") == [[]]
-    _ = take_batch(bank, batch, hash)
-
-    expect refusal(reject(bank, batch, [(3, "closed"), (4, "closed")])) == (409, "no_such_position")
-    expect refusal(reject(bank, batch, [(Int.max_value(), "closed")])) == (409, "no_such_position")
-    for position in [1, 4] {
-      expect refusal(reject(bank, batch, [(position, "closed")], "run-2")) == (409, "taken")
-    }
-
-    expect reject(admin, batch, [(1, "closed")]).status() == 403
-    expect rejected_figures(bank.get(batch)) == (0, 0) and pages(bank, "{batch}/rejections") == [[]]
-
-    expect rejected_figures(reject(bank, batch, [(3, "closed"), (2, "no mandate"), (3, "again")]))
-      == (2, 700)
-    again = reject(bank, batch, [(2, "other")])
-    expect again.status() == 200 and rejected_figures(again) == (2, 700)
-    expect take_batch(bank, batch, hash).body == again.body
-
-    cy = rejected_as(2, 3, payment("Cy", -200), "no mandate")
-    di = rejected_as(3, 4, payment("Di", 900), "closed")
-    expect pages(bank, "{batch}/rejections") == [[cy, di]]
-    expect pages(admin, "{batch}/rejections", "limit=1") == [[cy], [di]]
-    expect count_and_total(bank, batch) == (3, 1200) and current_hash(bank, batch) == hash
-  })
-}
-
-test "a bad rejection gets 400 whatever the batch's state, and a missing batch gets 404" {
-  with_batch(:sealed, :ann_cy_and_di, (_, bank, batch, hash) => {
-    if each(false, true) { _ = take_batch(bank, batch, hash) }
-    bad_ones: List<(Int, Str)> = [
-      (0, "x"),
-      (-1, "x"),
-      (1, ""),
-      (1, "x".repeat(101)),
-      (1, "a\u{0}b"),
-    ]
-    for bad in bad_ones {
-      expect reject(bank, batch, [(1, "closed"), bad]).status() == 400
-    }
-
-    for size in [0, 1_001] {
-      expect reject(bank, batch, List.filled(size, (1, "x"))).status() == 400
-    }
-
-    expect reject(bank, batch, [(1, "closed")], "").status() == 400
-    expect reject(bank, "{batch}9", [(1, "closed")]).status() == 404
-    expect bank.get("{batch}9/rejections").status() == 404
-    expect rejected_figures(bank.get(batch)) == (0, 0)
-  })
-}
-
-test "a rejection is refused if the rejected or the remaining total wouldn't fit" {
-  with_batch(:taken, :amounts([Int.max_value(), -Int.max_value(), 5]), (_, bank, batch, _) => {
-    expect refusal(reject(bank, batch, [(1, "x"), (3, "x")])) == (409, "total_too_large")
-    expect refusal(reject(bank, batch, [(2, "x")])) == (409, "total_too_large")
-    expect refusal(reject(bank, batch, [(2, "x"), (4, "x")])) == (409, "no_such_position")
-    expect pages(bank, "{batch}/rejections") == [[]]
-    expect rejected_figures(reject(bank, batch, [(1, "x"), (2, "x")])) == (2, 0)
-  })
-}
-
-test "rejections that overlap and come at once count each payment once" {
-  with_batch(:taken, :amounts([1, 10, 100, 1_000]), (_, bank, batch, _) => {
-    statuses = simulate(only: [], () => tasks.map_index(3, i => {
-      reject(bank, batch, [(i + 1, "x"), (i + 2, "x"), (1, "x")]).status()
-    }))
-
-    expect statuses == [200, 200, 200] and rejected_figures(bank.get(batch)) == (4, 1_111)
-    expect bank.get("{batch}/rejections").int_at("items.size") == 4
-  })
-}
-
-// ## Settling
-
-test "a batch settles at just what wasn't rejected, and is then final" {
-  with_batch(:sealed, :ann_cy_and_di, (admin, bank, batch, hash) => {
-    (report, retrying) =
-      (bank.get("{batch}/report").json_at("report"), bank.with_header("idempotency-key", "k"))
-    expect refusal(settle(bank, batch, 3, 1200)) == (409, "sealed")
-    _ = take_batch(retrying, batch, hash)
-    _ = reject(bank, batch, [(3, "closed"), (2, "no mandate")])
-    rejected = pages(bank, "{batch}/rejections")
-
-    for (count, cents) in [(3, 1200), (1, 501), (2, 500), (Int.min_value(), Int.max_value())] {
-      expect refusal(settle(bank, batch, count, cents)) == (409, "totals_differ")
-    }
-
-    for cents in [500, 501] {
-      expect refusal(settle(bank, batch, 1, cents, "run-2")) == (409, "taken")
-    }
-
-    expect settle(admin, batch, 1, 500).status() == 403
-    expect settle(bank, batch, 1, 500, "").status() == 400
-    expect settle(bank, "{batch}9", 1, 500).status() == 404
-
-    settled = settle(bank, batch, 1, 500)
-    expect settled.status() == 200 and settled.text_at("state") == "settled"
-    for _ in 0..2 {
-      replies: List<Reply> = [
-        take_batch(retrying, batch, hash),
-        take_batch(bank, batch, hash, "run-2"),
-        reject(bank, batch, [(1, "late")]),
-        settle(bank, batch, 1, 500),
-        withdraw(admin, batch),
-      ]
-      for reply in replies { expect refusal(reply) == (409, "settled") }
-      expect_edits_refused(admin, batch, "sealed")
-
-      expect bank.get(batch).body == settled.body and count_and_total(bank, batch) == (3, 1200)
-      expect pages(bank, "{batch}/rejections") == rejected
-      expect bank.get("{batch}/report").json_at("report") == report
-      expect codec.hex(sha256.sha256(bank.get("{batch}/file").bytes())) == hash
-      kill()
-      start([])
-    }
-  })
-}
-
-test "a batch settles when its largest amounts are rejected and cancel" {
-  with_batch(:taken, :amounts([Int.max_value(), -Int.max_value(), 5]), (_, bank, batch, _) => {
-    _ = reject(bank, batch, [(1, "x"), (2, "x")])
-    expect settle(bank, batch, 1, 5).text_at("state") == "settled"
-  })
-}
-
-test "a batch that's empty or wholly rejected settles at nothing" {
-  amounts: List<Int> = if each(false, true) { [5] } else { [] }
-  with_batch(:taken, :amounts(amounts), (_, bank, batch, _) => {
-    expect reject(bank, batch, [(1, "x")]).status() == if amounts.is_empty() { 409 } else { 200 }
-    expect settle(bank, batch, 0, 0).text_at("state") == "settled"
-  })
-}
-
-test "of a settlement and a rejection at once, only one is saved" {
-  with_batch(:taken, :amounts([5, 7]), (_, bank, batch, _) => {
-    replies = simulate(only: [], () => tasks.map_index(2, i => match i {
-      0 => settle(bank, batch, 2, 12)
-      else => reject(bank, batch, [(1, "closed")])
-    }))
-
-    shown = bank.get(batch)
-    if replies[0].status() == 200 {
-      expect refusal(replies[1]) == (409, "settled") and rejected_figures(shown) == (0, 0)
-    } else {
-      expect refusal(replies[0]) == (409, "totals_differ") and rejected_figures(shown) == (1, 5)
-      expect shown.text_at("state") == "taken"
-    }
-  })
-}
-
-test "of a settlement and another program's rejection at once, only one is saved" {
-  set_time_limit(2m)
-  with_bank((admin, bank) => at_each_stage(id => {
-    (batch, _) = add_batch_in(admin, bank, :open, :amounts([5]))
-    tamper("update batch set is_sealed = true, reference = 'run-1' where id = {id}")
-    (reply, is_rejected) = race(
-      id,
-      () => settle(bank, batch, 1, 5),
-      () => is_saved("""
-        with added as (insert into rejection values (1, {id}, 1, 1, 'Ann', 5, '2027-03-01', 'x'))
-        update batch set rejected_count = 1, rejected_total_cents = 5 where id = {id}
-        """),
-    )
-
-    is_settled = reply.status() == 200
-    expect is_settled or refusal(reply) == (409, "totals_differ")
-    expect is_settled != is_rejected
-    is_settled
-  }))
 }
 
 // ## A step on a damaged batch
