@@ -2,7 +2,7 @@
 // server beside a database, on a simulated network and clock. src/scenes/ has the rest, by subject.
 import sql
 import server/db { Schema }
-import server/scenarios { run_command }
+import server/scenarios { anonymous, run_command }
 import server/test_db
 import ./scenes/requests { password_of }
 
@@ -23,6 +23,13 @@ pub fn with_old_database(first_new: db.Step, rows: [Sql], scene: fn()) {
   old_count = steps.find_where(step => step.statement() == first_new.statement())
     else panic("that step isn't among the migrations")
   test_db.run(main, steps[..old_count], settings: admin_settings(), inserts: rows, scene)
+}
+
+test "the health check needs no token" {
+  with_server(() => {
+    health = anonymous().get("/healthz")
+    expect health.status() == 200 and health.body == "ok"
+  })
 }
 
 test "a bad ADMIN_ROLE stops the server before it changes the database" {

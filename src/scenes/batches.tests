@@ -3,8 +3,8 @@ import server/scenarios { anonymous }
 import /src/states { State }
 import /src/main { with_server }
 import ./other_program { tamper }
-import ./requests { add_batch, add_operator, add_partner, ids_by_page, log_in }
-import ./set_up { add_batch_in, with_bank }
+import ./requests { add_batch, add_operator, add_partner, expect_bad_field, ids_by_page, log_in }
+import ./set_up { add_batch_in, with_bank, with_partner }
 
 with main
 
@@ -62,5 +62,16 @@ test "the list pages through just the batches that the routes have left sealed" 
     listed = bank.get("/partners/1/batches")
     expect List.filled_by(listed.int_at("items.size"), i => listed.text_at("items.{i}.state"))
       == ["settled", "sealed", "open", "withdrawn", "taken", "sealed"]
+  })
+}
+
+test "a page has 100 batches at most, which is its size if there's no limit" {
+  with_partner(admin => {
+    for _ in 1..=101 { _ = add_batch(admin, "/partners/1") }
+    first = admin.get("/partners/1/batches")
+    expect first.int_at("items.size") == 100 and not first.text_at("next").is_empty()
+    for limit in [0, 101] {
+      expect_bad_field(admin.get("/partners/1/batches?limit={limit}"), "limit")
+    }
   })
 }

@@ -301,3 +301,19 @@ test "whichever request checks a batch, its report and its file then follow what
     expect records(bank, other) == cached
   })
 }
+
+test "a batch that has been refused a step shows its repair, and is cached again after an edit" {
+  with_batch(:open, :ann_and_bo, (admin, _, batch, hash) => {
+    forge_first("Ann", 600)
+    expect refusal(seal(admin, batch, hash)) == (409, "check_failed")
+    forge_first("Ann", 500)
+    shown = admin.get("{batch}/report")
+    expect shown.json_at("report.passed") == "true" and shown.text_at("report.sha256") == hash
+
+    expect admin.put("{batch}/payments/1", payment("Cy", 500)).status() == 204
+    corrected = records(admin, batch)
+    expect corrected == ["Cy 500 2027-03-01", "Bo 700 2027-03-01"]
+    forge_first("Eve", 500)
+    expect records(admin, batch) == corrected
+  })
+}

@@ -5,7 +5,7 @@ import tasks
 import /src/main
 import ./other_program { tamper }
 import ./requests { add_batch, add_payments, payment, records }
-import ./set_up { with_empty_batch }
+import ./set_up { with_batch, with_empty_batch }
 
 with main
 
@@ -28,6 +28,15 @@ test "the file, the report and the two together agree" {
     report = admin.get("{batch}/report")
     expect report.json_at("report") == both.json_at("report") and not report.contains(`"file"`)
     expect admin.get("{batch}9/file").status() == 404
+  })
+}
+
+test "a download is an attachment of bytes, named after its batch" {
+  with_batch(:open, :ann_and_bo, (_, bank, batch, _) => {
+    download = bank.get("{batch}/file")
+    expect download.header("content-type") == "application/octet-stream"
+    expect download.header("content-disposition")
+      == `attachment; filename="batch-1.vpb"; filename*=UTF-8''batch-1.vpb`
   })
 }
 

@@ -8,10 +8,11 @@ import server/two_worlds
 import /src/batch_file
 import /src/main { with_server }
 import ./requests {
-  add_batch, add_operator, add_partner, add_payments, current_hash, issue_key, key_request, log_in,
-  login_body, password_of, payment, records, reject, rename, seal, settle, take_batch, withdraw,
+  add_batch, add_operator, add_partner, add_payments, current_hash, expect_bad_field, issue_key,
+  key_request, log_in, login_body, pages, password_of, payment, post_name, records, reject, rename,
+  seal, settle, take_batch, withdraw,
 }
-import ./set_up { with_batch, with_empty_batch }
+import ./set_up { with_batch, with_empty_batch, with_partner }
 
 with main
 
@@ -25,6 +26,26 @@ test "the admin logs in and adds a partner, whose name is unique" {
     expect added.status() == 201 and added.text_at("name") == "Bank"
     expect admin.post("/partners", `{"name":"Bank"}`).text_at("code") == "name_taken"
     expect admin.post("/partners", `{"name":""}`).status() == 400
+  })
+}
+
+test "a partner's or a batch's name is 1 to 100 characters, and has no NUL" {
+  with_partner(
+    admin => for path in ["/partners", "/partners/1/batches"] {
+      longest = "é".repeat(100)
+      added = post_name(admin, path, longest)
+      expect added.status() == 201 and added.text_at("name") == longest
+      for bad in ["x".repeat(101), ""] { expect_bad_field(post_name(admin, path, bad), "name") }
+      expect post_name(admin, path, "a\u{0}b").status() == 400
+    }
+  )
+}
+
+test "the pages of partners have each once, lowest id first" {
+  with_partner(admin => {
+    for name in ["Zed", "Acme"] { _ = add_partner(admin, name) }
+    expect pages(admin, "/partners", "limit=1")
+      == [[`{"id":1,"name":"Bank"}`], [`{"id":2,"name":"Zed"}`], [`{"id":3,"name":"Acme"}`]]
   })
 }
 
@@ -92,6 +113,15 @@ test "a partner fetches what an operator does, before and after the seal, and ca
     _ = seal(admin, batch, hash)
     expect bank.get("{batch}/report").json_at("is_sealed") == "true"
     expect records(bank, batch) == ["Ann 5 2027-03-01"]
+  })
+}
+
+test "an operator gets 403 on a partner's steps, even if there's no such partner or batch" {
+  with_server(() => {
+    (ann, lost) = (add_operator(log_in("root"), "ann"), "/partners/9/batches/9")
+    expect take_batch(ann, lost, "0".repeat(64)).status() == 403
+    expect reject(ann, lost, [(1, "closed")]).status() == 403
+    expect settle(ann, lost, 2, 1200).status() == 403
   })
 }
 

@@ -4,10 +4,10 @@ import server/test_db
 import /src/main
 import ./other_program { tamper }
 import ./requests {
-  add_batch, add_payments, count_and_total, current_hash, listed_as, pages, payment, records,
-  refusal, seal,
+  add_batch, add_payments, count_and_total, current_hash, expect_bad_field, listed_as, pages,
+  payment, records, refusal, seal,
 }
-import ./set_up { with_empty_batch }
+import ./set_up { with_batch, with_empty_batch }
 
 with main
 
@@ -133,6 +133,13 @@ test "the next page of payments goes on from its place, whatever has been edited
     expect List.filled_by(rest.int_at("items.size"), i => rest.int_at("items.{i}.number"))
       == [3, 4, 5]
     expect admin.get("{batch}/payments?after=nonsense").status() == 400
+  })
+}
+
+test "a page can't have over 1,000 payments" {
+  with_batch(:open, :ann_and_bo, (admin, _, batch, _) => {
+    expect admin.get("{batch}/payments?limit=1000").status() == 200
+    expect_bad_field(admin.get("{batch}/payments?limit=1001"), "limit")
   })
 }
 

@@ -7,6 +7,14 @@ import /src/batch_file
 
 pub fn refusal(reply: Reply) -> (Int, Text) { (reply.status(), reply.text_at("code")) }
 
+pub fn expect_bad_field(reply: Reply, field: Str) {
+  expect reply.status() == 400 and reply.text_at("field") == field
+}
+
+pub fn post_name(client: TestClient, path: Str, name: Str) -> Reply {
+  client.post(path, json.object().put("name", name).finish())
+}
+
 // Follows a list to its end, and returns the JSON of each item on each page.
 pub fn pages(client: TestClient, path: Str, query: Str = "") -> List<List<Text>> {
   var found = List<List<Text>>(), after = ""
@@ -36,7 +44,7 @@ pub fn add_operator(admin: TestClient, name: Str) -> TestClient {
 
 // Returns its path.
 pub fn add_partner(admin: TestClient, name: Str) -> Text {
-  "/partners/{admin.post("/partners", json.object().put("name", name).finish()).int_at("id")}"
+  "/partners/{post_name(admin, "/partners", name).int_at("id")}"
 }
 
 pub fn key_request(label: Str, password: Str) -> Text {
@@ -54,7 +62,7 @@ pub fn issue_key(admin: TestClient, partner: Str, label: Str) -> (TestClient, Te
 
 // Returns its path.
 pub fn add_batch(operator: TestClient, partner: Str, name: Str = "March") -> Text {
-  added = operator.post("{partner}/batches", json.object().put("name", name).finish())
+  added = post_name(operator, "{partner}/batches", name)
   "{partner}/batches/{added.int_at("id")}"
 }
 
@@ -173,6 +181,14 @@ pub fn settle(
     .put("paid_count", count)
     .put("paid_total_cents", cents)
   client.post("{batch}/settle", sent.finish())
+}
+
+// Expects a step to be replayed under its idempotency key, and refused with this code without one.
+pub fn expect_replayed(client: TestClient, code: Str, send: fn(TestClient) -> Reply) {
+  retrying = client.with_header("idempotency-key", "k")
+  (first, again) = (send(retrying), send(retrying))
+  expect first.status() == 200 and again.status() == 200 and again.body == first.body
+  expect refusal(send(client)) == (409, code)
 }
 
 pub fn expect_edits_refused(operator: TestClient, batch: Str, code: Str) {

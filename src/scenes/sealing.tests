@@ -3,7 +3,7 @@ import tasks
 import server/scenarios { kill, start }
 import /src/main
 import ./other_program { at_each_stage, damage, is_saved, race }
-import ./requests { add_payments, current_hash, payment, records, seal }
+import ./requests { add_payments, current_hash, expect_replayed, payment, records, seal }
 import ./set_up { add_batch_in, with_bank, with_batch, with_empty_batch }
 
 with main
@@ -65,6 +65,12 @@ test "a batch isn't sealed if it has changed since it was reviewed, or fails its
     expect seal(admin, batch, reviewed).text_at("code") == "check_failed"
     expect admin.get(batch).json_at("is_sealed") == "false"
     expect admin.get(batch).json_at("sealed_sha256") == "null"
+  })
+}
+
+test "a seal is replayed under its idempotency key" {
+  with_batch(:open, :ann_and_bo, (admin, _, batch, hash) => {
+    expect_replayed(admin, "sealed", client => seal(client, batch, hash))
   })
 }
 

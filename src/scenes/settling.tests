@@ -6,8 +6,8 @@ import server/scenarios { Reply, kill, start }
 import /src/main
 import ./other_program { at_each_stage, is_saved, race, tamper }
 import ./requests {
-  count_and_total, current_hash, expect_edits_refused, pages, payment, refusal, reject, rejected_as,
-  rejected_figures, settle, take_batch, withdraw,
+  count_and_total, current_hash, expect_edits_refused, expect_replayed, pages, payment, refusal,
+  reject, rejected_as, rejected_figures, settle, take_batch, withdraw,
 }
 import ./set_up { add_batch_in, with_bank, with_batch }
 
@@ -137,6 +137,12 @@ test "a batch that's empty or wholly rejected settles at nothing" {
   with_batch(:taken, :amounts(amounts), (_, bank, batch, _) => {
     expect reject(bank, batch, [(1, "x")]).status() == if amounts.is_empty() { 409 } else { 200 }
     expect settle(bank, batch, 0, 0).text_at("state") == "settled"
+  })
+}
+
+test "a settlement is replayed under its idempotency key" {
+  with_batch(:taken, :ann_and_bo, (_, bank, batch, _) => {
+    expect_replayed(bank, "settled", client => settle(client, batch, 2, 1200))
   })
 }
 

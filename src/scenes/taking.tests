@@ -3,13 +3,14 @@ import codec
 import error
 import sha256
 import tasks
+import /src/states { State }
 import /src/main
 import ./other_program {
   at_each_stage, damage, is_saved, race, rename_payees_beside_temporary_batch,
 }
 import ./requests {
-  add_batch, add_operator, add_partner, expect_edits_refused, issue_key, pages, refusal, seal,
-  take_batch, withdraw,
+  add_batch, add_operator, add_partner, expect_edits_refused, expect_replayed, issue_key, pages,
+  refusal, seal, take_batch, withdraw,
 }
 import ./set_up { add_batch_in, with_bank, with_batch }
 
@@ -106,6 +107,12 @@ test "an open batch can be withdrawn, even if it fails its check, and is then fi
     expect refusal(admin.get("{batch}/file")) == (409, "withdrawn")
     expect not is_saved("update payment set payee = 'Eve'")
     expect rename_payees_beside_temporary_batch() fails error.Error { status: 500, .. }
+  })
+}
+
+test "a withdrawal is replayed under its idempotency key" {
+  with_batch(each(State.open, :sealed), :ann_and_bo, (admin, _, batch, _) => {
+    expect_replayed(admin, "withdrawn", client => withdraw(client, batch))
   })
 }
 
