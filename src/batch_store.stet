@@ -2,20 +2,16 @@
 //
 // A batch may be large, so an edit loads only its head and the one payment that the edit names.
 
-import error
 import sql { OneOwner, Row }
 import server/db { Tx }
 import server/db_group
 import ./access { Batches, Operator, Payer, Payments, Rejections }
 import ./batch_file { Payee, Payment }
 import ./edits { Head }
+import ./heads
 import ./rejections { Named }
 
 data Edited { head: Head, payment: Payment? }
-
-fn head_tables(edit head: Head, edit tables: db_group.Tables) {
-  tables.required_row("batch (partner_id, id)", edit head)
-}
 
 fn payment_tables(edit payment: Payment?, edit tables: db_group.Tables) {
   tables.row("payment (partner_id, batch_id, number)", edit payment)
@@ -39,9 +35,7 @@ pub fn add_payments(edit tx: Tx, operator: Operator, batch: Int, payments: [Paym
   claim if succeeds { Tx.insert_all<Payments, OneOwner, Numbered> returned _ }
   claim if succeeds { result + payments.size - 1 <= Int.max_value() }
 
-  key = access.editable_tables(operator).key(["{batch}"])
-  (first, _) =
-    db_group.update(edit tx, key, Head(), head_tables, _ => true, head => head.add(payments))
+  first = heads.update(edit tx, access.editable_tables(operator), batch, head => head.add(payments))
 
   // The batch stays locked until the commit. As groups, these would take a statement each.
   rows = List.filled_by(payments.size, i => Numbered {
@@ -62,7 +56,7 @@ pub fn replace_payment(edit tx: Tx, operator: Operator, batch: Int, number: Int,
     edit tx,
     Edited { head: Head(), payment: none },
     (edited, groups) => {
-      groups.add(head_key, edit edited.head, head_tables, _ => true)
+      groups.add(head_key, edit edited.head, heads.head_tables, _ => true)
       groups.add(payment_key, edit edited.payment, payment_tables, _ => true)
     },
     edited => edited.head.replace(edit edited.payment, new),
@@ -71,22 +65,18 @@ pub fn replace_payment(edit tx: Tx, operator: Operator, batch: Int, number: Int,
 
 // Keeps an open batch as it is until the commit, and fails if it isn't open.
 pub fn lock_open(edit tx: Tx, operator: Operator, batch: Int) {
-  // The group's lock comes first, as in every edit, but other programs don't take that one.
-  key = access.editable_tables(operator).key(["{batch}"])
-  _ = db_group.update(edit tx, key, Head(), head_tables, _ => true, head => head.check_open())
-  access.lock_batch_row(edit tx, operator.partner, batch)
+  tables = access.editable_tables(operator)
+  heads.lock(edit tx, tables, operator.partner, batch, head => head.check_open())
 }
 
 pub fn seal(edit tx: Tx, operator: Operator, batch: Int, sha256: Text) {
   claim before Head.seal(_, kept) { kept == sha256 }
 
-  key = access.editable_tables(operator).key(["{batch}"])
-  _ = db_group.update(edit tx, key, Head(), head_tables, _ => true, head => head.seal(sha256))
+  heads.update(edit tx, access.editable_tables(operator), batch, head => head.seal(sha256))
 }
 
 pub fn withdraw(edit tx: Tx, operator: Operator, batch: Int) {
-  key = access.editable_tables(operator).key(["{batch}"])
-  _ = db_group.update(edit tx, key, Head(), head_tables, _ => true, head => head.withdraw())
+  heads.update(edit tx, access.editable_tables(operator), batch, head => head.withdraw())
 }
 
 // ## Renaming a payee
@@ -182,7 +172,7 @@ fn search_open(edit tx: Tx, operator: Operator, payee: Payee, searched: [Text]) 
 // Locks these batches, and returns the ids of those that are still open and at the same version.
 fn lock_unchanged(edit tx: Tx, operator: Operator, versions: [Version]) -> List<Int> {
   claim before Tx.all<Version> {
-    lock_all(_, _, versions.map(version => version.id)) returned _
+    heads.lock_all(_, _, _, versions.map(version => version.id)) returned _
   }
 
   claim if succeeds {
@@ -191,65 +181,31 @@ fn lock_unchanged(edit tx: Tx, operator: Operator, versions: [Version]) -> List<
   }
 
   ids = versions.map(version => version.id)
-  lock_all(edit tx, operator, ids)
+  heads.lock_all(edit tx, access.editable_tables(operator), operator.partner, ids)
   current = Set.of(tx.all<Version>("""
     select id, payments_version from {open_batches(operator)} where id = any({ids})
     """))
   versions.filter(version => current.has(version)).map(version => version.id)
 }
 
-// A group fails if what it has loaded changes under it, so this loads nothing that another program
-// may be editing. That program may also have deleted the batch since it was found.
-data Bare is Row { id: Int }
-
-fn bare_tables(edit bare: Bare?, edit tables: db_group.Tables) {
-  tables.row("batch (partner_id, id)", edit bare)
-}
-
-// Takes the same two locks on each batch as lock_open does, whatever its state.
-fn lock_all(edit tx: Tx, operator: Operator, batches: [Int]) {
-  tables = access.editable_tables(operator)
-  missing: Bare? = none
-  _ = db_group.update_each(
-    edit tx,
-    batches,
-    missing,
-    (bare, groups, batch) => groups.add(tables.key(["{batch}"]), edit bare, bare_tables, _ => true),
-    (_, _) => {},
-  )
-
-  access.lock_batch_rows(edit tx, operator.partner, batches)
-}
-
 // ## The partner's steps
-
-// Returns the head as it's then stored.
-fn update_head(
-  edit tx: Tx,
-  payer: Payer,
-  batch: Int,
-  change: pure fn(edit Head) fails error.Error,
-) -> Head {
-  key = access.payers_tables(payer).key(["{batch}"])
-  db_group.update(edit tx, key, Head(), head_tables, _ => true, head => change(edit head)).1
-}
 
 // Keeps a batch as it is until the commit, as lock_open does, and fails unless it can be taken.
 pub fn lock_takeable(edit tx: Tx, payer: Payer, batch: Int, reference: Text) {
-  _ = update_head(edit tx, payer, batch, head => head.check_takeable(reference))
-  access.lock_batch_row(edit tx, payer.partner, batch)
+  tables = access.payers_tables(payer)
+  heads.lock(edit tx, tables, payer.partner, batch, head => head.check_takeable(reference))
 }
 
 pub fn take_for(edit tx: Tx, payer: Payer, batch: Int, reference: Text) {
   claim before Head.take_for(_, kept) { kept == reference }
 
-  _ = update_head(edit tx, payer, batch, head => head.take_for(reference))
+  heads.update(edit tx, access.payers_tables(payer), batch, head => head.take_for(reference))
 }
 
 // Like lock_takeable, for a batch that has to be taken already.
 pub fn lock_taken(edit tx: Tx, payer: Payer, batch: Int, reference: Text) {
-  _ = update_head(edit tx, payer, batch, head => head.check_taken_for(reference))
-  access.lock_batch_row(edit tx, payer.partner, batch)
+  tables = access.payers_tables(payer)
+  heads.lock(edit tx, tables, payer.partner, batch, head => head.check_taken_for(reference))
 }
 
 data Rejection is Row { batch_id: Int, position: Int, number: Int, payment: Payment, reason: Text }
@@ -291,7 +247,12 @@ pub fn reject(
     one => numbers.get(one.position - 1) else panic("a taken batch's payments never change")
   )
 
-  _ = update_head(edit tx, payer, batch, head => head.reject(reference, payments))
+  heads.update(
+    edit tx,
+    access.payers_tables(payer),
+    batch,
+    head => head.reject(reference, payments),
+  )
   rows = List.filled_by(new.size, i => Rejection {
     batch_id: batch,
     position: new[i].position,
@@ -315,10 +276,6 @@ pub fn settle(
     named == reference and count == paid_count and total == paid_total_cents
   }
 
-  _ = update_head(
-    edit tx,
-    payer,
-    batch,
-    head => head.settle(reference, paid_count, paid_total_cents),
-  )
+  tables = access.payers_tables(payer)
+  heads.update(edit tx, tables, batch, head => head.settle(reference, paid_count, paid_total_cents))
 }
