@@ -7,8 +7,8 @@ limits src/main.stet
 
   // One file says which rows a statement can reach. Plain SQL can reach any.
   only src/access may use server/tables
-  only src/batch_store may use src/access.editable_payments, src/access.editable_tables
-  only src/batch_store may use src/access.payers_tables, src/access.payers_rejections
+  only src/operator_edits, src/renaming may use src/access.editable_payments, src/access.editable_tables
+  only src/partner_steps may use src/access.payers_tables, src/access.payers_rejections
   nobody may use db.unchecked
   only src/access, src/partner_keys may use other opt-outs
 

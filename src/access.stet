@@ -211,8 +211,8 @@ pub fn rejections(partner: PartnerRows, batch: Int) -> sql.Rows<Rejections> {
   Rejections.readable(partner).where("batch_id = {batch}")
 }
 
-// These are the only ways to change a batch, a payment or a rejection, and only batch_store.stet
-// may use them.
+// These are the only ways to change a batch, a payment or a rejection, and package.stet says which
+// modules may use each.
 pub fn editable_payments(operator: Operator) -> sql.Writable<Payments> {
   Payments.writable(operator.partner)
 }

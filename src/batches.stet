@@ -8,7 +8,7 @@ import server/owned
 import server/row_ids { Id }
 import server/verbs { Verbs }
 import ./access { Batches, Operator, PartnerRows, Reader }
-import ./batch_store
+import ./operator_edits
 import ./exports
 import ./states { State }
 
@@ -81,10 +81,10 @@ fn seal(operator: Operator, edit tx: Tx, batch: Int, reviewed: Reviewed) -> Batc
   // A batch is sealed only if, as read under its lock, it passes and has the reviewed hash. That's
   // the hash that it keeps.
   claim before exports.check_afresh(_, _, fetched) {
-    batch_store.lock_open(batch: fetched) returned _
+    operator_edits.lock_open(batch: fetched) returned _
   }
 
-  claim before batch_store.seal(_, _, sealed, kept) {
+  claim before operator_edits.seal(_, _, sealed, kept) {
     last exports.check_afresh(batch: batch) returned found
       and found.report.passed
       and found.report.sha256 == reviewed.sha256
@@ -92,17 +92,17 @@ fn seal(operator: Operator, edit tx: Tx, batch: Int, reviewed: Reviewed) -> Batc
       and kept == reviewed.sha256
   }
 
-  claim if succeeds { batch_store.seal returned _ }
+  claim if succeeds { operator_edits.seal returned _ }
 
-  batch_store.lock_open(edit tx, operator, batch)
+  operator_edits.lock_open(edit tx, operator, batch)
   export = exports.check_afresh(edit tx, operator.partner, batch)
   export.check_hash(reviewed.sha256)
-  batch_store.seal(edit tx, operator, batch, export.report.sha256)
+  operator_edits.seal(edit tx, operator, batch, export.report.sha256)
   find_batch(edit tx, operator.partner, batch)
 }
 
 // This doesn't run the check, since a batch that fails it may be just the one to call back.
 fn withdraw(operator: Operator, edit tx: Tx, batch: Int) -> Batch {
-  batch_store.withdraw(edit tx, operator, batch)
+  operator_edits.withdraw(edit tx, operator, batch)
   find_batch(edit tx, operator.partner, batch)
 }

@@ -13,7 +13,6 @@ import server/members
 import server/session
 import server/session_sql
 import ./access
-import ./batch_store
 import ./batches
 import ./database
 import ./edits

@@ -9,7 +9,8 @@ import server/owned
 import server/verbs { Verbs }
 import ./access { Operator }
 import ./batch_file { Payee, Payment }
-import ./batch_store
+import ./operator_edits
+import ./renaming
 
 pub fn add_routes(edit router: http.Router<Text>) {
   router.with(http.Options { max_body: 1 << 20 }, group => {
@@ -37,16 +38,16 @@ data Added is Json { first_number: Int, last_number: Int }
 
 fn add_payments(operator: Operator, edit tx: Tx, batch: Int, new: NewPayments) -> Created<Added> {
   payments = new.payments.map(sent => sent.payment())
-  first_number = batch_store.add_payments(edit tx, operator, batch, payments)
+  first_number = operator_edits.add_payments(edit tx, operator, batch, payments)
   Created(Added { first_number, last_number: first_number + (payments.size - 1) })
 }
 
 fn correct_payment(operator: Operator, edit tx: Tx, batch: Int, number: Int, sent: SentPayment) {
-  batch_store.replace_payment(edit tx, operator, batch, number, sent.payment())
+  operator_edits.replace_payment(edit tx, operator, batch, number, sent.payment())
 }
 
 fn remove_payment(operator: Operator, edit tx: Tx, batch: Int, number: Int) {
-  batch_store.replace_payment(edit tx, operator, batch, number, none)
+  operator_edits.replace_payment(edit tx, operator, batch, number, none)
 }
 
 data Renaming is Json { old_payee: Payee, new_payee: Payee }
@@ -56,7 +57,7 @@ data Renamed is Json { payment_count: Int, batch_ids: List<Int> }
 
 fn rename_payee(operator: Operator, edit tx: Tx, sent: Renaming) -> Renamed {
   (payment_count, batch_ids) =
-    batch_store.rename_payee(edit tx, operator, sent.old_payee, sent.new_payee)
+    renaming.rename_payee(edit tx, operator, sent.old_payee, sent.new_payee)
   Renamed { payment_count, batch_ids }
 }
 

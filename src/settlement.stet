@@ -7,7 +7,7 @@ import server/http
 import server/owned
 import server/verbs { Verbs }
 import ./access { Payer, Reader }
-import ./batch_store
+import ./partner_steps
 import ./batches { Batch }
 import ./edits { Label }
 import ./exports
@@ -37,10 +37,10 @@ fn take_batch(payer: Payer, edit tx: Tx, batch: Int, taking: Taking) -> Batch {
   // A take or its retry succeeds only if the batch, as read under its lock, passes and has the hash
   // that the partner sent.
   claim before exports.check_afresh(_, _, fetched) {
-    batch_store.lock_takeable(batch: fetched) returned _
+    partner_steps.lock_takeable(batch: fetched) returned _
   }
 
-  claim before batch_store.take_for(_, _, taken, kept) {
+  claim before partner_steps.take_for(_, _, taken, kept) {
     last exports.check_afresh(batch: batch) returned found
       and found.report.passed
       and found.report.sha256 == taking.sha256
@@ -48,11 +48,11 @@ fn take_batch(payer: Payer, edit tx: Tx, batch: Int, taking: Taking) -> Batch {
       and kept == taking.reference
   }
 
-  claim if succeeds { batch_store.take_for returned _ }
+  claim if succeeds { partner_steps.take_for returned _ }
 
-  batch_store.lock_takeable(edit tx, payer, batch, taking.reference)
+  partner_steps.lock_takeable(edit tx, payer, batch, taking.reference)
   exports.check_afresh(edit tx, payer.partner, batch).check_hash(taking.sha256)
-  batch_store.take_for(edit tx, payer, batch, taking.reference)
+  partner_steps.take_for(edit tx, payer, batch, taking.reference)
   batches.find_batch(edit tx, payer.partner, batch)
 }
 
@@ -62,16 +62,16 @@ data Rejecting is Json { reference: Label, rejections: SentRejections }
 fn reject(payer: Payer, edit tx: Tx, batch: Int, sent: Rejecting) -> Batch {
   // Payments are rejected only from a batch that, as read under its lock, passes.
   claim before exports.check_afresh(_, _, fetched) {
-    batch_store.lock_taken(batch: fetched) returned _
+    partner_steps.lock_taken(batch: fetched) returned _
   }
 
-  claim before batch_store.reject(batch: changed) {
+  claim before partner_steps.reject(batch: changed) {
     last exports.check_afresh(batch: changed) returned found and found.report.passed
   }
 
-  batch_store.lock_taken(edit tx, payer, batch, sent.reference)
+  partner_steps.lock_taken(edit tx, payer, batch, sent.reference)
   records = exports.check_afresh(edit tx, payer.partner, batch).records()
-  batch_store.reject(edit tx, payer, batch, sent.reference, sent.rejections, records)
+  partner_steps.reject(edit tx, payer, batch, sent.reference, sent.rejections, records)
   batches.find_batch(edit tx, payer.partner, batch)
 }
 
@@ -99,22 +99,29 @@ data Settling is Json { reference: Label, paid_count: Int, paid_total_cents: Int
 fn settle(payer: Payer, edit tx: Tx, batch: Int, sent: Settling) -> Batch {
   // A batch is settled only if, as read under its lock, it passes.
   claim before exports.check_afresh(_, _, fetched) {
-    batch_store.lock_taken(batch: fetched) returned _
+    partner_steps.lock_taken(batch: fetched) returned _
   }
 
-  claim before batch_store.settle(batch: changed) {
+  claim before partner_steps.settle(batch: changed) {
     last exports.check_afresh(batch: changed) returned found and found.report.passed
   }
 
   // The figures that are checked are the ones that the partner sent.
   claim if succeeds {
-    batch_store.settle(
+    partner_steps.settle(
       _, _, batch, sent.reference, sent.paid_count, sent.paid_total_cents,
     ) returned _
   }
 
-  batch_store.lock_taken(edit tx, payer, batch, sent.reference)
+  partner_steps.lock_taken(edit tx, payer, batch, sent.reference)
   _ = exports.check_afresh(edit tx, payer.partner, batch)
-  batch_store.settle(edit tx, payer, batch, sent.reference, sent.paid_count, sent.paid_total_cents)
+  partner_steps.settle(
+    edit tx,
+    payer,
+    batch,
+    sent.reference,
+    sent.paid_count,
+    sent.paid_total_cents,
+  )
   batches.find_batch(edit tx, payer.partner, batch)
 }
