@@ -7,7 +7,7 @@ import ./access { Payer, Rejections }
 import ./batch_file { Payment }
 import ./edits { Head }
 import ./heads
-import ./rejections { Named }
+import ./rejections { SentRejection }
 
 // Keeps a batch as it is until the commit, and fails unless it can be taken.
 pub fn lock_takeable(edit tx: Tx, payer: Payer, batch: Int, reference: Text) {
@@ -29,14 +29,14 @@ pub fn lock_taken(edit tx: Tx, payer: Payer, batch: Int, reference: Text) {
 
 data Rejection is Row { batch_id: Int, position: Int, number: Int, payment: Payment, reason: Text }
 
-// Rejects all of the named payments that haven't been yet, or none. They're taken from the
+// Rejects all of the sent payments that haven't been yet, or none. They're taken from the
 // `records` of the file that has just been checked, since its rows could have been forged by now.
 pub fn reject(
   edit tx: Tx,
   payer: Payer,
   batch: Int,
   reference: Text,
-  named: [Named],
+  sent: [SentRejection],
   records: [Payment],
 ) {
   // The rows that are inserted are the payments that were counted, and in this batch.
@@ -50,20 +50,21 @@ pub fn reject(
 
   claim if succeeds { Tx.insert_all<Rejections, OneOwner, Rejection> returned _ }
 
-  positions: List<Int> = named.map(one => one.position)
+  positions: List<Int> = sent.map(one => one.position)
   earlier = tx.all<Int>("""
     select position from {access.rejections(payer.partner, batch)} where position = any({positions})
     """)
 
-  new = rejections.first_named(named, Set.of(earlier), records.size)
-  payments =
-    new.map(one => records.get(one.position - 1) else panic("each position is in the file"))
+  newly_rejected = rejections.first_mentions(sent, Set.of(earlier), records.size)
+  payments = newly_rejected.map(
+    one => records.get(one.position - 1) else panic("each position is in the file")
+  )
 
   // Positions are looked up here, since Postgres may compare each with every row.
-  numbers =
+  all_numbers =
     tx.all<Int>("select number from {access.payments(payer.partner, batch)} order by number")
-  wanted = new.map(
-    one => numbers.get(one.position - 1) else panic("a taken batch's payments never change")
+  rejected_numbers = newly_rejected.map(
+    one => all_numbers.get(one.position - 1) else panic("a taken batch's payments never change")
   )
 
   heads.update(
@@ -72,12 +73,12 @@ pub fn reject(
     batch,
     head => head.reject(reference, payments),
   )
-  rows = List.filled_by(new.size, i => Rejection {
+  rows = List.filled_by(newly_rejected.size, i => Rejection {
     batch_id: batch,
-    position: new[i].position,
-    number: wanted[i],
+    position: newly_rejected[i].position,
+    number: rejected_numbers[i],
     payment: payments[i],
-    reason: new[i].reason,
+    reason: newly_rejected[i].reason,
   })
 
   _ = tx.insert_all(access.payers_rejections(payer), rows)

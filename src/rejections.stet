@@ -6,13 +6,14 @@ import ./edits { Label }
 // A record's place in the file, which needn't be its payment's number.
 pub type Position = Int where it >= 1
 
-pub data Named { position: Position, reason: Label }
-pub Named is Json
+// One item of a partner's request to reject payments.
+pub data SentRejection { position: Position, reason: Label }
+pub SentRejection is Json
 
 // Returns the first mention of each position that isn't among those rejected `earlier`, in a file
 // of `count` records.
-pub fn first_named(named: [Named], earlier: Set<Int>, count: Int) -> List<Named> {
-  claim succeeds == every one in named { one.position <= count }
+pub fn first_mentions(sent: [SentRejection], earlier: Set<Int>, count: Int) -> List<SentRejection> {
+  claim succeeds == every one in sent { one.position <= count }
 
   // No payment is rejected twice.
   claim if succeeds {
@@ -22,33 +23,33 @@ pub fn first_named(named: [Named], earlier: Set<Int>, count: Int) -> List<Named>
     }
   }
 
-  // None is rejected that wasn't named, and each that's new keeps its first reason.
+  // None is rejected that wasn't sent, and each that's new keeps its first reason.
   claim if succeeds {
-    every one in result { named.has(one) }
+    every one in result { sent.has(one) }
   }
 
   claim if succeeds {
-    every i in 0..named.size {
-      if not earlier.has(named[i].position)
-          and every j in 0..i { named[j].position != named[i].position } {
-        result.has(named[i])
+    every i in 0..sent.size {
+      if not earlier.has(sent[i].position)
+          and every j in 0..i { sent[j].position != sent[i].position } {
+        result.has(sent[i])
       }
     }
   }
 
-  if named.any(one => one.position > count) {
+  if sent.any(one => one.position > count) {
     fail error.conflict(
       "That batch's file has no record at that position.",
       code: "no_such_position",
     )
   }
 
-  var new = List<Named>()
-  for one in named {
-    if not earlier.has(one.position) and not new.any(other => other.position == one.position) {
-      new.push(one)
+  var mentions = List<SentRejection>()
+  for one in sent {
+    if not earlier.has(one.position) and not mentions.any(other => other.position == one.position) {
+      mentions.push(one)
     }
   }
 
-  new
+  mentions
 }

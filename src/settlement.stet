@@ -11,7 +11,7 @@ import ./partner_steps
 import ./batches { Batch }
 import ./edits { Label }
 import ./exports
-import ./rejections { Named }
+import ./rejections { SentRejection }
 
 pub fn add_routes(edit router: http.Router<Text>) {
   checking = http.Options { ..access.open_to_partners, cpu: exports.building_cpu }
@@ -56,7 +56,7 @@ fn take_batch(payer: Payer, edit tx: Tx, batch: Int, taking: Taking) -> Batch {
   batches.find_batch(edit tx, payer.partner, batch)
 }
 
-type SentRejections = List<Named> where 1 <= it.size <= 1_000
+type SentRejections = List<SentRejection> where 1 <= it.size <= 1_000
 data Rejecting is Json { reference: Label, rejections: SentRejections }
 
 fn reject(payer: Payer, edit tx: Tx, batch: Int, sent: Rejecting) -> Batch {
