@@ -9,6 +9,7 @@ import server/http { Request, Response }
 import server/verbs { Verbs }
 import ./access { PartnerRows, Reader }
 import ./batch_file { Contents, Payment }
+import ./doubts { Doubts }
 import ./states { State }
 import ./verification { Export, Report, Stored }
 
@@ -70,25 +71,6 @@ fn Edition.build(self, partner: PartnerRows, edit tx: Tx) -> Export {
   })
 }
 
-// A write with the triggers off keeps the batch's version, and so its cached export. These are the
-// versions at which this copy has refused a step, and whose exports it no longer takes from there.
-// They're random, so partners can share the set.
-pub type DoubtedVersions { versions: Set<Text> = Set() }
-
-pub fn DoubtedVersions.new() -> DoubtedVersions { DoubtedVersions {} }
-fn DoubtedVersions.add(edit self, version: Str) { @versions.add(version) }
-fn DoubtedVersions.has(self, version: Str) -> Bool { @versions.has(version) }
-
-pub locked port Doubts = DoubtedVersions { add, has }
-
-// Call this with each failure before it's sent. A change can't do it, since it may only write to
-// its transaction, which the refusal rolls back.
-pub fn note_failure(failure: error.Error) {
-  if failure.client_code() == "check_failed" and not failure.subject.is_empty() {
-    Doubts.add(failure.subject)
-  }
-}
-
 data Current is Row { edition: Edition, is_sealed: Bool, state: State }
 
 // A batch's export, and how far the batch has got. That's read at each fetch, and never cached.
@@ -146,9 +128,8 @@ pub fn check_afresh(edit tx: Tx, partner: PartnerRows, batch: Int) -> Fetched {
   current = find_current(edit tx, partner, batch)
   export = current.edition.build(partner, edit tx)
 
-  // The subject is for `note_failure`, and isn't sent.
   if not export.report.passed {
-    fail error.with_subject(check_failed(), current.edition.payments_version)
+    fail doubts.attach(check_failed(), current.edition.payments_version)
   }
 
   current.with_export(export)

@@ -2,7 +2,6 @@
 // of copies can share the database. NOTES.md lists the rules that must always hold.
 
 import cores
-import error
 import settings
 import system
 import server/account
@@ -15,8 +14,9 @@ import server/session_sql
 import ./access
 import ./batches
 import ./database
+import ./doubts { Doubts, DoubtedVersions }
 import ./edits
-import ./exports { Doubts, DoubtedVersions }
+import ./exports
 import ./operators
 import ./partner_keys
 import ./partners
@@ -52,11 +52,6 @@ fn add_routes(edit router: http.Router<Text>) {
   router.health("/healthz", () => true)
 }
 
-fn answer_failure(request: http.Request, failure: error.Error) -> http.Response {
-  exports.note_failure(failure)
-  http.json_errors(request, failure)
-}
-
 // HOSTS lists the names that the server answers to, and DATABASE_URL names the database.
 fn main() {
   system.private_file_modes()
@@ -82,7 +77,7 @@ fn main() {
   with Doubts = DoubtedVersions() {
     cores.each(config.core_count(port), _ => {
       with Db = opened, session.Sessions = session_sql.in_db() {
-        http.serve(host, port, http_config, access.sign_in, answer_failure, add_routes)
+        http.serve(host, port, http_config, access.sign_in, doubts.answer_failure, add_routes)
       }
     })
   }

@@ -245,9 +245,13 @@ test "a refused take shows in the report and withholds the file, with no restart
 test "a refused seal shows in the report and withholds the file, with no restart" {
   with_batch(:open, :ann_and_bo, (admin, bank, batch, hash) => {
     forge_first("Ann", 600)
-    expect refusal(seal(admin, batch, hash)) == (409, "check_failed")
+    refused = seal(admin, batch, hash)
+    expect refusal(refused) == (409, "check_failed")
     expect problems(bank, batch) == `["total_differs"]`
     expect_withheld(bank, batch, [hash])
+
+    // The version that the seal's failure carries isn't sent.
+    expect refused.body == bank.get("{batch}/file").body
   })
 }
 
