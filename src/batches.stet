@@ -8,9 +8,10 @@ import server/owned
 import server/row_ids { Id }
 import server/verbs { Verbs }
 import ./access { Batches, Operator, PartnerRows, Reader }
+import ./editions
 import ./operator_edits
-import ./exports
 import ./states { State }
+import ./step_check
 
 pub fn add_routes(edit router: http.Router<Text>) {
   router.change("POST /partners/:partner/batches", add_batch)
@@ -20,7 +21,7 @@ pub fn add_routes(edit router: http.Router<Text>) {
     group.query("GET /partners/:partner/batches/:batch", show_batch)
   })
 
-  router.with(http.Options { cpu: exports.building_cpu }, group => {
+  router.with(http.Options { cpu: editions.building_cpu }, group => {
     group.change("POST /partners/:partner/batches/:batch/seal", seal)
   })
 }
@@ -80,12 +81,12 @@ data Reviewed is Json { sha256: Text }
 fn seal(operator: Operator, edit tx: Tx, batch: Int, reviewed: Reviewed) -> Batch {
   // A batch is sealed only if, as read under its lock, it passes and has the reviewed hash. That's
   // the hash that it keeps.
-  claim before exports.check_afresh(_, _, fetched) {
+  claim before step_check.check_afresh(_, _, fetched) {
     operator_edits.lock_open(batch: fetched) returned _
   }
 
   claim before operator_edits.seal(_, _, sealed, kept) {
-    last exports.check_afresh(batch: batch) returned found
+    last step_check.check_afresh(batch: batch) returned found
       and found.report.passed
       and found.report.sha256 == reviewed.sha256
       and sealed == batch
@@ -95,9 +96,9 @@ fn seal(operator: Operator, edit tx: Tx, batch: Int, reviewed: Reviewed) -> Batc
   claim if succeeds { operator_edits.seal returned _ }
 
   operator_edits.lock_open(edit tx, operator, batch)
-  export = exports.check_afresh(edit tx, operator.partner, batch)
-  export.check_hash(reviewed.sha256)
-  operator_edits.seal(edit tx, operator, batch, export.report.sha256)
+  passed = step_check.check_afresh(edit tx, operator.partner, batch)
+  passed.check_hash(reviewed.sha256)
+  operator_edits.seal(edit tx, operator, batch, passed.report.sha256)
   find_batch(edit tx, operator.partner, batch)
 }
 

@@ -7,14 +7,15 @@ import server/http
 import server/owned
 import server/verbs { Verbs }
 import ./access { Payer, Reader }
-import ./partner_steps
 import ./batches { Batch }
+import ./editions
 import ./edits { Label }
-import ./exports
+import ./partner_steps
 import ./rejections { SentRejection }
+import ./step_check
 
 pub fn add_routes(edit router: http.Router<Text>) {
-  checking = http.Options { ..access.open_to_partners, cpu: exports.building_cpu }
+  checking = http.Options { ..access.open_to_partners, cpu: editions.building_cpu }
   router.with(checking, group => {
     // A 200 tells the partner to pay, so it's never replayed for a batch that's since been settled.
     group.change("POST /partners/:partner/batches/:batch/take", take_batch, key: :ignored)
@@ -36,12 +37,12 @@ data Taking is Json { sha256: Text, reference: Label }
 fn take_batch(payer: Payer, edit tx: Tx, batch: Int, taking: Taking) -> Batch {
   // A take or its retry succeeds only if the batch, as read under its lock, passes and has the hash
   // that the partner sent.
-  claim before exports.check_afresh(_, _, fetched) {
+  claim before step_check.check_afresh(_, _, fetched) {
     partner_steps.lock_takeable(batch: fetched) returned _
   }
 
   claim before partner_steps.take_for(_, _, taken, kept) {
-    last exports.check_afresh(batch: batch) returned found
+    last step_check.check_afresh(batch: batch) returned found
       and found.report.passed
       and found.report.sha256 == taking.sha256
       and taken == batch
@@ -51,7 +52,7 @@ fn take_batch(payer: Payer, edit tx: Tx, batch: Int, taking: Taking) -> Batch {
   claim if succeeds { partner_steps.take_for returned _ }
 
   partner_steps.lock_takeable(edit tx, payer, batch, taking.reference)
-  exports.check_afresh(edit tx, payer.partner, batch).check_hash(taking.sha256)
+  step_check.check_afresh(edit tx, payer.partner, batch).check_hash(taking.sha256)
   partner_steps.take_for(edit tx, payer, batch, taking.reference)
   batches.find_batch(edit tx, payer.partner, batch)
 }
@@ -61,17 +62,17 @@ data Rejecting is Json { reference: Label, rejections: SentRejections }
 
 fn reject(payer: Payer, edit tx: Tx, batch: Int, sent: Rejecting) -> Batch {
   // Payments are rejected only from a batch that, as read under its lock, passes.
-  claim before exports.check_afresh(_, _, fetched) {
+  claim before step_check.check_afresh(_, _, fetched) {
     partner_steps.lock_taken(batch: fetched) returned _
   }
 
   claim before partner_steps.reject(batch: changed) {
-    last exports.check_afresh(batch: changed) returned found and found.report.passed
+    last step_check.check_afresh(batch: changed) returned found and found.report.passed
   }
 
   partner_steps.lock_taken(edit tx, payer, batch, sent.reference)
-  records = exports.check_afresh(edit tx, payer.partner, batch).records()
-  partner_steps.reject(edit tx, payer, batch, sent.reference, sent.rejections, records)
+  passed = step_check.check_afresh(edit tx, payer.partner, batch)
+  partner_steps.reject(edit tx, payer, batch, sent.reference, sent.rejections, passed.records)
   batches.find_batch(edit tx, payer.partner, batch)
 }
 
@@ -98,12 +99,12 @@ data Settling is Json { reference: Label, paid_count: Int, paid_total_cents: Int
 
 fn settle(payer: Payer, edit tx: Tx, batch: Int, sent: Settling) -> Batch {
   // A batch is settled only if, as read under its lock, it passes.
-  claim before exports.check_afresh(_, _, fetched) {
+  claim before step_check.check_afresh(_, _, fetched) {
     partner_steps.lock_taken(batch: fetched) returned _
   }
 
   claim before partner_steps.settle(batch: changed) {
-    last exports.check_afresh(batch: changed) returned found and found.report.passed
+    last step_check.check_afresh(batch: changed) returned found and found.report.passed
   }
 
   // The figures that are checked are the ones that the partner sent.
@@ -114,7 +115,7 @@ fn settle(payer: Payer, edit tx: Tx, batch: Int, sent: Settling) -> Batch {
   }
 
   partner_steps.lock_taken(edit tx, payer, batch, sent.reference)
-  _ = exports.check_afresh(edit tx, payer.partner, batch)
+  _ = step_check.check_afresh(edit tx, payer.partner, batch)
   partner_steps.settle(
     edit tx,
     payer,
