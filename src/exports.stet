@@ -66,15 +66,10 @@ fn show_export(reader: Reader, edit tx: Tx, batch: Int) -> Shown {
 
 fn show_report(reader: Reader, edit tx: Tx, batch: Int) -> Shown {
   claim if succeeds {
-    last fetch(batch: batch) returned found
-      and result.report == found.report
-      and result.file is none
-      and result.is_sealed == found.is_sealed
-      and result.state == found.state
+    last show_export(batch: batch) returned both and result == Shown { ..both, file: none }
   }
 
-  Fetched { report, file: _, is_sealed, state } = fetch(edit tx, reader.partner, batch)
-  Shown { batch_id: batch, is_sealed, state, report, file: none }
+  Shown { ..show_export(reader, edit tx, batch), file: none }
 }
 
 fn download(reader: Reader, edit tx: Tx, request: Request, batch: Int) -> Response {
