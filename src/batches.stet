@@ -9,6 +9,7 @@ import server/row_ids { Id }
 import server/verbs { Verbs }
 import ./access { Batches, Operator, PartnerRows, Reader }
 import ./editions
+import ./names { Name }
 import ./operator_edits
 import ./states { State }
 import ./step_check
@@ -25,8 +26,6 @@ pub fn add_routes(edit router: http.Router<Text>) {
     group.change("POST /partners/:partner/batches/:batch/seal", seal)
   })
 }
-
-type Name = Text where 1 <= it.char_count() <= 100
 
 data NewBatch is Json { name: Name }
 

@@ -8,13 +8,12 @@ import server/owned
 import server/row_ids { Id }
 import server/verbs { Verbs }
 import ./access { Partners }
+import ./names { Name }
 
 pub fn add_routes(edit router: http.Router<Text>) {
   router.change("POST /partners", add_partner)
   router.read("GET /partners", list_partners)
 }
-
-type Name = Text where 1 <= it.char_count() <= 100
 
 data NewPartner is Json { name: Name }
 data Partner is Json, Row { id: Id<Partners>, name: Text }

@@ -1,5 +1,4 @@
 // The routes by which operators add, correct and remove a batch's payments, and rename a payee.
-import error
 import json { Json }
 import sql { Row }
 import time { Date }
@@ -9,6 +8,7 @@ import server/owned
 import server/verbs { Verbs }
 import ./access { Operator }
 import ./batch_file { Payee, Payment }
+import ./batches
 import ./operator_edits
 import ./renaming
 
@@ -69,8 +69,6 @@ fn list_payments(
   batch: Int,
   paging: owned.Wanted<1_000>,
 ) -> Page<Listed> {
-  _ = error.found(
-    tx.one<Int>("select id from {access.batches(operator.partner)} where id = {batch}")
-  )
+  _ = batches.find_batch(edit tx, operator.partner, batch)
   tx.page<Listed>(access.payments(operator.partner, batch), "number", paging.page())
 }

@@ -6,6 +6,7 @@ import server/db { Tx }
 import ./access { Batches, Operator }
 import ./batch_file { Payee }
 import ./heads
+import ./states
 
 // Renames in the partner's open batches, since no other may change. Returns how many payments that
 // was, and their batches' ids in order.
@@ -77,7 +78,7 @@ fn lock_open_paying(edit tx: Tx, operator: Operator, payee: Payee) -> List<Int> 
 }
 
 fn open_batches(operator: Operator) -> sql.Rows<Batches> {
-  access.batches(operator.partner).where("not is_sealed and not is_withdrawn")
+  access.batches(operator.partner).where("{states.is_open}")
 }
 
 // Looks for the payee in each open batch, unless its version has been searched already. Postgres

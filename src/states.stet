@@ -17,13 +17,16 @@ pub fn State.refusal(self) -> error.Error {
   }
 }
 
-// Select this from a batch's row to get its State. Head.state works it out in the same way.
+// The condition that a batch's row meets while it's open.
+pub const is_open: Sql = "not is_sealed and not is_withdrawn"
+
+// Select this from a batch's row to get its State. Head.state gives the same answer.
 pub const column: Sql = """
   case
+    when {is_open} then 'open'
     when is_withdrawn then 'withdrawn'
     when is_settled then 'settled'
     when reference is not null then 'taken'
-    when is_sealed then 'sealed'
-    else 'open'
+    else 'sealed'
   end as state
   """
