@@ -5,26 +5,19 @@ import threading
 import time
 from concurrent.futures import ThreadPoolExecutor
 
-from service import add_full_batches, servers, sql
+from service import add_full_batches, add_partner, id_of, payment, servers, sql, timed
 
-ANN_AND_BO = [{"payee": name, "amount_cents": 5, "value_date": "2027-03-01"} for name in ("Ann", "Bo")]
-
-
-def import_batch(server, partner):
-    batches = f"/partners/{partner}/batches"
-    batch_id = server.call(admin, "POST", batches, {"name": "March"}, 201)["id"]
-    server.call(admin, "POST", f"{batches}/{batch_id}/payments", {"payments": ANN_AND_BO}, 201)
-    return batch_id
+ANN_AND_BO = [payment("Ann"), payment("Bo")]
 
 
 @contextlib.contextmanager
-def importing(server, partner):
+def importing(partner):
     """Gives a list of the batches that have their payments so far."""
     imported, is_done = [], threading.Event()
 
     def work():
         while not is_done.wait(0.1):
-            imported.append(import_batch(server, partner))
+            imported.append(partner.new_batch(ANN_AND_BO))
 
     with ThreadPoolExecutor(1) as pool:
         worker = pool.submit(work)
@@ -35,26 +28,22 @@ def importing(server, partner):
         worker.result()
 
 
-def post_promptly(server, path, body=None):
-    start = time.monotonic()
-    reply = server.call(admin, "POST", path, body)
-    seconds = time.monotonic() - start
-    print(f"{path}: {seconds:.2f} s", flush=True)
-    assert seconds < 3
-    return reply
+def an_import_holds_up_no_rename_or_withdrawal(partner):
+    def rename():
+        with timed("rename", limit_seconds=3):
+            return partner.rename("Ann", "Zed")
 
-
-def an_import_holds_up_no_rename_or_withdrawal(server):
-    add_full_batches(1, 10, "'Cy'")
-    first = import_batch(server, 1)
-    with importing(server, 1) as imported, ThreadPoolExecutor(1) as pool:
+    add_full_batches(partner, 10, "'Cy'")
+    first = partner.new_batch(ANN_AND_BO)
+    with importing(partner) as imported, ThreadPoolExecutor(1) as pool:
         time.sleep(1)
-        earlier, sent = set(imported), {"old_payee": "Ann", "new_payee": "Zed"}
-        renaming = pool.submit(post_promptly, server, "/partners/1/rename-payee", sent)
+        earlier = {id_of(batch) for batch in list(imported)}
+        renaming = pool.submit(rename)
         time.sleep(0.05)
-        post_promptly(server, f"/partners/1/batches/{first}/withdraw")
+        with timed("withdraw", limit_seconds=3):
+            partner.admin.call("POST", f"{first}/withdraw")
         reply = renaming.result()
-        later = import_batch(server, 1)
+        later = id_of(partner.new_batch(ANN_AND_BO))
 
     paying = sql("select batch_id from payment where payee = 'Zed' order by 1").split()
     assert reply == {"payment_count": len(paying), "batch_ids": [int(each) for each in paying]}
@@ -62,12 +51,12 @@ def an_import_holds_up_no_rename_or_withdrawal(server):
 
 
 def swap_names_during_imports(copies):
-    def rename_often(server, old_payee, new_payee):
-        sent, end = {"old_payee": old_payee, "new_payee": new_payee}, time.monotonic() + 5
+    def rename_often(partner, old_payee, new_payee):
+        end = time.monotonic() + 5
         while time.monotonic() < end:
-            server.call(admin, "POST", "/partners/2/rename-payee", sent)
+            partner.rename(old_payee, new_payee)
 
-    with importing(copies[0], 2), importing(copies[1], 2), ThreadPoolExecutor(2) as pool:
+    with importing(copies[0]), importing(copies[1]), ThreadPoolExecutor(2) as pool:
         list(pool.map(rename_often, copies, ["Ann", "Bo"], ["Bo", "Ann"]))
 
 
@@ -81,12 +70,13 @@ def count_deadlocks():
     return sql("select deadlocks from pg_stat_database where datname = current_database()")
 
 
-deadlocks = count_deadlocks()
-with servers(2) as (one, other):
-    other.log_in()
-    admin = one.log_in()
-    for name in ["Bank", "Other"]:
-        one.call(admin, "POST", "/partners", {"name": name}, 201)
-    an_import_holds_up_no_rename_or_withdrawal(one)
-    swap_names_during_imports([one, other])
-assert count_deadlocks() == deadlocks
+def main():
+    deadlocks = count_deadlocks()
+    with servers(2) as admins:
+        an_import_holds_up_no_rename_or_withdrawal(add_partner(admins[0]))
+        other = add_partner(admins[0], "Other")
+        swap_names_during_imports([other.through(admin) for admin in admins])
+    assert count_deadlocks() == deadlocks
+
+
+main()
