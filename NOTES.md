@@ -29,10 +29,6 @@
 - An empty `state=` lists every batch.
 - An empty batch has a file, and can be sealed.
 - No route deletes a batch or moves it to another partner, though another program may while it's open.
-- A batch holds at most 100,000 payments (409 `batch_full`), and one request adds at most 1,000.
-- A payee is 1 to 100 bytes. A partner's or a batch's name is 1 to 100 characters, and no two partners have the same one.
-- An amount may be zero or negative. An edit is refused if the batch's total would no longer fit in a signed 64-bit number (409 `total_too_large`).
-- A value date is in the years 1 to 9999. It may be in the past, or before the previous payment's.
 - A correction keeps its payment's place and number. Of two corrections to one payment, the later wins.
 - Payment numbers end at 2^63 - 1, which another program may have used. A request whose payments can't all be numbered adds none, and gets 409 `numbers_used_up` if nothing else refuses it.
 
